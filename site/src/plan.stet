@@ -1,5 +1,5 @@
 // A floor and the carpets for it, and what it means to cover the one with the others.
-import ./carpet { Carpet, Cell, Pose }
+import ./carpet { Carpet, Cell, Pose, Turn }
 
 // `depth` is how many layers the square needs. A sunken square needs more than the rest.
 pub data Square { cell: Cell, depth: u8 }
@@ -17,6 +17,28 @@ pub fn Plan.fits(self, carpet: Carpet, pose: Pose) -> Bool {
   carpet.offsets.all(offset => @is_floor(pose.place(offset)))
 }
 
+// Every pose in which a carpet fits. Its first square has to be on the floor, so there are few to
+// try.
+pub fn Plan.poses_for(self, carpet: Carpet) -> List<Pose> {
+  claim every pose: Pose { result.has(pose) == @fits(carpet, pose) }
+
+  var poses = List<Pose>()
+  for at, square in @squares {
+    invariant every pose: Pose {
+      poses.has(pose)
+        == (@fits(carpet, pose)
+          and any done in @squares[..at] { done.cell == Cell { x: pose.x, y: pose.y } })
+    }
+
+    for turn in Turn.all {
+      pose = Pose.on(square.cell, turn)
+      if @fits(carpet, pose) { poses.push(pose) }
+    }
+  }
+
+  poses
+}
+
 pub fn Plan.lies_on(self, layout: [Pose?], carpet: Int, cell: Cell) -> Bool {
   if not 0 <= carpet < min(layout.size, @carpets.size) { return false }
   layout[carpet] is some(pose) and @carpets[carpet].covers(pose, cell)
@@ -24,7 +46,7 @@ pub fn Plan.lies_on(self, layout: [Pose?], carpet: Int, cell: Cell) -> Bool {
 
 // How many carpets lie on a cell.
 pub fn Plan.layers(self, layout: [Pose?], cell: Cell) -> Int {
-  claim result == layers(self, layout, cell)
+  claim result == depth_at(self, layout, cell)
 
   var count = 0
   for carpet in 0..@carpets.size {
@@ -49,7 +71,7 @@ pub fn Plan.is_level(self, layout: [Pose?]) -> Bool {
 
 // The rest of this file gives the rules in the brief's own terms, for the claims to use.
 
-pub spec fn layers(plan: Plan, layout: [Pose?], cell: Cell) -> Int {
+pub spec fn depth_at(plan: Plan, layout: [Pose?], cell: Cell) -> Int {
   range_list(0, plan.carpets.size).count(carpet => plan.lies_on(layout, carpet, cell))
 }
 
@@ -64,11 +86,11 @@ pub spec fn climbs_no_wall(plan: Plan, layout: [Pose?]) -> Bool {
 pub spec fn is_win(plan: Plan, layout: [Pose?]) -> Bool {
   climbs_no_wall(plan, layout)
     and (every entry in layout { entry is not none })
-    and every square in plan.squares { layers(plan, layout, square.cell) == square.depth }
+    and every square in plan.squares { depth_at(plan, layout, square.cell) == square.depth }
 }
 
 // Some selection of the carpets covers the floor just once.
 pub spec fn is_single_layer(plan: Plan, layout: [Pose?]) -> Bool {
   climbs_no_wall(plan, layout)
-    and every square in plan.squares { layers(plan, layout, square.cell) == 1 }
+    and every square in plan.squares { depth_at(plan, layout, square.cell) == 1 }
 }
