@@ -14,6 +14,10 @@ pub fn Plan.is_floor(self, cell: Cell) -> Bool { @squares.any(square => square.c
 
 // Whether a carpet in this pose would lie wholly on the floor, and climb no wall.
 pub fn Plan.fits(self, carpet: Carpet, pose: Pose) -> Bool {
+  claim result == every cell: Cell {
+    if carpet.covers(pose, cell) { @is_floor(cell) }
+  }
+
   carpet.offsets.all(offset => @is_floor(pose.place(offset)))
 }
 

@@ -5,6 +5,8 @@
 import ./carpet { Cell, Pose }
 import ./plan { Plan, climbs_no_wall, depth_at }
 
+part proofs/search
+
 // One way to lay one carpet. `squares` has the indexes of the floor's squares that it would cover.
 data Move { carpet: Int, pose: Pose, squares: Frozen<List<Int>> }
 
@@ -44,17 +46,8 @@ fn all_moves(plan: Plan) -> List<Move> {
 
   var moves = List<Move>()
   for carpet in 0..plan.carpets.size {
-    invariant every earlier in 0..carpet {
-      every pose: Pose {
-        if plan.fits(plan.carpets[earlier], pose) { offers(moves, earlier, pose) }
-      }
-    }
-
     poses = plan.poses_for(plan.carpets[carpet])
-    more = poses.map(pose => move_for(plan, carpet, pose))
-    prove every at, pose in poses { more[at].carpet == carpet and more[at].pose == pose }
-    prove every pose in poses { offers(more, carpet, pose) }
-    moves += more
+    moves += poses.map(pose => move_for(plan, carpet, pose))
   }
 
   moves
@@ -93,6 +86,8 @@ fn search(plan: Plan, depths: [u8], layout: [Pose?], moves: [Move]) -> List<Pose
   }
 
   var open = moves.filter(move => layout[move.carpet] is none and has_room(move, needs))
+
+  // No answer needs a move that was just left out, since it would make a bump.
   prove every answer: List<Pose?> {
     if is_within_reach(plan, depths, layout, moves, answer) {
       is_within_reach(plan, depths, layout, open, answer)
@@ -110,25 +105,10 @@ fn search(plan: Plan, depths: [u8], layout: [Pose?], moves: [Move]) -> List<Pose
       }
     }
 
-    move = open.first_where(move => move.squares.has(square)) else {
-      prove every answer: List<Pose?> {
-        not is_within_reach(plan, depths, layout, open, answer)
-      } by {
-        answers_fill_the_needs(plan, depths, layout, needs, answer)
-      }
-
-      return none
-    }
-
+    move = open.first_where(move => move.squares.has(square)) else return none
     var next = layout.list()
     next[move.carpet] = move.pose
     if search(plan, depths, next, open) is some(answer) { return answer }
-    prove every answer: List<Pose?> {
-      if is_within_reach(plan, depths, layout, open, answer) { answer[move.carpet] != move.pose }
-    } by {
-      prove not is_within_reach(plan, depths, next, open, answer)
-    }
-
     open.retain(other => other.carpet != move.carpet or other.pose != move.pose)
   }
 }
@@ -169,83 +149,4 @@ fn hardest_square(needs: [Int], moves: [Move]) -> Int? {
   }
 
   hardest
-}
-
-spec fn is_legal(plan: Plan, move: Move) -> Bool {
-  0 <= move.carpet < plan.carpets.size
-    and plan.fits(plan.carpets[move.carpet], move.pose)
-    and (every square in move.squares { 0 <= square < plan.squares.size })
-    and every index, square in plan.squares {
-      move.squares.has(index) == plan.carpets[move.carpet].covers(move.pose, square.cell)
-    }
-}
-
-spec fn offers(moves: [Move], carpet: Int, pose: Pose) -> Bool {
-  any move in moves { move.carpet == carpet and move.pose == pose }
-}
-
-// `answer` completes `layout`, and takes only these moves to do so.
-spec fn is_within_reach(
-  plan: Plan,
-  depths: [u8],
-  layout: [Pose?],
-  moves: [Move],
-  answer: [Pose?],
-) -> Bool {
-  completes(plan, depths, layout, answer) and every carpet, entry in answer {
-    if entry is some(pose) and layout[carpet] is none { offers(moves, carpet, pose) }
-  }
-}
-
-// Whatever completes a layout adds a carpet to just those squares that need more.
-proof fn answers_fill_the_needs(
-  plan: Plan,
-  depths: [u8],
-  layout: [Pose?],
-  needs: [Int],
-  answer: [Pose?],
-) {
-  require needs.size == plan.squares.size and depths.size == plan.squares.size
-  require every index, square in plan.squares {
-    needs[index] == depths[index] - depth_at(plan, layout, square.cell)
-  }
-
-  claim if completes(plan, depths, layout, answer) {
-    every index, square in plan.squares {
-      needs[index] >= 0 and (needs[index] > 0) == adds_to(plan, layout, answer, square.cell)
-    }
-  } by {
-    prove every index, square in plan.squares {
-      needs[index] >= 0 and (needs[index] > 0) == adds_to(plan, layout, answer, square.cell)
-    } by {
-      more_carpets_lie_deeper(plan, layout, answer, square.cell, plan.carpets.size)
-    }
-  }
-}
-
-spec fn adds_to(plan: Plan, layout: [Pose?], answer: [Pose?], cell: Cell) -> Bool {
-  any carpet in 0..plan.carpets.size {
-    layout.get(carpet) == some(none) and plan.lies_on(answer, carpet, cell)
-  }
-}
-
-proof fn more_carpets_lie_deeper(
-  plan: Plan,
-  layout: [Pose?],
-  answer: [Pose?],
-  cell: Cell,
-  count: Int,
-) {
-  require extends(layout, answer) and 0 <= count <= layout.size
-
-  spec before = range_list(0, count).count(carpet => plan.lies_on(layout, carpet, cell))
-  spec after = range_list(0, count).count(carpet => plan.lies_on(answer, carpet, cell))
-  claim before <= after
-  claim (before < after) == any carpet in 0..count {
-    layout[carpet] is none and plan.lies_on(answer, carpet, cell)
-  }
-
-  if count > 0 {
-    more_carpets_lie_deeper(plan, layout, answer, cell, count - 1)
-  }
 }
