@@ -1,0 +1,28 @@
+const patience = 5000
+
+fn filled(order: Order) -> (Room, Int) {
+  for count in 0..patience {
+    if attempt(order, count) is some(made) { return (made, count) }
+  }
+
+  panic("the order was never filled")
+}
+
+test "every kind of order is filled as it was asked for" {
+  for style in Style.all {
+    for scale in Scale.all {
+      for number in [1, 2, 999_999] {
+        (made, _) = filled(Order { style, scale, number })
+        expect made.plan.carpets.size == blueprint(style, scale).carpets
+        expect made.depth() == (if style == :three { 3 } else { 2 })
+        expect made.is_sunken() == (style == :sunken)
+      }
+    }
+  }
+}
+
+test "an order always gives the same room, and another number gives another" {
+  order = Order { style: :two, scale: :medium, number: 7 }
+  expect filled(order).0.plan == filled(order).0.plan
+  expect filled(order).0.plan != filled(Order { ..order, number: 8 }).0.plan
+}
