@@ -1,4 +1,5 @@
 // Carpets, and the squares that one covers when it's turned and put down.
+import json { Json }
 
 // No room is wider or longer than this, and so no carpet is either.
 pub const max_span = 7
@@ -22,6 +23,7 @@ pub fn bounds(cells: [Cell]) -> Bounds {
 
 // A carpet can be turned but never flipped, since that would leave it face down.
 pub type Turn = north | east | south | west
+Turn is Json
 
 pub table Turn.clockwise(self) -> Turn {
   :north => :east
@@ -46,6 +48,7 @@ fn Offset.turned(self, turn: Turn) -> Offset {
 
 // How a carpet lies: which way it's turned, and which square its first square is on.
 pub data Pose { turn: Turn, x: i16, y: i16 }
+Pose is Json
 
 pub fn Pose.on(cell: Cell, turn: Turn) -> Pose { Pose { turn, x: i16(cell.x), y: i16(cell.y) } }
 

@@ -1,3 +1,6 @@
+import ./carpet { Pose, Turn }
+import ./game { Game }
+import ./room { Room }
 import ./sketch { Sketch }
 
 // A square and two Ls, each of which overlaps both of the others.
@@ -7,3 +10,7 @@ pub const three_ring = """
   """
 
 pub fn sketched(drawing: Str) -> Sketch { sketch.read(drawing) else panic("a bad drawing") }
+
+pub fn game_of(drawing: Str) -> Game { Game(Room.check(sketched(drawing))) }
+
+pub fn pose(x: i16, y: i16, turn: Turn = :north) -> Pose { Pose { turn, x, y } }
