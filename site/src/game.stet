@@ -52,6 +52,11 @@ pub fn Game.is_won(self) -> Bool {
   @room.plan.is_level(@layout)
 }
 
+// The cells that a carpet covers, which are none while it's in stock.
+pub fn Game.cells_of(self, carpet: Int) -> List<Cell> {
+  @room.plan.carpets[carpet].cells(@layout[carpet] else return [])
+}
+
 // The carpets that lie on a cell, from the bottom up.
 pub fn Game.pile(self, cell: Cell) -> List<Int> {
   claim result.size == depth_at(@room.plan, @layout, cell)

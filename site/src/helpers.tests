@@ -9,6 +9,13 @@ pub const three_ring = """
   222 .## ### #..
   """
 
+// The middle square is sunken.
+pub const well = """
+  222 #.. ##. ..# .##
+  232 ##. #.. .## .##
+  222 #.. ### .## ...
+  """
+
 pub fn sketched(drawing: Str) -> Sketch { sketch.read(drawing) else panic("a bad drawing") }
 
 pub fn game_of(drawing: Str) -> Game { Game(Room.check(sketched(drawing))) }

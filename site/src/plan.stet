@@ -10,6 +10,8 @@ pub data Plan { squares: List<Square>, carpets: List<Carpet> }
 // A layout is a `[Pose?]` with an entry for each carpet, which is none while it's in stock.
 pub fn Plan.empty_layout(self) -> List<Pose?> { List.filled(@carpets.size, none) }
 
+pub fn Plan.cells(self) -> List<Cell> { @squares.map(square => square.cell) }
+
 pub fn Plan.is_floor(self, cell: Cell) -> Bool { @squares.any(square => square.cell == cell) }
 
 // Whether a carpet in this pose would lie wholly on the floor, and climb no wall.

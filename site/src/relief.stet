@@ -1,0 +1,34 @@
+// Works out how high everything in a room lies, for drawing it from above and a little in front.
+import ./carpet { Cell }
+import ./game { Game }
+import ./plan { Square }
+import ./room { Room }
+
+// The part of a carpet, or of the bare floor, that lies at one height. Heights are in layers above
+// the ordinary floor. `whole` is all of the carpet.
+pub data Patch { carpet: Int?, height: Int, cells: List<Cell>, whole: List<Cell> }
+
+pub fn floor_height(room: Room, square: Square) -> Int { room.depth() - square.depth }
+
+pub fn top_height(game: Game, square: Square) -> Int { game.room.depth() + game.excess(square) }
+
+// Lowest first, which is the order to paint them in.
+pub fn patches(game: Game) -> List<Patch> {
+  var found = Map<(Int, Int?), List<Cell>>()
+  for square in game.room.plan.squares {
+    ground = floor_height(game.room, square)
+    found.get_or_insert((ground, none), []).push(square.cell)
+    for below, carpet in game.pile(square.cell) {
+      found.get_or_insert((ground + below + 1, carpet), []).push(square.cell)
+    }
+  }
+
+  all = found.map((place, cells) => Patch {
+    carpet: place.1,
+    height: place.0,
+    cells,
+    whole: if place.1 is some(carpet) { game.cells_of(carpet) } else { cells },
+  })
+
+  all.sorted_by(patch => (patch.height, patch.carpet else -1))
+}
