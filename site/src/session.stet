@@ -1,0 +1,140 @@
+// A game in progress, with what's in the player's hand and what can be undone.
+import extra/undo
+import ./aim { Aim, Point, grip_at, landing, middle }
+import ./carpet { Carpet, Cell, Offset, Pose, Turn, bounds }
+import ./game { Game }
+
+// A held carpet stays in the game until it's put down, so a move that's given up changes nothing.
+pub data Held { carpet: Int, grip: Offset, aim: Aim }
+
+pub type Session {
+  pub readonly game: Game,
+  pub readonly held: Held? = none,
+  // How many quarter turns each carpet has had. It only goes up, so a drawing never spins back.
+  pub readonly quarters: List<Int>,
+  pub readonly history: undo.History<Game> = undo.History<Game>.new(),
+  // Whether the latest try at laying a carpet ran into a wall.
+  pub readonly was_refused: Bool = false,
+}
+
+// The stock starts out turned every which way, so that it gives nothing away.
+pub fn Session.new(game: Game) -> Session {
+  quarters = List.filled_by(game.layout.size, it => (3 * it + game.room.plan.squares.size) % 4)
+  var session = Session { game, quarters }
+  session.settle()
+  session
+}
+
+pub fn Session.carpet(self, index: Int) -> read Carpet { @game.room.plan.carpets[index] }
+
+pub fn Session.turn_of(self, carpet: Int) -> Turn { Turn.all[@quarters[carpet] % 4] }
+
+pub fn Session.is_holding(self, carpet: Int) -> Bool { @held?.carpet == carpet }
+
+// The floor as it looks, which is without the carpet that has been picked up.
+pub fn Session.shown(self) -> Game {
+  if @held is some(held) { @game.without(held.carpet) } else { @game }
+}
+
+// Where the held carpet would lie if it were let go now. That may be partly on a wall.
+pub fn Session.landing(self) -> Pose? {
+  held = try @held
+  landing(@game.room.plan, @carpet(held.carpet), held.grip, @turn_of(held.carpet), held.aim)
+}
+
+// Picks a carpet up by its square that's nearest to `spot`, which is measured from its middle.
+pub fn Session.pick_up(edit self, carpet: Int, spot: Point = Point { x: 0.0, y: 0.0 }) {
+  @settle()
+  pose = @game.layout[carpet] else Pose { turn: @turn_of(carpet), x: 0, y: 0 }
+  center = middle(@carpet(carpet).cells(pose))
+  grip = grip_at(@carpet(carpet), pose, Point { x: center.x + spot.x, y: center.y + spot.y })
+  aim: Aim = if @game.layout[carpet] is none { :away } else { :on(pose.place(grip)) }
+  @held = Held { carpet, grip, aim }
+}
+
+// Picks up the top carpet on a cell, if there is one.
+pub fn Session.pick_up_from(edit self, cell: Cell) {
+  carpet = @game.pile(cell).last() else return
+  center = middle(@game.cells_of(carpet))
+  @pick_up(carpet, spot: Point { x: F64(cell.x) - center.x, y: F64(cell.y) - center.y })
+}
+
+pub fn Session.point(edit self, aim: Aim) {
+  if edit @held is some(held) { held.aim = aim }
+}
+
+// If the held carpet hovers over this place, it's now held by that square, and so doesn't jump.
+pub fn Session.regrip(edit self, point: Point) {
+  held = @held else return
+  pose = @landing() else return
+  carpet = @carpet(held.carpet)
+  if carpet.covers(pose, point.cell()) {
+    @held = Held { ..held, grip: grip_at(carpet, pose, point) }
+  }
+}
+
+// Moves the held carpet by whole squares. One that isn't over the floor yet comes to its middle.
+pub fn Session.nudge(edit self, x: Int, y: Int) {
+  grip = @held?.grip else return
+  floor = @game.room.plan.cells()
+  pose = @landing() else {
+    @point(:near(middle(floor)))
+    return
+  }
+
+  to = pose.place(grip).plus(x, y)
+  box = bounds(floor)
+  column = to.x.clamp(box.left, box.left + box.width - 1)
+  row = to.y.clamp(box.top, box.top + box.height - 1)
+  @point(:on(Cell { x: column, y: row }))
+}
+
+pub fn Session.turn(edit self) {
+  held = @held else return
+  @quarters[held.carpet] += 1
+  @was_refused = false
+}
+
+// Lays the held carpet. If it would climb a wall, it stays in the hand and this returns false.
+pub fn Session.put_down(edit self) -> Bool {
+  carpet = @held?.carpet else return false
+  pose = @landing() else return false
+  var next = @game
+  @was_refused = not next.lay(carpet, pose)
+  if @was_refused { return false }
+  @move_on(next)
+  true
+}
+
+pub fn Session.return_to_stock(edit self) {
+  held = @held else return
+  @move_on(@game.without(held.carpet))
+}
+
+pub fn Session.clear(edit self) { @move_on(Game(@game.room)) }
+
+pub fn Session.undo(edit self) {
+  @history.undo(edit @game)
+  @settle()
+}
+
+pub fn Session.redo(edit self) {
+  @history.redo(edit @game)
+  @settle()
+}
+
+fn Session.move_on(edit self, take next: Game) {
+  if next.laid() != @game.laid() { @history.record(replace(edit @game, next)) }
+  @settle()
+}
+
+// Empties the hand, and turns each carpet that's on the floor to match how it lies.
+pub fn Session.settle(edit self) {
+  @held = none
+  @was_refused = false
+  for laid in @game.laid() { @face(laid.carpet, laid.pose.turn) }
+}
+
+fn Session.face(edit self, carpet: Int, turn: Turn) {
+  @quarters[carpet] += (Int(turn) - @quarters[carpet]).floor_mod(4)
+}
