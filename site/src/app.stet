@@ -1,6 +1,5 @@
-import ./floor { Floor, frame }
-import ./game { Game }
 import ./house
+import ./play { Play }
 import ./room { Room }
 import ./rug { Textures }
 import ./sketch
@@ -10,12 +9,8 @@ fn first_room() -> Room? {
 }
 
 view Page() {
-  <main class="dark flow">
+  <div class="dark">
     <Textures/>
-    if first_room() is some(first) {
-      <svg viewBox={frame(first).view_box()} role="img" aria-label="The floor">
-        <Floor game={Game(first)}/>
-      </svg>
-    }
-  </main>
+    if first_room() is some(first) { <Play room={first} name={house.entries[0].name}/> }
+  </div>
 }

@@ -29,7 +29,8 @@ pub fn frame(room: Room) -> Frame {
 
 pub fn Frame.view_box(self) -> Text { "{@x} {@y} {@width} {@height}" }
 
-pub view Floor(game: Game) {
+// `children` are drawn above the carpets, and below the gauges.
+pub view Floor(game: Game, children: view()) {
   <Walls room={game.room}/>
 
   all = patches(game)
@@ -42,9 +43,10 @@ pub view Floor(game: Game) {
     />
   }
 
-  for index, square in game.room.plan.squares key index {
-    <Top game={game} square={square}/>
-  }
+  children()
+  <g>
+    for index, square in game.room.plan.squares key index { <Top game={game} square={square}/> }
+  </g>
 }
 
 view Walls(room: Room) {

@@ -51,6 +51,10 @@ pub view Textures() {
         <path d="M0 0h20v20h-20z" fill="#40605c"/>
         <path d="M6 0h8v20h-8z" fill="#4b6e69"/>
       </pattern>
+      <pattern id="hatch" width="20" height="20" patternUnits="userSpaceOnUse">
+        <path d="M0 0h20v20h-20z" fill="#1a0508" opacity="0.45"/>
+        <path d="M-5 5l10-10M0 20l20-20M15 25l10-10" stroke="#ff5a4a" stroke-width="4"/>
+      </pattern>
       <radialGradient id="swell" cx="0.42" cy="0.32" r="0.78">
         <stop offset="0" stop-color="#fff" stop-opacity="0.7"/>
         <stop offset="0.5" stop-color="#fff" stop-opacity="0.1"/>

@@ -1,0 +1,95 @@
+// Turns the presses of a mouse or a finger into moves. A carpet can be dragged, or it can be picked
+// up by one tap and put down by another.
+import ./aim { Point }
+import ./session { Session }
+
+// `x` and `y` are in pixels. `over` is the place in the room that's under the pointer, if any is.
+pub data Pointer { id: Int, x: F64, y: F64, over: Point?, is_touch: Bool }
+
+// What a press will do if it ends without having moved.
+type Tap = keep | turn | put_down
+
+type Press { start: Pointer, latest: Pointer, tap: Tap, is_drag: Bool = false }
+
+// A finger wobbles by a few pixels even when it means to tap.
+const wobble = 7.0
+
+pub type Gesture { press: Press? = none }
+
+pub fn Gesture.new() -> Gesture { Gesture {} }
+
+pub fn Gesture.is_touching(self) -> Bool { @press is some(press) and press.start.is_touch }
+
+// The pointer, while it's dragging something that isn't over the room.
+pub fn Gesture.carrying(self) -> Pointer? {
+  press = try @press
+  if press.is_drag and press.latest.over is none { press.latest } else { none }
+}
+
+pub fn Gesture.press_stock(
+  edit self,
+  edit session: Session,
+  pointer: Pointer,
+  carpet: Int,
+  spot: Point,
+) {
+  if @is_second_finger(pointer) { return session.turn() }
+  was_held = session.is_holding(carpet)
+  if not was_held or session.landing() is none { session.pick_up(carpet, spot: spot) }
+  @press = Press { start: pointer, latest: pointer, tap: if was_held { :turn } else { :keep } }
+}
+
+pub fn Gesture.press_floor(edit self, edit session: Session, pointer: Pointer) {
+  if @is_second_finger(pointer) { return session.turn() }
+  point = pointer.over else return
+  was_holding = session.held is not none
+  if was_holding {
+    session.regrip(point)
+    session.point(:near(point))
+  } else {
+    session.pick_up_from(point.cell())
+  }
+
+  @press = Press {
+    start: pointer,
+    latest: pointer,
+    tap: if was_holding { :put_down } else { :keep },
+  }
+}
+
+fn Gesture.is_second_finger(self, pointer: Pointer) -> Bool {
+  @press is some(press) and press.start.id != pointer.id
+}
+
+pub fn Gesture.move(edit self, edit session: Session, pointer: Pointer) {
+  if @is_second_finger(pointer) { return }
+  if edit @press is some(press) {
+    press.latest = pointer
+    if (pointer.x - press.start.x).hypot(pointer.y - press.start.y) > wobble {
+      press.is_drag = true
+    }
+
+    if not press.is_drag { return }
+    if pointer.over is none { session.point(:away) }
+  }
+
+  if pointer.over is some(point) { session.point(:near(point)) }
+}
+
+pub fn Gesture.release(edit self, edit session: Session, pointer: Pointer) {
+  if @is_second_finger(pointer) { return }
+  press = @press.take() else return
+  if press.is_drag and press.latest.over is none {
+    session.return_to_stock()
+  } else if press.is_drag or press.tap == :put_down {
+    _ = session.put_down()
+  } else if press.tap == :turn {
+    session.turn()
+  }
+}
+
+// The browser has taken the pointer away, or the player has given up.
+pub fn Gesture.cancel(edit self, edit session: Session) {
+  @press = none
+  session.settle()
+}

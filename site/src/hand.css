@@ -1,0 +1,15 @@
+.hovering { pointer-events: none }
+.slide { opacity: 0.8; filter: drop-shadow(0 10px 9px rgb(0 0 0 / 0.7)); transition: translate 90ms ease-out }
+.spin { transition: rotate 140ms ease-out }
+
+.carried {
+  position: fixed;
+  inset: 0 auto auto 0;
+  z-index: 5;
+  width: 1px;
+  height: 1px;
+  overflow: visible;
+  pointer-events: none;
+  opacity: 0.9;
+  filter: drop-shadow(0 12px 12px rgb(0 0 0 / 0.6));
+}

@@ -1,0 +1,85 @@
+import test_tabs { css, open_tab }
+import ./player { click_floor, drag_in, floor, gauges, is_held, point }
+
+with test_tabs
+
+const bare = "0/2 0/2 0/2 0/2 0/2 0/2"
+const square_on_right = "0/2 1/2 1/2 0/2 1/2 1/2"
+const square_on_left = "1/2 1/2 0/2 1/2 1/2 0/2"
+
+test "a carpet is dragged in, across and out again" {
+  tab = open_tab("/")
+  expect gauges(tab) == bare
+  drag_in(tab, "Crimson carpet", 2.0, 0.5)
+  expect gauges(tab) == square_on_right and not is_held(tab, "Crimson carpet")
+
+  point(tab, 2.0, 0.0)
+  tab.pointer_down()
+  point(tab, 1.0, 0.0)
+  tab.pointer_up()
+  expect gauges(tab) == square_on_left
+
+  tab.pointer_down()
+  tab.hover("Saffron carpet")
+  expect tab.count(css(".carried")) == 1
+  tab.pointer_up()
+  expect gauges(tab) == bare and tab.count(css(".carried")) == 0
+}
+
+test "a carpet is picked up by one click, turned by the next, and laid by a third" {
+  tab = open_tab("/")
+  tab.click("Indigo carpet")
+  expect is_held(tab, "Indigo carpet")
+
+  // It starts out upright, and so is too long for the room.
+  click_floor(tab, 1.0, 0.5)
+  expect gauges(tab) == bare and is_held(tab, "Indigo carpet")
+  tab.click("Indigo carpet")
+  click_floor(tab, 1.0, 0.5)
+  expect gauges(tab) == "1/2 1/2 1/2 0/2 0/2 1/2"
+}
+
+test "a right click turns the carpet in the hand" {
+  tab = open_tab("/")
+  tab.click("Indigo carpet")
+  tab.right_click(floor())
+  expect gauges(tab) == bare
+  click_floor(tab, 1.0, 0.5)
+  expect gauges(tab) == "1/2 1/2 1/2 0/2 0/2 1/2"
+}
+
+test "a click takes the top carpet, and the stock reaches one that's buried" {
+  tab = open_tab("/")
+  drag_in(tab, "Crimson carpet", 2.0, 0.5)
+  drag_in(tab, "Saffron carpet", 1.0, 0.5)
+  expect gauges(tab) == "1/2 2/2 2/2 1/2 1/2 1/2"
+  click_floor(tab, 2.0, 0.0)
+  expect is_held(tab, "Saffron carpet") and gauges(tab) == square_on_right
+  tab.click("Crimson carpet")
+  expect is_held(tab, "Crimson carpet") and gauges(tab) == "1/2 1/2 1/2 1/2 0/2 0/2"
+}
+
+test "a drag that's interrupted leaves the carpet where it lay" {
+  tab = open_tab("/")
+  drag_in(tab, "Crimson carpet", 2.0, 0.5)
+  tab.finger_down(floor(), 250.0, 30.0)
+  tab.finger_move(floor(), 150.0, 30.0)
+  expect gauges(tab) == bare
+  tab.cancel_touch()
+  expect gauges(tab) == square_on_right and not is_held(tab, "Crimson carpet")
+}
+
+test "a second finger turns the carpet that the first is dragging" {
+  tab = open_tab("/")
+  drag_in(tab, "Saffron carpet", 1.0, 0.5)
+  tab.finger_down(floor(), 150.0, 30.0)
+  tab.finger_move(floor(), 150.0, 130.0)
+  for _ in 0..2 {
+    tab.finger_down(floor(), 250.0, 130.0, finger: 2)
+    tab.finger_up(finger: 2)
+  }
+
+  expect is_held(tab, "Saffron carpet")
+  tab.finger_up()
+  expect gauges(tab) == "0/2 0/2 1/2 1/2 1/2 1/2"
+}

@@ -1,0 +1,44 @@
+// What the page tests use to play, and to read the floor back.
+import test_tabs { BrowserTab, css }
+
+pub fn floor() -> Text { css("#floor") }
+
+// Each square's gauge in reading order, such as "1/2" for one layer of two, or "+1" for a bump.
+pub fn gauges(tab: BrowserTab) -> Text {
+  var readings = List<Text>()
+  for number in 1..=tab.count(css("#floor .square")) {
+    square = "#floor .square:nth-child({number})"
+    dots = tab.count(css("{square} circle"))
+    readings.push(
+      if dots == 0 {
+        tab.texts(css("{square} text")).join("")
+      } else {
+        "{dots - tab.count(css("{square} .missing"))}/{dots}"
+      }
+    )
+  }
+
+  readings.join(" ")
+}
+
+// Moves the mouse to a place in the room, where whole numbers are the middles of squares.
+pub fn point(tab: BrowserTab, x: F64, y: F64) {
+  tab.point_at(floor(), x * 100.0 + 50.0, y * 100.0 + 32.0)
+}
+
+pub fn click_floor(tab: BrowserTab, x: F64, y: F64) {
+  point(tab, x, y)
+  tab.pointer_down()
+  tab.pointer_up()
+}
+
+pub fn drag_in(tab: BrowserTab, carpet: Str, x: F64, y: F64) {
+  tab.hover(carpet)
+  tab.pointer_down()
+  point(tab, x, y)
+  tab.pointer_up()
+}
+
+pub fn is_held(tab: BrowserTab, carpet: Str) -> Bool {
+  tab.attribute(carpet, "aria-pressed") == "true"
+}

@@ -1,0 +1,35 @@
+.stock {
+  display: grid;
+  grid-template-columns: repeat(var(--columns, 3), minmax(0, var(--place, 1fr)));
+  justify-content: center;
+  gap: 8px;
+}
+
+.place {
+  position: relative;
+  display: block;
+  aspect-ratio: 1;
+  height: auto;
+  min-height: 0;
+  padding: 9%;
+  border-radius: 12px;
+  background: rgb(255 240 220 / 0.055);
+  cursor: grab;
+  touch-action: none;
+  transition: background 120ms, box-shadow 120ms;
+}
+
+.place:hover { background: rgb(255 240 220 / 0.11) }
+.place[aria-pressed="true"] { background: rgb(255 240 220 / 0.14); box-shadow: inset 0 0 0 2px var(--light) }
+.place svg { display: block; width: 100%; height: 100%; overflow: visible; pointer-events: none }
+.spin { transition: rotate 140ms ease-out }
+.cloth { transition: opacity 200ms }
+.down:not([aria-pressed="true"]) { background: none; box-shadow: inset 0 0 0 1px rgb(255 240 220 / 0.07) }
+.down:not([aria-pressed="true"]) .cloth { opacity: 0.13 }
+.outline { fill: none; stroke: var(--main); stroke-width: 7; stroke-linecap: round }
+
+@media (width < 820px) {
+  .stock { --columns: 4; --place: 96px; gap: 6px }
+  .count-3, .count-6 { --columns: 3; --place: 84px }
+  .count-5 { --columns: 5 }
+}

@@ -1,0 +1,56 @@
+// The seller's stock, with a place for each carpet. One that's on the floor leaves its outline.
+import ./aim { Point, middle }
+import ./carpet { bounds }
+import ./dye { dye_of }
+import ./rug { Rug }
+import ./session { Session }
+import ./shapes { edges, unit }
+
+// `spot` is where the carpet was pressed, in squares from its middle.
+pub data Grab { carpet: Int, spot: Point, event: PointerEvent }
+
+pub view Stock(session: Session, on.grab: Grab) {
+  carpets = session.game.room.plan.carpets
+  boxes = carpets.map(carpet => bounds(carpet.outline(:north)))
+  span = boxes.map(box => max(box.width, box.height)).max() else 1
+
+  <div class="stock count-{carpets.size}" role="group" aria-label="Stock">
+    for carpet in 0..carpets.size {
+      <Place session={session} carpet={carpet} span={span} on.grab={on.grab(value)}/>
+    }
+  </div>
+}
+
+view Place(session: Session, carpet: Int, span: Int, on.grab: Grab) {
+  fn grab(event: PointerEvent) {
+    x = (event.x / event.width - 0.5) * F64(span)
+    y = (event.y / event.height - 0.5) * F64(span)
+    on.grab(Grab { carpet, spot: Point { x, y }, event })
+  }
+
+  dye = dye_of(carpet)
+  is_down = session.game.layout[carpet] is not none
+  cells = session.carpet(carpet).outline(:north)
+  center = middle(cells)
+  side = span * unit
+
+  <button
+    type="button"
+    class="place plain dye-{dye.name}"
+    class.down={is_down}
+    aria-label="{dye.label} carpet"
+    aria-description="{cells.size} squares, {if is_down { "on the floor" } else { "in stock" }}"
+    aria-pressed={session.is_holding(carpet)}
+    on.pointerdown={grab(event)}
+    on.pointermove={}
+  >
+    <svg viewBox="{-side / 2} {-side / 2} {side} {side}" aria-hidden="true">
+      <g class="spin" style.rotate="{90 * session.quarters[carpet]}deg">
+        <g transform="translate({-(center.x + 0.5) * F64(unit)} {-(center.y + 0.5) * F64(unit)})">
+          <g class="cloth"><Rug carpet={carpet} cells={cells} whole={cells}/></g>
+          if is_down { <path class="outline" d={edges(cells)}/> }
+        </g>
+      </g>
+    </svg>
+  </button>
+}
