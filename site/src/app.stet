@@ -1,7 +1,6 @@
 import ./house
 import ./play { Play }
 import ./room { Room }
-import ./rug { Textures }
 import ./sketch
 
 fn first_room() -> Room? {
@@ -9,8 +8,5 @@ fn first_room() -> Room? {
 }
 
 view Page() {
-  <div class="dark">
-    <Textures/>
-    if first_room() is some(first) { <Play room={first} name={house.entries[0].name}/> }
-  </div>
+  if first_room() is some(first) { <Play room={first} name={house.entries[0].name}/> }
 }

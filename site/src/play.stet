@@ -1,14 +1,18 @@
 // The screen on which a room is played.
 import page
+import widgets/shortcuts
 import ./aim { Point }
+import ./commands { Action }
 import ./floor { Floor, frame, thickness }
 import ./game { Game }
 import ./gesture { Gesture, Pointer }
 import ./hand { Carried, Hovering }
 import ./room { Room }
+import ./rug { Textures }
 import ./session { Session }
 import ./shapes { unit }
 import ./stock { Stock }
+import ./toolbar { Toolbar }
 
 // Where the room's drawing is on the screen. It's centered in its element, as large as will fit.
 data Viewport { left: F64, top: F64, width: F64, height: F64, scale: F64 }
@@ -37,6 +41,7 @@ fn place_under(room: Room, event: PointerEvent) -> Point? {
 pub view Play(room: Room, name: Str) {
   var session = Session(Game(room))
   var gesture = Gesture()
+  var listener = shortcuts.Listener()
   var square_pixels = 0.0
   live shown = @session.shown()
 
@@ -76,14 +81,23 @@ pub view Play(room: Room, name: Str) {
     if not @gesture.is_touching() { @session.turn() }
   }
 
+  fn act(action: Action) {
+    commands.perform(edit @session, action)
+    if @session.held is none { @gesture = Gesture() }
+  }
+
   <main
-    class="play"
+    class="play dark"
     class.holding={@session.held is not none}
+    on.keydown={
+      if @listener.press(event, commands.available(@session)) is some(action) { act(action) }
+    }
     on.pointermove={move(event)}
     on.pointerup={release(event)}
     on.pointercancel={@gesture.cancel(edit @session)}
     on.contextmenu={right_click(event)}
   >
+    <Textures/>
     <h1>{name}</h1>
     <svg
       id="floor"
@@ -95,7 +109,8 @@ pub view Play(room: Room, name: Str) {
     >
       <Floor game={@shown}><Hovering session={@session}/></Floor>
     </svg>
-    <Stock session={@session} on.grab={press_stock(value)}/>
+    <Stock session={@session} on.grab={press_stock(value)} on.choose={act(:pick(value))}/>
+    <Toolbar session={@session} on.act={act(value)}/>
     if @gesture.carrying() is some(at) {
       <Carried session={@session} pointer={at} scale={@square_pixels}/>
     }

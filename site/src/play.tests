@@ -83,3 +83,54 @@ test "a second finger turns the carpet that the first is dragging" {
   tab.finger_up()
   expect gauges(tab) == "0/2 0/2 1/2 1/2 1/2 1/2"
 }
+
+test "a room can be played by the keyboard alone" {
+  tab = open_tab("/")
+  tab.press("1")
+  tab.press("right")
+  tab.press("enter")
+  expect gauges(tab) == square_on_right
+  tab.press_in("Indigo carpet", "enter")
+  tab.press("enter")
+  expect gauges(tab) == square_on_right and is_held(tab, "Indigo carpet")
+  for key in ["r", "r", "r", "enter"] { tab.press(key) }
+  expect gauges(tab) == "1/2 1/2 1/2 1/2 2/2 2/2"
+
+  for key in ["1", "left", "escape"] { tab.press(key) }
+  expect gauges(tab) == "1/2 1/2 1/2 1/2 2/2 2/2"
+  for key in ["2", "backspace"] { tab.press(key) }
+  expect gauges(tab) == square_on_right
+  tab.press("ctrl+z")
+  expect gauges(tab) == "1/2 1/2 1/2 1/2 2/2 2/2"
+}
+
+test "the tools do what they say, and only when they can" {
+  tab = open_tab("/")
+  expect ["Turn", "Put back", "Undo", "Redo", "Clear"].all(tool => tab.is_disabled(tool))
+  drag_in(tab, "Crimson carpet", 2.0, 0.5)
+  tab.click("Indigo carpet")
+  tab.click("Turn")
+  click_floor(tab, 1.0, 0.5)
+  both = "1/2 2/2 2/2 0/2 1/2 2/2"
+  expect gauges(tab) == both
+  tab.click("Clear")
+  expect gauges(tab) == bare
+  tab.click("Undo")
+  expect gauges(tab) == both
+  tab.click("Undo")
+  expect gauges(tab) == square_on_right
+  tab.click("Redo")
+  tab.click("Indigo carpet")
+  tab.click("Put back")
+  expect gauges(tab) == square_on_right and tab.is_disabled("Redo")
+}
+
+test "Escape gives up a drag, and letting go then lays nothing" {
+  tab = open_tab("/")
+  tab.hover("Crimson carpet")
+  tab.pointer_down()
+  point(tab, 2.0, 0.5)
+  tab.press("escape")
+  tab.pointer_up()
+  expect gauges(tab) == bare and not is_held(tab, "Crimson carpet")
+}

@@ -27,6 +27,11 @@
 .down:not([aria-pressed="true"]) { background: none; box-shadow: inset 0 0 0 1px rgb(255 240 220 / 0.07) }
 .down:not([aria-pressed="true"]) .cloth { opacity: 0.13 }
 .outline { fill: none; stroke: var(--main); stroke-width: 7; stroke-linecap: round }
+.digit { position: absolute; top: 3px; left: 7px; font-size: 0.7rem; opacity: 0.55 }
+
+@media (hover: none) {
+  .digit { display: none }
+}
 
 @media (width < 820px) {
   .stock { --columns: 4; --place: 96px; gap: 6px }

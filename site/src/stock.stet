@@ -9,19 +9,26 @@ import ./shapes { edges, unit }
 // `spot` is where the carpet was pressed, in squares from its middle.
 pub data Grab { carpet: Int, spot: Point, event: PointerEvent }
 
-pub view Stock(session: Session, on.grab: Grab) {
+// `on.choose` is for a carpet that was picked by the keyboard or a screen reader.
+pub view Stock(session: Session, on.grab: Grab, on.choose: Int) {
   carpets = session.game.room.plan.carpets
   boxes = carpets.map(carpet => bounds(carpet.outline(:north)))
   span = boxes.map(box => max(box.width, box.height)).max() else 1
 
   <div class="stock count-{carpets.size}" role="group" aria-label="Stock">
     for carpet in 0..carpets.size {
-      <Place session={session} carpet={carpet} span={span} on.grab={on.grab(value)}/>
+      <Place
+        session={session}
+        carpet={carpet}
+        span={span}
+        on.grab={on.grab(value)}
+        on.choose={on.choose(carpet)}
+      />
     }
   </div>
 }
 
-view Place(session: Session, carpet: Int, span: Int, on.grab: Grab) {
+view Place(session: Session, carpet: Int, span: Int, on.grab: Grab, on.choose) {
   fn grab(event: PointerEvent) {
     x = (event.x / event.width - 0.5) * F64(span)
     y = (event.y / event.height - 0.5) * F64(span)
@@ -43,6 +50,7 @@ view Place(session: Session, carpet: Int, span: Int, on.grab: Grab) {
     aria-pressed={session.is_holding(carpet)}
     on.pointerdown={grab(event)}
     on.pointermove={}
+    on.click={if event.click_count == 0 { on.choose() }}
   >
     <svg viewBox="{-side / 2} {-side / 2} {side} {side}" aria-hidden="true">
       <g class="spin" style.rotate="{90 * session.quarters[carpet]}deg">
@@ -52,5 +60,6 @@ view Place(session: Session, carpet: Int, span: Int, on.grab: Grab) {
         </g>
       </g>
     </svg>
+    <span class="digit" aria-hidden="true">"{carpet + 1}"</span>
   </button>
 }

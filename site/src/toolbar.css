@@ -1,0 +1,18 @@
+.toolbar { display: grid; grid-auto-flow: column; grid-auto-columns: 1fr; gap: 4px }
+
+button {
+  flex-direction: column;
+  gap: 3px;
+  height: auto;
+  min-width: 0;
+  padding: 8px 0 6px;
+  border: none;
+  background: rgb(255 240 220 / 0.08);
+  box-shadow: none;
+  font-size: 0.78rem;
+  white-space: nowrap;
+  touch-action: manipulation;
+}
+
+button:hover:enabled { background: rgb(255 240 220 / 0.16) }
+button:disabled { opacity: 0.38 }

@@ -1,0 +1,25 @@
+import icons { Icon }
+import ./commands { Action }
+import ./session { Session }
+
+pub view Toolbar(session: Session, on.act: Action) {
+  is_empty_handed = session.held is none
+
+  <div class="toolbar" role="group" aria-label="Tools">
+    <button disabled={is_empty_handed} on.click={on.act(:turn)}>
+      <Icon name={icons.rotate_cw}/>"Turn"
+    </button>
+    <button disabled={is_empty_handed} on.click={on.act(:put_back)}>
+      <Icon name={icons.archive_restore}/>"Put back"
+    </button>
+    <button disabled={not session.history.can_undo()} on.click={on.act(:undo)}>
+      <Icon name={icons.undo_2}/>"Undo"
+    </button>
+    <button disabled={not session.history.can_redo()} on.click={on.act(:redo)}>
+      <Icon name={icons.redo_2}/>"Redo"
+    </button>
+    <button disabled={session.game.laid().is_empty()} on.click={on.act(:clear)}>
+      <Icon name={icons.brush_cleaning}/>"Clear"
+    </button>
+  </div>
+}
