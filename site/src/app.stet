@@ -8,5 +8,10 @@ fn first_room() -> Room? {
 }
 
 view Page() {
-  if first_room() is some(first) { <Play room={first} name={house.entries[0].name}/> }
+  entry = house.entries[0]
+  label = play.Label { name: entry.name, place: "Room 1", remark: entry.remark }
+
+  if first_room() is some(first) {
+    <Play room={first} label={label}>"Exactly Two Carpets Deep"</Play>
+  }
 }

@@ -1,5 +1,6 @@
 .hovering { pointer-events: none }
-.slide { opacity: 0.8; filter: drop-shadow(0 10px 9px rgb(0 0 0 / 0.7)); transition: translate 90ms ease-out }
+.slide { opacity: 0.74; filter: drop-shadow(0 10px 9px rgb(0 0 0 / 0.7)); transition: translate 90ms ease-out }
+.rim { fill: none; stroke: #fff; stroke-width: 4; stroke-linecap: round }
 .spin { transition: rotate 140ms ease-out }
 
 .carried {

@@ -4,7 +4,7 @@ import ./floor { thickness }
 import ./gesture { Pointer }
 import ./rug { Rug }
 import ./session { Held, Session }
-import ./shapes { filled, unit }
+import ./shapes { edges, filled, unit }
 
 // The carpet, with the middle of the square that it's held by at the origin.
 view Gripped(session: Session, held: Held) {
@@ -14,6 +14,7 @@ view Gripped(session: Session, held: Held) {
   <g class="spin" style.rotate="{90 * session.quarters[held.carpet]}deg">
     <g transform="translate({-unit / 2} {-unit / 2})">
       <Rug carpet={held.carpet} cells={cells} whole={cells}/>
+      <path class="rim" d={edges(cells)}/>
     </g>
   </g>
 }

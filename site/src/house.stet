@@ -17,7 +17,7 @@ const first_rooms: List<Entry> = [
   Entry {
     id: "cupboard",
     name: "The Broom Cupboard",
-    remark: "Three carpets, six squares, and I want every square exactly two carpets deep.",
+    remark: "Three carpets, six squares. Drag them in until every square is exactly two carpets deep.",
     drawing: """
       222  .##  #..  ###
       222  .##  ###  #..

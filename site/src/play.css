@@ -1,3 +1,67 @@
-.play { display: grid; grid-template-columns: 1fr 380px; gap: 16px; user-select: none }
-h1 { grid-column: 1 / -1 }
-#floor { width: 100%; height: 80vh; overflow: visible; touch-action: none }
+.play {
+  display: grid;
+  grid-template:
+    "bar bar" auto
+    "floor ." minmax(0, 1fr)
+    "floor heading" auto
+    "floor seller" auto
+    "floor stock" auto
+    "floor tools" auto
+    "floor ." minmax(0, 1fr)
+    "tally ." auto
+    / minmax(0, 1fr) clamp(320px, 31vw, 420px);
+  gap: 12px 40px;
+  max-width: 1280px;
+  min-height: 100dvh;
+  margin: 0 auto;
+  padding: 14px 28px;
+  background: none;
+  user-select: none;
+  -webkit-user-select: none;
+  -webkit-tap-highlight-color: transparent;
+}
+
+.bar { grid-area: bar }
+hgroup { grid-area: heading; display: grid; gap: 0 }
+hgroup p { margin: 0; color: #e3b766; font-size: 0.78rem; letter-spacing: 0.08em; text-transform: uppercase }
+h1 { margin: 0; font: 600 2rem / 1.2 var(--font-heading) }
+.speaker { grid-area: seller }
+.shelf { grid-area: stock }
+.tools { grid-area: tools }
+.count { grid-area: tally }
+
+/* The drawing takes whatever room is left, and never asks for more. */
+.stage { grid-area: floor; position: relative; min-height: 220px }
+
+#floor {
+  position: absolute;
+  inset: 0;
+  width: 100%;
+  height: 100%;
+  max-height: 720px;
+  margin: auto;
+  overflow: visible;
+  touch-action: none;
+}
+
+.holding #floor { cursor: grabbing }
+
+@media (width < 820px) {
+  .play {
+    grid-template:
+      "bar" auto
+      "heading" auto
+      "seller" auto
+      "floor" minmax(220px, 1fr)
+      "tally" auto
+      "stock" auto
+      "tools" auto
+      / minmax(0, 1fr);
+    gap: 8px;
+    padding: 8px 12px 12px;
+    overflow: clip;
+  }
+
+  hgroup p { font-size: 0.68rem }
+  h1 { font-size: 1.3rem }
+}

@@ -1,52 +1,35 @@
 // The screen on which a room is played.
-import page
 import widgets/shortcuts
-import ./aim { Point }
+import ./cat { Cat }
 import ./commands { Action }
-import ./floor { Floor, frame, thickness }
+import ./floor { Floor, frame }
 import ./game { Game }
 import ./gesture { Gesture, Pointer }
 import ./hand { Carried, Hovering }
 import ./room { Room }
 import ./rug { Textures }
+import ./seller { Seller }
 import ./session { Session }
-import ./shapes { unit }
+import ./speech { describe, describe_landing, goal, speech }
 import ./stock { Stock }
+import ./tally { Tally }
 import ./toolbar { Toolbar }
+import ./viewport { place_under, square_pixels }
 
-// Where the room's drawing is on the screen. It's centered in its element, as large as will fit.
-data Viewport { left: F64, top: F64, width: F64, height: F64, scale: F64 }
+// `place` says where the room comes in the game, and `remark` is what the seller says about it.
+pub data Label { name: Text, place: Text, remark: Text }
 
-fn viewport(room: Room) -> Viewport? {
-  rect = try page.rect("#floor")
-  outer = frame(room)
-  scale = min(rect.width / F64(outer.width), rect.height / F64(outer.height))
-  (width, height) = (F64(outer.width) * scale, F64(outer.height) * scale)
-  left = rect.x + (rect.width - width) / 2.0
-  Viewport { left, top: rect.y + (rect.height - height) / 2.0, width, height, scale }
-}
-
-// The place in the room that's under a pointer, taken at the height of the finished top.
-fn place_under(room: Room, event: PointerEvent) -> Point? {
-  port = try viewport(room)
-  (x, y) = (event.client_x - port.left, event.client_y - port.top)
-  if not (0.0 <= x < port.width and 0.0 <= y < port.height) { return none }
-  outer = frame(room)
-  Point {
-    x: (x / port.scale + F64(outer.x)) / F64(unit) - 0.5,
-    y: (y / port.scale + F64(outer.y + room.depth() * thickness)) / F64(unit) - 0.5,
-  }
-}
-
-pub view Play(room: Room, name: Str) {
+// `children` make the bar along the top.
+pub view Play(room: Room, label: Label, children: view()) {
   var session = Session(Game(room))
   var gesture = Gesture()
   var listener = shortcuts.Listener()
-  var square_pixels = 0.0
+  var scale = 0.0
   live shown = @session.shown()
+  live is_won = @shown.is_won()
 
   fn pointer(event: PointerEvent) -> Pointer {
-    @square_pixels = (viewport(room)?.scale else 1.0) * F64(unit)
+    @scale = square_pixels(room)
     over = place_under(room, event)
     Pointer { id: event.id, x: event.client_x, y: event.client_y, over, is_touch: event.touch }
   }
@@ -98,21 +81,32 @@ pub view Play(room: Room, name: Str) {
     on.contextmenu={right_click(event)}
   >
     <Textures/>
-    <h1>{name}</h1>
-    <svg
-      id="floor"
-      viewBox={frame(room).view_box()}
-      role="img"
-      aria-label="The floor"
-      on.pointerdown={press_floor(event)}
-      on.pointermove={}
-    >
-      <Floor game={@shown}><Hovering session={@session}/></Floor>
-    </svg>
-    <Stock session={@session} on.grab={press_stock(value)} on.choose={act(:pick(value))}/>
-    <Toolbar session={@session} on.act={act(value)}/>
+    <div class="bar">children()</div>
+    <hgroup><p>"{label.place} · {goal(room)}"</p><h1>{label.name}</h1></hgroup>
+    <div class="speaker"><Seller speech={speech(@session, label.remark)}></Seller></div>
+    <div class="stage">
+      <svg
+        id="floor"
+        class.won={@is_won}
+        viewBox={frame(room).view_box()}
+        style.max-width="{frame(room).width * 8 / 5}px"
+        role="img"
+        aria-label={describe(@shown)}
+        on.pointerdown={press_floor(event)}
+        on.pointermove={}
+      >
+        <Floor game={@shown}><Hovering session={@session}/></Floor>
+        if @is_won { <Cat room={room}/> }
+      </svg>
+      <p class="sr-only" aria-live="polite">{describe_landing(@session)}</p>
+    </div>
+    <div class="count"><Tally game={@shown}/></div>
+    <div class="shelf">
+      <Stock session={@session} on.grab={press_stock(value)} on.choose={act(:pick(value))}/>
+    </div>
+    <div class="tools"><Toolbar session={@session} on.act={act(value)}/></div>
     if @gesture.carrying() is some(at) {
-      <Carried session={@session} pointer={at} scale={@square_pixels}/>
+      <Carried session={@session} pointer={at} scale={@scale}/>
     }
   </main>
 }

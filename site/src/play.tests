@@ -1,5 +1,7 @@
 import test_tabs { css, open_tab }
-import ./player { click_floor, drag_in, floor, gauges, is_held, point }
+import ./player {
+  click_floor, cupboard_keys, drag_in, floor, gauges, is_held, point, press_all, said, tally,
+}
 
 with test_tabs
 
@@ -93,12 +95,12 @@ test "a room can be played by the keyboard alone" {
   tab.press_in("Indigo carpet", "enter")
   tab.press("enter")
   expect gauges(tab) == square_on_right and is_held(tab, "Indigo carpet")
-  for key in ["r", "r", "r", "enter"] { tab.press(key) }
+  press_all(tab, "r r r enter")
   expect gauges(tab) == "1/2 1/2 1/2 1/2 2/2 2/2"
 
-  for key in ["1", "left", "escape"] { tab.press(key) }
+  press_all(tab, "1 left escape")
   expect gauges(tab) == "1/2 1/2 1/2 1/2 2/2 2/2"
-  for key in ["2", "backspace"] { tab.press(key) }
+  press_all(tab, "2 backspace")
   expect gauges(tab) == square_on_right
   tab.press("ctrl+z")
   expect gauges(tab) == "1/2 1/2 1/2 1/2 2/2 2/2"
@@ -133,4 +135,48 @@ test "Escape gives up a drag, and letting go then lays nothing" {
   tab.press("escape")
   tab.pointer_up()
   expect gauges(tab) == bare and not is_held(tab, "Crimson carpet")
+}
+
+test "the tally, the shading and the seller all report a bump" {
+  tab = open_tab("/")
+  expect tally(tab) == ["0 of 6 squares level", "0 of 3 carpets down", "0 bumps"]
+  press_all(tab, "1 enter 2 r r r enter")
+  expect tally(tab) == ["3 of 6 squares level", "2 of 3 carpets down", "0 bumps"]
+  press_all(tab, "3")
+  expect tab.attribute(css(".trouble"), "d") == "M0 0h100v100h-100zM0 100h100v100h-100z"
+  press_all(tab, "enter")
+  expect gauges(tab) == "+1 2/2 1/2 +1 2/2 1/2"
+  expect tally(tab) == ["2 of 6 squares level", "3 of 3 carpets down", "2 bumps"]
+  expect said(tab) == "2 bumps to trip over! Move a carpet off the raised squares."
+  expect tab.count(css(".cat")) == 0
+
+  // Three layers raise a square by 27, and one by 9.
+  expect tab.count(css(".bump [fill='url(#swell)']")) == 2
+  expect tab.attribute(css(".square:nth-child(4)"), "transform") == "translate(0 73)"
+  expect tab.attribute(css(".square:nth-child(3)"), "transform") == "translate(200 -9)"
+}
+
+test "a level floor wins, until a carpet is picked up again" {
+  tab = open_tab("/")
+  press_all(tab, cupboard_keys)
+  expect tally(tab) == ["6 of 6 squares level", "3 of 3 carpets down", "0 bumps"]
+  expect said(tab).starts_with("Perfectly level") and tab.count(css(".cat")) == 1
+  tab.press("2")
+  expect said(tab).starts_with("Three carpets") and tab.count(css(".cat")) == 0
+}
+
+test "the seller explains why a carpet wasn't laid" {
+  tab = open_tab("/")
+  press_all(tab, "2 enter")
+  expect said(tab) == "That would climb the wall. Turn it, or try it somewhere else."
+}
+
+test "a screen reader is told the layers, and where the held carpet is" {
+  tab = open_tab("/")
+  press_all(tab, "1 right")
+  expect tab.texts(css(".stage .sr-only"))
+    == ["Over row 1 column 2, row 1 column 3, row 2 column 2, row 2 column 3."]
+  tab.press("enter")
+  expect tab.name_of(floor())
+    .ends_with("Row 1: 0 of 2, 1 of 2, 1 of 2. Row 2: 0 of 2, 1 of 2, 1 of 2.")
 }

@@ -42,3 +42,14 @@ pub fn drag_in(tab: BrowserTab, carpet: Str, x: F64, y: F64) {
 pub fn is_held(tab: BrowserTab, carpet: Str) -> Bool {
   tab.attribute(carpet, "aria-pressed") == "true"
 }
+
+pub fn tally(tab: BrowserTab) -> List<Text> { tab.texts(css(".tally li")) }
+
+pub fn said(tab: BrowserTab) -> Text { tab.texts(css(".bubble p")).join("") }
+
+pub fn press_all(tab: BrowserTab, keys: Str) {
+  for key in keys.words() { tab.press(key) }
+}
+
+// The keys that solve the first room.
+pub const cupboard_keys = "1 right enter 2 r r r enter 3 enter"

@@ -53,7 +53,7 @@ pub view Textures() {
       </pattern>
       <pattern id="hatch" width="20" height="20" patternUnits="userSpaceOnUse">
         <path d="M0 0h20v20h-20z" fill="#1a0508" opacity="0.45"/>
-        <path d="M-5 5l10-10M0 20l20-20M15 25l10-10" stroke="#ff5a4a" stroke-width="4"/>
+        <path d="M-5 5l10-10M0 20l20-20M15 25l10-10" stroke="#ff5a4a" stroke-width="2.5"/>
       </pattern>
       <radialGradient id="swell" cx="0.42" cy="0.32" r="0.78">
         <stop offset="0" stop-color="#fff" stop-opacity="0.7"/>
