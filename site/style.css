@@ -22,3 +22,7 @@ body {
 .dye-moss { --main: #649428; --dark: #314d10; --light: #d6e89c }
 .dye-coral { --main: #f58364; --dark: #9a3a26; --light: #ffd9c2; --motif: #fff3e4 }
 .dye-sky { --main: #72bde8; --dark: #2b6489; --light: #dcf1fc; --motif: #1f5378 }
+
+dialog { border: 1px solid #4a3742; background: #241820; color: #f3e8d6 }
+dialog > header { display: flex; align-items: center; justify-content: space-between }
+dialog h2 { margin: 0; font: 600 1.5rem var(--font-heading) }

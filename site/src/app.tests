@@ -1,6 +1,64 @@
-import test_tabs { css, open_tab }
+import test_tabs { css, open_blank_tab, open_tab }
+import ./player { cupboard_keys, gauges, press_all, tally }
 
-test "the first room has six bare squares that need two layers each" with test_tabs {
+with test_tabs
+
+test "the first room has six bare squares that need two layers each" {
   tab = open_tab("/")
   expect tab.count(css(".square")) == 6 and tab.count(css(".missing")) == 12
+  expect tab.texts(css("hgroup > *")) == ["Room 1 · Exactly 2 deep", "The Broom Cupboard"]
+}
+
+test "a win leads to the next room, and is remembered even once the floor is cleared" {
+  tab = open_tab("/")
+  expect not tab.is_visible("Next room") and tab.texts(css(".top small")) == ["0/20"]
+  press_all(tab, cupboard_keys)
+  tab.click("Next room")
+  expect tab.texts(css("h1")) == ["The Pantry"] and tab.is_disabled("Undo")
+  tab.back()
+  expect tab.is_visible("Next room")
+  tab.click("Clear")
+  tab.reload()
+  expect tab.texts(css(".top small")) == ["1/20"] and tally(tab)[1] == "0 of 3 carpets down"
+  tab.click("Rooms")
+  expect tab.is_visible("The Broom Cupboard, solved") and tab.count(css(".solved")) == 1
+}
+
+test "later rooms ask for three layers, or for a level top over a sunken floor" {
+  tab = open_tab("/")
+  tab.click("Rooms")
+  expect tab.count(css(".doors a")) == 20
+  tab.click("The Reading Nook")
+  expect tab.texts(css("hgroup p")) == ["Room 11 · Exactly 3 deep"]
+    and tab.count(css("dialog")) == 0
+  expect gauges(tab) == "0/3 0/3 0/3 0/3 0/3 0/3 0/3 0/3"
+  tab.visit("/?room=stairs")
+  expect tab.texts(css("hgroup p")) == ["Room 18 · A level top, 2 to 4 deep"]
+  expect gauges(tab) == "0/2 0/2 0/3 0/4 0/2 0/2 0/3 0/4 0/2 0/2 0/3"
+}
+
+test "the page comes back to the room that was left, as it was left" {
+  tab = open_tab("/?room=pantry")
+  press_all(tab, "2 enter 1")
+  left = gauges(tab)
+  expect left.contains("1/2")
+  tab.visit("/")
+  expect tab.texts(css("h1")) == ["The Pantry"] and gauges(tab) == left
+}
+
+test "two tabs keep their own rooms, and neither loses the other's win" {
+  first = open_tab("/")
+  second = open_tab("/?room=porch")
+  press_all(first, cupboard_keys)
+  press_all(second, "1 enter")
+  expect first.texts(css("h1")) == ["The Broom Cupboard"]
+  expect second.texts(css(".top small")) == ["1/20"] and first.texts(css(".top small")) == ["1/20"]
+}
+
+test "an unknown room, or a damaged save, gives the first room" {
+  tab = open_blank_tab()
+  off_the_floor = `{"visits":{"cupboard":{"laid":[{"carpet":0,"pose":{"turn":"north","x":2,"y":0}},{"carpet":7,"pose":{"turn":"north","x":0,"y":0}}]}}}`
+  tab.store(:local, "carpets", each("nonsense", off_the_floor))
+  tab.visit("/?room=dungeon")
+  expect gauges(tab) == "0/2 0/2 0/2 0/2 0/2 0/2"
 }

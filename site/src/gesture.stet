@@ -33,14 +33,14 @@ pub fn Gesture.press_stock(
   carpet: Int,
   spot: Point,
 ) {
-  if @is_second_finger(pointer) { return session.turn() }
+  if @is_second_finger(pointer.id) { return session.turn() }
   was_held = session.is_holding(carpet)
   if not was_held or session.landing() is none { session.pick_up(carpet, spot: spot) }
   @press = Press { start: pointer, latest: pointer, tap: if was_held { :turn } else { :keep } }
 }
 
 pub fn Gesture.press_floor(edit self, edit session: Session, pointer: Pointer) {
-  if @is_second_finger(pointer) { return session.turn() }
+  if @is_second_finger(pointer.id) { return session.turn() }
   point = pointer.over else return
   was_holding = session.held is not none
   if was_holding {
@@ -57,12 +57,12 @@ pub fn Gesture.press_floor(edit self, edit session: Session, pointer: Pointer) {
   }
 }
 
-fn Gesture.is_second_finger(self, pointer: Pointer) -> Bool {
-  @press is some(press) and press.start.id != pointer.id
+fn Gesture.is_second_finger(self, id: Int) -> Bool {
+  @press is some(press) and press.start.id != id
 }
 
 pub fn Gesture.move(edit self, edit session: Session, pointer: Pointer) {
-  if @is_second_finger(pointer) { return }
+  if @is_second_finger(pointer.id) { return }
   if edit @press is some(press) {
     press.latest = pointer
     if (pointer.x - press.start.x).hypot(pointer.y - press.start.y) > wobble {
@@ -76,8 +76,8 @@ pub fn Gesture.move(edit self, edit session: Session, pointer: Pointer) {
   if pointer.over is some(point) { session.point(:near(point)) }
 }
 
-pub fn Gesture.release(edit self, edit session: Session, pointer: Pointer) {
-  if @is_second_finger(pointer) { return }
+pub fn Gesture.release(edit self, edit session: Session, id: Int) {
+  if @is_second_finger(id) { return }
   press = @press.take() else return
   if press.is_drag and press.latest.over is none {
     session.return_to_stock()

@@ -6,7 +6,7 @@ import ./floor { Floor, frame }
 import ./game { Game }
 import ./gesture { Gesture, Pointer }
 import ./hand { Carried, Hovering }
-import ./room { Room }
+import ./offers { Offer }
 import ./rug { Textures }
 import ./seller { Seller }
 import ./session { Session }
@@ -16,21 +16,24 @@ import ./tally { Tally }
 import ./toolbar { Toolbar }
 import ./viewport { place_under, square_pixels }
 
-// `place` says where the room comes in the game, and `remark` is what the seller says about it.
-pub data Label { name: Text, place: Text, remark: Text }
-
-// `children` make the bar along the top.
-pub view Play(room: Room, label: Label, children: view()) {
-  var session = Session(Game(room))
+// `bar` goes along the top, and `onward` is shown after a win.
+pub view Play(offer: Offer, start: Game, bar: view(), onward: view(), on.change: Game) {
+  var session = Session(start)
   var gesture = Gesture()
   var listener = shortcuts.Listener()
   var scale = 0.0
   live shown = @session.shown()
   live is_won = @shown.is_won()
 
+  task report {
+    restart on @session.game
+
+    on.change(@session.game)
+  }
+
   fn pointer(event: PointerEvent) -> Pointer {
-    @scale = square_pixels(room)
-    over = place_under(room, event)
+    @scale = square_pixels(offer.room)
+    over = place_under(offer.room, event)
     Pointer { id: event.id, x: event.client_x, y: event.client_y, over, is_touch: event.touch }
   }
 
@@ -52,11 +55,6 @@ pub view Play(room: Room, label: Label, children: view()) {
     @gesture.move(edit @session, at)
   }
 
-  fn release(event: PointerEvent) {
-    at = pointer(event)
-    @gesture.release(edit @session, at)
-  }
-
   // A finger that rests on the screen asks for the menu too, and doesn't mean to turn anything.
   fn right_click(event: PointerEvent) {
     if @session.held is none { return }
@@ -76,27 +74,31 @@ pub view Play(room: Room, label: Label, children: view()) {
       if @listener.press(event, commands.available(@session)) is some(action) { act(action) }
     }
     on.pointermove={move(event)}
-    on.pointerup={release(event)}
+    on.pointerup={@gesture.release(edit @session, event.id)}
     on.pointercancel={@gesture.cancel(edit @session)}
     on.contextmenu={right_click(event)}
   >
     <Textures/>
-    <div class="bar">children()</div>
-    <hgroup><p>"{label.place} · {goal(room)}"</p><h1>{label.name}</h1></hgroup>
-    <div class="speaker"><Seller speech={speech(@session, label.remark)}></Seller></div>
+    <div class="bar">bar()</div>
+    <hgroup><p>"{offer.place} · {goal(offer.room)}"</p><h1>{offer.name}</h1></hgroup>
+    <div class="speaker">
+      <Seller speech={speech(@session, offer.remark)}>
+        if @is_won { onward() }
+      </Seller>
+    </div>
     <div class="stage">
       <svg
         id="floor"
         class.won={@is_won}
-        viewBox={frame(room).view_box()}
-        style.max-width="{frame(room).width * 8 / 5}px"
+        viewBox={frame(offer.room).view_box()}
+        style.max-width="{frame(offer.room).width * 8 / 5}px"
         role="img"
         aria-label={describe(@shown)}
         on.pointerdown={press_floor(event)}
         on.pointermove={}
       >
         <Floor game={@shown}><Hovering session={@session}/></Floor>
-        if @is_won { <Cat room={room}/> }
+        if @is_won { <Cat room={offer.room}/> }
       </svg>
       <p class="sr-only" aria-live="polite">{describe_landing(@session)}</p>
     </div>

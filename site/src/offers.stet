@@ -1,0 +1,27 @@
+// The rooms that the page offers. Each has been through `Room.check`, in the player's own browser.
+import ./house
+import ./room { Room }
+import ./sketch
+
+// `id` is for the address and for saving. `place` says where the room comes in the game, and
+// `remark` is what the seller says about it.
+pub data Offer { key id: Text, name: Text, place: Text, remark: Text, room: Room }
+
+// A room that failed its check would be left out.
+pub fn check_house() -> List<Offer> {
+  var offers = List<Offer>()
+  for entry in house.entries {
+    drawn = sketch.read(entry.drawing) else continue
+    checked = Room.check(drawn) catch _ { continue }
+    place = "Room {offers.size + 1}"
+    offers.push(Offer {
+      id: entry.id,
+      name: entry.name,
+      place,
+      remark: entry.remark,
+      room: checked,
+    })
+  }
+
+  offers
+}

@@ -1,0 +1,45 @@
+.rooms { width: min(720px, 100vw - 16px); max-width: none }
+h3 { margin: 16px 0 6px; color: #e3b766; font: 600 0.75rem var(--font-sans); letter-spacing: 0.08em; text-transform: uppercase }
+.doors { display: grid; grid-template-columns: repeat(5, minmax(0, 1fr)); gap: 8px; margin: 0 }
+
+.doors a {
+  position: relative;
+  display: grid;
+  justify-items: center;
+  align-content: start;
+  gap: 2px;
+  padding: 8px 2px 6px;
+  border-radius: 10px;
+  background: rgb(255 240 220 / 0.06);
+  color: inherit;
+  font-size: 0.82rem;
+  line-height: 1.2;
+  text-align: center;
+  text-decoration: none;
+}
+
+.doors a:hover { background: rgb(255 240 220 / 0.13) }
+.doors a[aria-current] { box-shadow: inset 0 0 0 2px #e3b766 }
+.thumbnail { width: 100%; max-width: 70px; stroke: #241820; stroke-width: 8 }
+.bare { fill: #a07a54 }
+.sunken { fill: #5b3d24 }
+.covered { fill: var(--main) }
+
+.solved {
+  position: absolute;
+  top: 5px;
+  right: 5px;
+  display: grid;
+  place-items: center;
+  width: 1.5em;
+  height: 1.5em;
+  border-radius: 50%;
+  background: #e3b766;
+  color: #241820;
+}
+
+@media (width < 560px) {
+  .doors { gap: 4px }
+  .doors a { font-size: 0.62rem }
+  .solved { top: 2px; right: 2px }
+}
