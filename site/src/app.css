@@ -6,6 +6,7 @@
 .name svg { flex: none }
 .onward { border: none; background: #8c2430; color: #fff; white-space: nowrap }
 .onward:hover { background: #a82c3a }
+.waiting { display: grid; place-items: center; min-height: 100dvh; background: none; font: 1.2rem var(--font-heading) }
 
 @media (width < 820px) {
   .name { gap: 7px; font-size: 0.9rem }

@@ -5,9 +5,11 @@ import site
 import storage
 import ./game { Game }
 import ./offers { Offer }
+import ./ordering { order_room }
 import ./play { Play }
 import ./progress { Progress }
 import ./rooms { Rooms }
+import ./workshop { Order }
 
 const config = site.Config { base: "./" }
 
@@ -18,23 +20,46 @@ live saved = storage.slot("carpets", Progress {})
 var room_left_open = @saved.value.latest
 live wanted = router.query("room") else @room_left_open
 live position = @house.find_where(offer => offer.id == @wanted) else 0
-live offer = @house[@position]
+live order = Order.from_id(@wanted)
+
+var made: Offer? = none
+
+task fill_order {
+  restart on @order
+
+  if @order is some(order) { @made = await offers.fill(order) }
+}
+
+// This is none while an order is being filled.
+live offer: Offer? = match @order {
+  some(order) => if @made?.id == order.id() { @made } else { none }
+  none => @house[@position]
+}
 
 var is_choosing = false
 
 fn save(id: Text, game: Game) { @saved.change(it => it.record(id, game)) }
 
 view Page() {
-  id = @offer.id
-
-  <title>"{@offer.name} · Exactly Two Carpets Deep"</title>
-  <Play key={id} offer={@offer} start={@saved.value.game(@offer)} on.change={save(id, value)}>
-    view bar() { <Bar/> }
-    view onward() { <Onward/> }
-  </Play>
+  if @offer is some(offer) {
+    <title>"{offer.name} · Exactly Two Carpets Deep"</title>
+    <Play
+      key={offer.id}
+      offer={offer}
+      start={@saved.value.game(offer)}
+      on.change={save(offer.id, value)}
+    >
+      view bar() { <Bar current={offer.id}/> }
+      view onward() { <Onward/> }
+    </Play>
+  } else {
+    <main class="waiting dark">
+      <p role="status">"Cutting carpets, and checking for a single layer…"</p>
+    </main>
+  }
 }
 
-view Bar() {
+view Bar(current: Str) {
   solved = @house.count(offer => @saved.value.is_solved(offer.id))
 
   <header class="top">
@@ -49,7 +74,7 @@ view Bar() {
     <Rooms
       offers={@house}
       progress={@saved.value}
-      current={@offer.id}
+      current={current}
       on.close={@is_choosing = false}
     />
   }
@@ -65,7 +90,11 @@ view Logo() {
 
 // Where to go after a win.
 view Onward() {
-  if @house.get(@position + 1) is some(next) {
+  if @order is some(order) {
+    <button class="onward" on.click={order_room(order.style, order.scale)}>
+      "Another like it"
+    </button>
+  } else if @house.get(@position + 1) is some(next) {
     <a class="button onward" href="?room={next.id}">"Next room"<Icon name={icons.arrow_right}/></a>
   } else {
     <button class="onward" on.click={@is_choosing = true}>"More rooms"</button>

@@ -1,4 +1,4 @@
-import test_tabs { css, open_blank_tab, open_tab }
+import test_tabs { becomes_true, css, open_blank_tab, open_tab }
 import ./player { cupboard_keys, gauges, press_all, tally }
 
 with test_tabs
@@ -61,4 +61,24 @@ test "an unknown room, or a damaged save, gives the first room" {
   tab.store(:local, "carpets", each("nonsense", off_the_floor))
   tab.visit("/?room=dungeon")
   expect gauges(tab) == "0/2 0/2 0/2 0/2 0/2 0/2"
+}
+
+test "a room is made to order, and its address gives a friend the same one" {
+  tab = open_tab("/")
+  tab.click("Rooms")
+  tab.type("Floor", "Three deep")
+  tab.type("Size", "Small")
+  tab.click("Make a room")
+  expect becomes_true(5s, () => tab.is_visible("Made to measure · Exactly 3 deep"))
+  expect tab.count(css(".place")) == 5 and tab.count(css("dialog")) == 0
+
+  friend = open_tab(tab.address(), browser: "friend")
+  expect becomes_true(5s, () => friend.is_visible("Made to measure · Exactly 3 deep"))
+  for number in 1..=5 {
+    shape = css(".place:nth-child({number}) .rug > :first-child")
+    expect friend.attribute(shape, "d") == tab.attribute(shape, "d")
+  }
+
+  tab.back()
+  expect tab.texts(css("h1")) == ["The Broom Cupboard"]
 }

@@ -2,6 +2,7 @@
 import ./house
 import ./room { Room }
 import ./sketch
+import ./workshop { Order }
 
 // `id` is for the address and for saving. `place` says where the room comes in the game, and
 // `remark` is what the seller says about it.
@@ -24,4 +25,24 @@ pub fn check_house() -> List<Offer> {
   }
 
   offers
+}
+
+// This rests now and then, so that the page stays awake while it works.
+pub fn fill(order: Order) -> Offer {
+  var count = 0
+  loop {
+    if workshop.attempt(order, count) is some(made) {
+      remark = "Cut to measure this minute. To challenge a friend, send them this page's address."
+      return Offer {
+        id: order.id(),
+        name: "Order No. {order.number}",
+        place: "Made to measure",
+        remark,
+        room: made,
+      }
+    }
+
+    count += 1
+    if count % 20 == 0 { await sleep(1ms) }
+  }
 }

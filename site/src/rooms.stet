@@ -6,6 +6,7 @@ import ./dye { dye_of }
 import ./game { Game }
 import ./house
 import ./offers { Offer }
+import ./ordering { OrderForm }
 import ./progress { Progress }
 import ./shapes { filled, unit }
 
@@ -35,6 +36,8 @@ pub view Rooms(offers: [Offer], progress: Progress, current: Str, on.close) {
         }
       </div>
     }
+    <h3>"Made to measure"</h3>
+    <OrderForm on.order={on.close()}/>
   </Dialog>
 }
 

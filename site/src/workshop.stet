@@ -22,6 +22,14 @@ pub type Number = Int where 1 <= it <= 999_999
 // The same order always gives the same room, so that a link to it can be shared.
 pub data Order { style: Style, scale: Scale, number: Number }
 
+pub fn Order.id(self) -> Text { "{@style.name}-{@scale.name}-{@number}" }
+
+pub fn Order.from_id(id: Str) -> Order? {
+  [style, scale, digits] = id.split('-').list() else return none
+  number = try Number.of(try digits.to_int())
+  Order { style: try Style.from_name(style), scale: try Scale.from_name(scale), number }
+}
+
 // A carpet has to fit in a square this wide, which is the size of its place in the stock.
 pub const max_carpet_span = 4
 

@@ -26,3 +26,10 @@ test "an order always gives the same room, and another number gives another" {
   expect filled(order).0.plan == filled(order).0.plan
   expect filled(order).0.plan != filled(Order { ..order, number: 8 }).0.plan
 }
+
+test "an order is read back from its id" (order: Order) {
+  expect Order.from_id(order.id()) == order
+}
+
+expect Order.from_id(each("", "pantry", "two-small", "two-small-0", "two-huge-1", "two-small-1-1"))
+  is none
