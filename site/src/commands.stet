@@ -13,6 +13,7 @@ pub type Action =
   | undo
   | redo
   | clear
+  | hint
 
 pub const with_a_carpet: List<Command<Action>> = [
   Command { id: :nudge(0, -1), label: "Move up", keys: "up" },
@@ -26,6 +27,7 @@ pub const with_a_carpet: List<Command<Action>> = [
 ]
 
 pub const at_any_time: List<Command<Action>> = [
+  Command { id: :hint, label: "Hint", keys: "h" },
   Command { id: :undo, label: "Undo", keys: "mod+z" },
   Command { id: :redo, label: "Redo", keys: "mod+shift+z" },
 ]
@@ -56,5 +58,6 @@ pub fn perform(edit session: Session, action: Action) {
     :undo => session.undo()
     :redo => session.redo()
     :clear => session.clear()
+    :hint => session.ask_for_hint()
   }
 }

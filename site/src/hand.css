@@ -14,3 +14,7 @@
   opacity: 0.9;
   filter: drop-shadow(0 12px 12px rgb(0 0 0 / 0.6));
 }
+
+.chalk { pointer-events: none }
+.tint { fill: var(--main); opacity: 0.4 }
+.line { fill: none; stroke: #fff; stroke-width: 5; stroke-linecap: round; stroke-dasharray: 8 12; stroke-dashoffset: 4; filter: drop-shadow(0 0 2px #000) }

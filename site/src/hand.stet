@@ -1,5 +1,6 @@
-// Draws the carpet that's in the player's hand.
+// Draws the carpet that's in the player's hand, and the chalk line that guides it.
 import ./carpet { Pose }
+import ./dye { dye_of }
 import ./floor { thickness }
 import ./gesture { Pointer }
 import ./rug { Rug }
@@ -48,4 +49,17 @@ pub view Carried(session: Session, pointer: Pointer, scale: F64) {
   <svg class="carried" aria-hidden="true" style.translate="{pointer.x}px {pointer.y}px">
     <g transform="scale({scale / F64(unit)})"><Gripped session={session} held={held}/></g>
   </svg>
+}
+
+pub view Chalk(session: Session) {
+  hint = session.hint else return
+  cells = session.chalked()
+
+  <g
+    class="chalk dye-{dye_of(hint.carpet()).name}"
+    transform="translate(0 {-session.game.room.depth() * thickness})"
+  >
+    <path class="tint" d={filled(cells)}/>
+    <path class="line" d={edges(cells)}/>
+  </g>
 }

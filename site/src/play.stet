@@ -5,12 +5,12 @@ import ./commands { Action }
 import ./floor { Floor, frame }
 import ./game { Game }
 import ./gesture { Gesture, Pointer }
-import ./hand { Carried, Hovering }
+import ./hand { Carried, Chalk, Hovering }
 import ./offers { Offer }
 import ./rug { Textures }
 import ./seller { Seller }
 import ./session { Session }
-import ./speech { describe, describe_landing, goal, speech }
+import ./speech { describe, describe_marks, goal, speech }
 import ./stock { Stock }
 import ./tally { Tally }
 import ./toolbar { Toolbar }
@@ -97,10 +97,10 @@ pub view Play(offer: Offer, start: Game, bar: view(), onward: view(), on.change:
         on.pointerdown={press_floor(event)}
         on.pointermove={}
       >
-        <Floor game={@shown}><Hovering session={@session}/></Floor>
+        <Floor game={@shown}><Hovering session={@session}/><Chalk session={@session}/></Floor>
         if @is_won { <Cat room={offer.room}/> }
       </svg>
-      <p class="sr-only" aria-live="polite">{describe_landing(@session)}</p>
+      <p class="sr-only" aria-live="polite">{describe_marks(@session)}</p>
     </div>
     <div class="count"><Tally game={@shown}/></div>
     <div class="shelf">

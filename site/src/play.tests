@@ -180,3 +180,23 @@ test "a screen reader is told the layers, and where the held carpet is" {
   expect tab.name_of(floor())
     .ends_with("Row 1: 0 of 2, 1 of 2, 1 of 2. Row 2: 0 of 2, 1 of 2, 1 of 2.")
 }
+
+test "a hint turns a carpet and chalks its place, until the floor changes" {
+  tab = open_tab("/")
+  press_all(tab, "1 right enter")
+  tab.click("Hint")
+  expect said(tab) == "So far, so good. The indigo carpet can go inside the chalk line."
+  expect tab.name_of(css(".hinted")) == "Indigo carpet"
+  expect tab.attribute(css(".tint"), "d")
+    == "M0 0h100v100h-100zM0 100h100v100h-100zM100 100h100v100h-100zM200 100h100v100h-100z"
+  press_all(tab, "2 enter")
+  expect gauges(tab) == "1/2 1/2 1/2 1/2 2/2 2/2" and tab.count(css(".chalk")) == 0
+}
+
+test "a hint points out a dead end, and Undo withdraws it" {
+  tab = open_tab("/")
+  press_all(tab, "2 r r r enter 1 enter h")
+  expect said(tab) == "There's no way to finish from here. I'd take up the crimson carpet."
+  tab.click("Undo")
+  expect said(tab).starts_with("Three carpets") and tab.count(css(".chalk")) == 0
+}

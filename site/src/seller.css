@@ -30,12 +30,12 @@
 
 p { margin: 0; font: 1rem / 1.32 var(--font-heading) }
 .worried .bubble { background: #fbd9c9 }
-.delighted .bubble { background: #fde7a4 }
+.pleased .bubble { background: #fde7a4 }
 
 @media (width < 820px) {
   .seller { gap: 12px }
   .portrait { width: 52px; height: 52px }
   .bubble { min-height: 4.4rem; padding: 5px 12px }
-  .delighted .bubble { grid-template-columns: 1fr auto; align-items: center }
+  .pleased .bubble { grid-template-columns: 1fr auto; align-items: center }
   p { font-size: 0.88rem; line-height: 1.25 }
 }

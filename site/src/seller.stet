@@ -12,15 +12,15 @@ pub view Seller(speech: Speech, children: view()) {
 }
 
 table brows(mood: Mood) -> Str {
-  :calm      => "M24 33q4-3 9-1M47 32q5-2 9 1"
-  :worried   => "M24 34l9-4M47 30l9 4"
-  :delighted => "M24 31q4-4 9-1M47 30q5-3 9 1"
+  :calm    => "M24 33q4-3 9-1M47 32q5-2 9 1"
+  :worried => "M24 34l9-4M47 30l9 4"
+  :pleased => "M24 31q4-4 9-1M47 30q5-3 9 1"
 }
 
 table mouth(mood: Mood) -> Str {
-  :calm      => "M35 57q5 4 10 0z"
-  :worried   => "M40 55a3 3.5 0 1 0 .1 0z"
-  :delighted => "M32 55q8 15 16 0z"
+  :calm    => "M35 57q5 4 10 0z"
+  :worried => "M40 55a3 3.5 0 1 0 .1 0z"
+  :pleased => "M32 55q8 15 16 0z"
 }
 
 view Portrait(mood: Mood) {

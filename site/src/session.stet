@@ -3,6 +3,7 @@ import extra/undo
 import ./aim { Aim, Point, grip_at, landing, middle }
 import ./carpet { Carpet, Cell, Offset, Pose, Turn, bounds }
 import ./game { Game }
+import ./hint { Hint, hint_for }
 
 // A held carpet stays in the game until it's put down, so a move that's given up changes nothing.
 pub data Held { carpet: Int, grip: Offset, aim: Aim }
@@ -15,6 +16,8 @@ pub type Session {
   pub readonly history: undo.History<Game> = undo.History<Game>.new(),
   // Whether the latest try at laying a carpet ran into a wall.
   pub readonly was_refused: Bool = false,
+  // A hint stands until the carpets on the floor change.
+  pub readonly hint: Hint? = none,
 }
 
 // The stock starts out turned every which way, so that it gives nothing away.
@@ -114,18 +117,38 @@ pub fn Session.return_to_stock(edit self) {
 pub fn Session.clear(edit self) { @move_on(Game(@game.room)) }
 
 pub fn Session.undo(edit self) {
-  @history.undo(edit @game)
+  if @history.undo(edit @game) { @hint = none }
   @settle()
 }
 
 pub fn Session.redo(edit self) {
-  @history.redo(edit @game)
+  if @history.redo(edit @game) { @hint = none }
   @settle()
 }
 
 fn Session.move_on(edit self, take next: Game) {
-  if next.laid() != @game.laid() { @history.record(replace(edit @game, next)) }
+  if next.laid() != @game.laid() {
+    @history.record(replace(edit @game, next))
+    @hint = none
+  }
+
   @settle()
+}
+
+// If the hint is to lay a carpet, that one is also turned the right way.
+pub fn Session.ask_for_hint(edit self) {
+  @settle()
+  @hint = hint_for(@game)
+  if @hint is some(:lay(laid)) { @face(laid.carpet, laid.pose.turn) }
+}
+
+// The squares that the hint is about.
+pub fn Session.chalked(self) -> List<Cell> {
+  match @hint {
+    some(:lay(laid)) => @carpet(laid.carpet).cells(laid.pose)
+    some(:lift(carpet)) => @game.cells_of(carpet)
+    none => []
+  }
 }
 
 // Empties the hand, and turns each carpet that's on the floor to match how it lies.

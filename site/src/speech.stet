@@ -2,37 +2,54 @@
 import ./carpet { Cell, bounds }
 import ./dye { dye_of }
 import ./game { Game }
+import ./hint { Hint }
 import ./room { Room }
 import ./session { Session }
 
-pub type Mood = calm | worried | delighted
+pub type Mood = calm | worried | pleased
 
 pub data Speech { mood: Mood, text: Text }
 
 // `remark` is the seller's introduction to the room.
 pub fn speech(session: Session, remark: Str) -> Speech {
   game = session.shown()
-  bumps = game.bumps()
   if game.is_won() {
-    worded(:delighted, "Perfectly level, and every carpet used! Even the cat approves.")
-  } else if session.was_refused {
-    worded(:worried, "That would climb the wall. Turn it, or try it somewhere else.")
-  } else if session.held is some(held) and game.laid().is_empty() {
-    worded(
-      :calm,
-      "That's the {dye_of(held.carpet).name} one. Turn it if you like, and set it down on the floor.",
+    return pleased("Perfectly level, and every carpet used! Even the cat approves.")
+  }
+
+  if session.was_refused {
+    return worried("That would climb the wall. Turn it, or try it somewhere else.")
+  }
+
+  if session.hint is some(hint) { return advice(hint, session.game) }
+  if session.held is some(held) and game.laid().is_empty() {
+    return calm(
+      "That's the {dye_of(held.carpet).name} one. Turn it if you like, and set it down on the floor."
     )
-  } else if bumps > 0 {
-    worded(
-      :worried,
-      "{bumps.with_noun("bump", "bumps")} to trip over! Move a carpet off the raised {if bumps == 1 { "square" } else { "squares" }}.",
-    )
-  } else {
-    worded(:calm, remark)
+  }
+
+  match game.bumps() {
+    0 => calm(remark)
+    1 => worried("A bump to trip over! Move a carpet off the raised square.")
+    else => worried("{game.bumps()} bumps to trip over! Move a carpet off the raised squares.")
   }
 }
 
-fn worded(mood: Mood, take text: Text) -> Speech { Speech { mood, text } }
+fn advice(hint: Hint, game: Game) -> Speech {
+  name = dye_of(hint.carpet()).name
+  match hint {
+    :lift(_) => worried("There's no way to finish from here. I'd take up the {name} carpet.")
+    :lay(_) if game.laid().is_empty() =>
+      calm("I'd start with the {name} carpet, inside the chalk line.")
+    :lay(_) => calm("So far, so good. The {name} carpet can go inside the chalk line.")
+  }
+}
+
+fn calm(take text: Text) -> Speech { Speech { mood: :calm, text } }
+
+fn worried(take text: Text) -> Speech { Speech { mood: :worried, text } }
+
+fn pleased(take text: Text) -> Speech { Speech { mood: :pleased, text } }
 
 pub fn goal(room: Room) -> Text {
   deepest = room.plan.squares.map(square => square.depth).max() else 0
@@ -59,10 +76,21 @@ fn describe_cell(game: Game, cell: Cell) -> Text {
   "{game.pile(cell).size} of {square.depth}"
 }
 
-// Where the held carpet would land, as rows and columns that count from 1.
-pub fn describe_landing(session: Session) -> Text {
-  held = session.held else return ""
-  pose = session.landing() else return ""
-  cells = session.carpet(held.carpet).cells(pose).sorted_by(cell => (cell.y, cell.x))
-  "Over {cells.map(cell => "row {cell.y + 1} column {cell.x + 1}").join(", ")}."
+// Where the chalk line is, and where the held carpet would land.
+pub fn describe_marks(session: Session) -> Text {
+  var sentences = List<Text>()
+  if session.held is some(held) and session.landing() is some(pose) {
+    sentences.push("Over {listed(session.carpet(held.carpet).cells(pose))}.")
+  }
+
+  if session.hint is not none {
+    sentences.push("The chalk goes round {listed(session.chalked())}.")
+  }
+
+  sentences.join(" ")
+}
+
+fn listed(cells: [Cell]) -> Text {
+  in_order = cells.sorted_by(cell => (cell.y, cell.x))
+  in_order.map(cell => "row {cell.y + 1} column {cell.x + 1}").join(", ")
 }

@@ -26,6 +26,7 @@
 .cloth { transition: opacity 200ms }
 .down:not([aria-pressed="true"]) { background: none; box-shadow: inset 0 0 0 1px rgb(255 240 220 / 0.07) }
 .down:not([aria-pressed="true"]) .cloth { opacity: 0.13 }
+.hinted { outline: 2px dashed #fff; outline-offset: -2px }
 .outline { fill: none; stroke: var(--main); stroke-width: 7; stroke-linecap: round }
 .digit { position: absolute; top: 3px; left: 7px; font-size: 0.7rem; opacity: 0.55 }
 

@@ -45,6 +45,7 @@ view Place(session: Session, carpet: Int, span: Int, on.grab: Grab, on.choose) {
     type="button"
     class="place plain dye-{dye.name}"
     class.down={is_down}
+    class.hinted={session.hint?.carpet() == carpet}
     aria-label="{dye.label} carpet"
     aria-description="{cells.size} squares, {if is_down { "on the floor" } else { "in stock" }}"
     aria-pressed={session.is_holding(carpet)}

@@ -21,5 +21,8 @@ pub view Toolbar(session: Session, on.act: Action) {
     <button disabled={session.game.laid().is_empty()} on.click={on.act(:clear)}>
       <Icon name={icons.brush_cleaning}/>"Clear"
     </button>
+    <button disabled={session.game.is_won()} on.click={on.act(:hint)}>
+      <Icon name={icons.lightbulb}/>"Hint"
+    </button>
   </div>
 }

@@ -1,0 +1,40 @@
+import random
+import ./helpers { game_of, pose, three_ring }
+import ./house
+
+test "a solution that isn't the seller's is helped along" {
+  var ring = game_of(three_ring)
+  expect ring.lay(0, pose(0, 0))
+  expect hint_for(ring) == :lay(Laid { carpet: 1, pose: pose(2, 1, turn: :south) })
+}
+
+test "a dead end is blamed on the latest carpet that would clear it" {
+  var ring = game_of(three_ring)
+  expect ring.lay(1, pose(0, 0)) and ring.lay(0, pose(0, 0))
+  expect hint_for(ring) == :lift(0)
+
+  // The last carpet agrees with the first, so taking it up wouldn't help.
+  expect ring.lay(2, pose(0, 0))
+  expect hint_for(ring) == :lift(0)
+}
+
+test "following the hints wins any room, from any mess" {
+  set_time_limit(2m)
+  var rng = random.new(3)
+  for entry in house.entries {
+    var messy = game_of(entry.drawing)
+    for index, carpet in copy messy.room.plan.carpets {
+      somewhere = rng.choice(messy.room.plan.poses_for(carpet)) else panic("it fits nowhere")
+      if rng.chance(0.7) { expect messy.lay(index, somewhere) }
+    }
+
+    for _ in 0..2 * messy.layout.size {
+      match hint_for(messy) else break {
+        :lay(laid) => expect messy.lay(laid.carpet, laid.pose)
+        :lift(carpet) => messy.lift(carpet)
+      }
+    }
+
+    expect messy.is_won()
+  }
+}
