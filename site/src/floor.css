@@ -11,6 +11,10 @@
 .gauge text { fill: #fff; font: 700 17px var(--font-sans); text-anchor: middle }
 .bump .gauge rect { fill: #c81e1e; stroke: #fff; stroke-width: 2 }
 
+@media (width < 820px) {
+  .gauge { scale: 1.2 }
+}
+
 .gauge { transition: opacity 500ms }
 :global(.won) .gauge { opacity: 0; transition-delay: 500ms }
 :global(.won) .square:hover .gauge { opacity: 1; transition-delay: 0s }

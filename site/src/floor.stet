@@ -118,7 +118,8 @@ view Top(game: Game, square: Square) {
 
 // A dot for each layer that the square needs, in the color of the carpet that supplies it.
 view Gauge(pile: [Int], depth: Int) {
-  <g class="gauge" transform="translate(50 78)">
+  // The gauge of a thin square floats at the finished level, where no neighbor can overlap it.
+  <g class="gauge" style.translate="50px {78 - max(depth - pile.size, 0) * thickness}px">
     if pile.size > depth {
       <rect x="-19" y="-11" width="38" height="22" rx="11"/>
       <text y="6">"+{pile.size - depth}"</text>

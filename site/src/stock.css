@@ -34,8 +34,19 @@
   .digit { display: none }
 }
 
+.count-4, .count-7, .count-8 { --columns: 4 }
+
+@media (width >= 820px) and (height >= 860px) {
+  .count-4 { --columns: 2; --place: 150px }
+  .count-7, .count-8 { --columns: 3 }
+}
+
+@media (width >= 820px) and (height < 720px) {
+  .count-5, .count-6 { --columns: 4 }
+}
+
 @media (width < 820px) {
-  .stock { --columns: 4; --place: 96px; gap: 6px }
-  .count-3, .count-6 { --columns: 3; --place: 84px }
+  .stock { --columns: 4; --place: min(96px, 11.5vh); gap: 6px }
+  .count-3, .count-6 { --columns: 3 }
   .count-5 { --columns: 5 }
 }

@@ -14,5 +14,9 @@ button {
   touch-action: manipulation;
 }
 
+@media (width < 1200px) {
+  button { font-size: 0.7rem }
+}
+
 button:hover:enabled { background: rgb(255 240 220 / 0.16) }
 button:disabled { opacity: 0.38 }
