@@ -26,3 +26,7 @@ body {
 dialog { border: 1px solid #4a3742; background: #241820; color: #f3e8d6 }
 dialog > header { display: flex; align-items: center; justify-content: space-between }
 dialog h2 { margin: 0; font: 600 1.5rem var(--font-heading) }
+
+@media (prefers-reduced-motion: reduce) {
+  * { animation: none !important; transition: none !important }
+}

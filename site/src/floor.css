@@ -2,6 +2,7 @@
 .skirting { fill: #cdbb9c }
 .subfloor { fill: #2b1a10 }
 .shade { fill: #140a14 }
+.unrolling { clip-path: url(#unrolled) }
 .sides { filter: drop-shadow(0 0 4px rgb(0 0 0 / 0.7)) }
 .sides path { fill: var(--dark) }
 

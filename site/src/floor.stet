@@ -30,7 +30,7 @@ pub fn frame(room: Room) -> Frame {
 pub fn Frame.view_box(self) -> Text { "{@x} {@y} {@width} {@height}" }
 
 // `children` are drawn above the carpets, and below the gauges.
-pub view Floor(game: Game, children: view()) {
+pub view Floor(game: Game, unrolling: Int?, children: view()) {
   <Walls room={game.room}/>
 
   all = patches(game)
@@ -40,6 +40,7 @@ pub view Floor(game: Game, children: view()) {
       height={height}
       patches={all.filter(it => it.height == height)}
       level={game.room.depth()}
+      unrolling={unrolling}
     />
   }
 
@@ -72,19 +73,25 @@ view Walls(room: Room) {
 
 // Everything at one height. The carpets' edges are drawn first, so that a level top hides them.
 // Whatever is still below the finished level lies in shade, and deeper shade the lower it is.
-view Layer(height: Int, patches: [Patch], level: Int) {
+view Layer(height: Int, patches: [Patch], level: Int, unrolling: Int?) {
   <g transform="translate(0 {-height * thickness})">
     <g class="sides" transform="translate(0 {thickness})">
       for patch in patches key patch.carpet else -1 {
         carpet = patch.carpet else continue
-        <path class="dye-{dye_of(carpet).name}" d={filled(patch.cells)}/>
+        <path
+          class="dye-{dye_of(carpet).name}"
+          class.unrolling={carpet == unrolling}
+          d={filled(patch.cells)}
+        />
       }
     </g>
     for patch in patches key patch.carpet else -1 {
       shape = filled(patch.cells)
       if patch.carpet is some(carpet) {
-        <Rug carpet={carpet} cells={patch.cells} whole={patch.whole}/>
-        <path class="shade" d={shape} opacity={shade(level - height)}/>
+        <g class.unrolling={carpet == unrolling}>
+          <Rug carpet={carpet} cells={patch.cells} whole={patch.whole}/>
+          <path class="shade" d={shape} opacity={shade(level - height)}/>
+        </g>
       } else {
         <path d={shape} fill="url(#parquet)"/>
         <path class="shade" d={shape} opacity={shade(-height)}/>

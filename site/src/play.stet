@@ -14,6 +14,7 @@ import ./speech { describe, describe_marks, goal, speech }
 import ./stock { Stock }
 import ./tally { Tally }
 import ./toolbar { Toolbar }
+import ./unroll { Unroll }
 import ./viewport { place_under, square_pixels }
 
 // `bar` goes along the top, and `onward` is shown after a win.
@@ -97,7 +98,11 @@ pub view Play(offer: Offer, start: Game, bar: view(), onward: view(), on.change:
         on.pointerdown={press_floor(event)}
         on.pointermove={}
       >
-        <Floor game={@shown}><Hovering session={@session}/><Chalk session={@session}/></Floor>
+        <Floor game={@shown} unrolling={@session.just_laid}>
+          if @session.just_laid is some(carpet) { <Unroll game={@shown} carpet={carpet}/> }
+          <Hovering session={@session}/>
+          <Chalk session={@session}/>
+        </Floor>
         if @is_won { <Cat room={offer.room}/> }
       </svg>
       <p class="sr-only" aria-live="polite">{describe_marks(@session)}</p>

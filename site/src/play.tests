@@ -200,3 +200,13 @@ test "a hint points out a dead end, and Undo withdraws it" {
   tab.click("Undo")
   expect said(tab).starts_with("Three carpets") and tab.count(css(".chalk")) == 0
 }
+
+test "a carpet unrolls when it's laid, but not when Redo brings it back" {
+  tab = open_tab("/")
+  press_all(tab, "1 right enter")
+  expect tab.count(css(".unrolling .dye-crimson")) == 1
+  expect tab.attribute(css(".opening"), "x") == "100"
+    and tab.attribute(css(".opening"), "width") == "200"
+  press_all(tab, "ctrl+z ctrl+shift+z")
+  expect gauges(tab) == square_on_right and tab.count(css(".unrolling")) == 0
+}

@@ -55,6 +55,11 @@ pub view Textures() {
         <path d="M0 0h20v20h-20z" fill="#1a0508" opacity="0.45"/>
         <path d="M-5 5l10-10M0 20l20-20M15 25l10-10" stroke="#ff5a4a" stroke-width="2.5"/>
       </pattern>
+      <linearGradient id="round">
+        <stop offset="0" stop-color="#000" stop-opacity="0.65"/>
+        <stop offset="0.4" stop-color="#fff" stop-opacity="0.45"/>
+        <stop offset="1" stop-color="#000" stop-opacity="0.6"/>
+      </linearGradient>
       <radialGradient id="swell" cx="0.42" cy="0.32" r="0.78">
         <stop offset="0" stop-color="#fff" stop-opacity="0.7"/>
         <stop offset="0.5" stop-color="#fff" stop-opacity="0.1"/>

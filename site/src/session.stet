@@ -16,6 +16,8 @@ pub type Session {
   pub readonly history: undo.History<Game> = undo.History<Game>.new(),
   // Whether the latest try at laying a carpet ran into a wall.
   pub readonly was_refused: Bool = false,
+  // The carpet that was put down, if that was the last thing to happen.
+  pub readonly just_laid: Int? = none,
   // A hint stands until the carpets on the floor change.
   pub readonly hint: Hint? = none,
 }
@@ -106,6 +108,7 @@ pub fn Session.put_down(edit self) -> Bool {
   @was_refused = not next.lay(carpet, pose)
   if @was_refused { return false }
   @move_on(next)
+  @just_laid = carpet
   true
 }
 
@@ -154,6 +157,7 @@ pub fn Session.chalked(self) -> List<Cell> {
 // Empties the hand, and turns each carpet that's on the floor to match how it lies.
 pub fn Session.settle(edit self) {
   @held = none
+  @just_laid = none
   @was_refused = false
   for laid in @game.laid() { @face(laid.carpet, laid.pose.turn) }
 }
