@@ -18,4 +18,3 @@
 
 .gauge { transition: opacity 500ms }
 :global(.won) .gauge { opacity: 0; transition-delay: 500ms }
-:global(.won) .square:hover .gauge { opacity: 1; transition-delay: 0s }

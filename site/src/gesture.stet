@@ -88,8 +88,10 @@ pub fn Gesture.release(edit self, edit session: Session, id: Int) {
   }
 }
 
-// The browser has taken the pointer away, or the player has given up.
-pub fn Gesture.cancel(edit self, edit session: Session) {
+// The browser has taken a pointer away. It also does that to a finger that scrolls the page, which
+// is no reason to drop anything.
+pub fn Gesture.cancel(edit self, edit session: Session, id: Int) {
+  if @press?.start.id != id { return }
   @press = none
   session.settle()
 }

@@ -1,4 +1,3 @@
-.hovering { pointer-events: none }
 .slide { opacity: 0.74; filter: drop-shadow(0 10px 9px rgb(0 0 0 / 0.7)); transition: translate 90ms ease-out }
 .rim { fill: none; stroke: #fff; stroke-width: 4; stroke-linecap: round }
 .spin { transition: rotate 140ms ease-out }
@@ -15,6 +14,5 @@
   filter: drop-shadow(0 12px 12px rgb(0 0 0 / 0.6));
 }
 
-.chalk { pointer-events: none }
 .tint { fill: var(--main); opacity: 0.4 }
 .line { fill: none; stroke: #fff; stroke-width: 5; stroke-linecap: round; stroke-dasharray: 8 12; stroke-dashoffset: 4; filter: drop-shadow(0 0 2px #000) }

@@ -44,6 +44,8 @@ h1 { margin: 0; font: 600 2rem / 1.2 var(--font-heading) }
   touch-action: none;
 }
 
+/* A press has to land on the drawing itself, since the carpet under it is about to be redrawn. */
+#floor > :global(*) { pointer-events: none }
 .holding #floor { cursor: grabbing }
 
 @media (width < 820px) {

@@ -76,7 +76,7 @@ pub view Play(offer: Offer, start: Game, bar: view(), onward: view(), on.change:
     }
     on.pointermove={move(event)}
     on.pointerup={@gesture.release(edit @session, event.id)}
-    on.pointercancel={@gesture.cancel(edit @session)}
+    on.pointercancel={@gesture.cancel(edit @session, event.id)}
     on.contextmenu={right_click(event)}
   >
     <Textures/>

@@ -210,3 +210,25 @@ test "a carpet unrolls when it's laid, but not when Redo brings it back" {
   press_all(tab, "ctrl+z ctrl+shift+z")
   expect gauges(tab) == square_on_right and tab.count(css(".unrolling")) == 0
 }
+
+test "scrolling the page with a finger doesn't drop the carpet in the hand" {
+  tab = open_tab("/")
+  tab.tap("Crimson carpet")
+  tab.finger_down(css("h1"), 20.0, 10.0)
+  tab.cancel_touch()
+  expect is_held(tab, "Crimson carpet")
+  tab.finger_down(floor(), 250.0, 80.0)
+  tab.finger_up()
+  expect gauges(tab) == square_on_right
+}
+
+test "a carpet that's tapped up off the floor goes back down where it hovers" {
+  tab = open_tab("/")
+  press_all(tab, "1 right enter")
+  for x in [250.0, 120.0] {
+    tab.finger_down(floor(), x, 30.0)
+    tab.finger_up()
+  }
+
+  expect gauges(tab) == square_on_right
+}
