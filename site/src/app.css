@@ -3,7 +3,7 @@
 .top button:hover { background: rgb(255 240 220 / 0.16) }
 .top small { color: #e3b766; font-variant-numeric: tabular-nums }
 .name { flex: 1; display: flex; align-items: center; gap: 10px; margin: 0; font: 600 1.2rem / 1.05 var(--font-heading) }
-.name svg { flex: none }
+.name img { flex: none }
 .onward { border: none; background: #8c2430; color: #fff; white-space: nowrap }
 .onward:hover { background: #a82c3a }
 .waiting { display: grid; place-items: center; min-height: 100dvh; background: none; font: 1.2rem var(--font-heading) }

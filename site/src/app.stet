@@ -4,6 +4,7 @@ import router
 import site
 import storage
 import ./game { Game }
+import ./help { Help }
 import ./offers { Offer }
 import ./ordering { order_room }
 import ./play { Play }
@@ -60,16 +61,27 @@ view Page() {
 }
 
 view Bar(current: Str) {
+  var is_helping = false
+
   solved = @house.count(offer => @saved.value.is_solved(offer.id))
 
   <header class="top">
-    <p class="name"><Logo/><span>"Exactly Two Carpets Deep"</span></p>
+    <p class="name">
+      <img src="./icon.svg" alt="" width="28" height="28"/><span>"Exactly Two Carpets Deep"</span>
+    </p>
+    <button aria-label="How to play" on.click={@is_helping = true}>
+      <Icon name={icons.circle_question_mark}/>
+      <span class="wide-only">"How to play"</span>
+    </button>
     <button aria-label="Rooms" on.click={@is_choosing = true}>
       <Icon name={icons.door_open}/>
       <span class="wide-only">"Rooms"</span>
       <small>"{solved}/{@house.size}"</small>
     </button>
   </header>
+  if @is_helping {
+    <Help first={@house[0].room} on.close={@is_helping = false}/>
+  }
   if @is_choosing {
     <Rooms
       offers={@house}
@@ -78,14 +90,6 @@ view Bar(current: Str) {
       on.close={@is_choosing = false}
     />
   }
-}
-
-view Logo() {
-  <svg viewBox="0 0 30 30" width="28" height="28" aria-hidden="true">
-    <path d="M1 1h19v19h-19z" fill="#c22f38"/>
-    <path d="M10 10h19v19h-19z" fill="#3557b7"/>
-    <path d="M10 10h10v10h-10z" fill="#eeb02a"/>
-  </svg>
 }
 
 // Where to go after a win.

@@ -91,3 +91,14 @@ test "the largest room fits a laptop and a phone without scrolling" {
     expect tab.bounding_box(css("main")).height <= F64(height)
   }
 }
+
+test "the help's picture matches its captions, and keys don't reach the game behind it" {
+  tab = open_tab("/")
+  tab.click("How to play")
+  expect tab.texts(css("figcaption span")) == ["Too thick", "Level", "Too thin"]
+  expect tab.count(css("figure .bump:nth-child(3n + 1)")) == 2
+  expect tab.count(css("figure .level:nth-child(3n + 2)")) == 2
+  expect tab.count(css("figure .square:nth-child(3n) .missing")) == 2
+  press_all(tab, "1 escape")
+  expect tab.count(css("dialog")) == 0 and tab.is_disabled("Turn")
+}

@@ -24,7 +24,7 @@ pub fn speech(session: Session, remark: Str) -> Speech {
   if session.hint is some(hint) { return advice(hint, session.game) }
   if session.held is some(held) and game.laid().is_empty() {
     return calm(
-      "That's the {dye_of(held.carpet).name} one. Turn it if you like, and set it down on the floor."
+      "Set the {dye_of(held.carpet).name} one down on the floor. To turn it first, press R or tap it in the stock."
     )
   }
 
