@@ -1,20 +1,18 @@
 // The screen on which a room is played.
 import widgets/shortcuts
-import ./cat { Cat }
 import ./commands { Action }
-import ./floor { Floor, frame }
 import ./game { Game }
 import ./gesture { Gesture, Pointer }
-import ./hand { Carried, Chalk, Hovering }
+import ./hand { Carried }
 import ./offers { Offer }
 import ./rug { Textures }
 import ./seller { Seller }
 import ./session { Session }
-import ./speech { describe, describe_marks, goal, speech }
+import ./speech { goal, speech }
+import ./stage { Stage }
 import ./stock { Stock }
 import ./tally { Tally }
 import ./toolbar { Toolbar }
-import ./unroll { Unroll }
 import ./viewport { place_under, square_pixels }
 
 // `bar` goes along the top, and `onward` is shown after a win.
@@ -22,9 +20,8 @@ pub view Play(offer: Offer, start: Game, bar: view(), onward: view(), on.change:
   var session = Session(start)
   var gesture = Gesture()
   var listener = shortcuts.Listener()
-  var scale = 0.0
+  var scale = 0.0  // How many pixels wide a square was when the pointer last moved.
   live shown = @session.shown()
-  live is_won = @shown.is_won()
 
   task report {
     restart on @session.game
@@ -70,7 +67,6 @@ pub view Play(offer: Offer, start: Game, bar: view(), onward: view(), on.change:
 
   <main
     class="play dark"
-    class.holding={@session.held is not none}
     on.keydown={
       if @listener.press(event, commands.available(@session)) is some(action) { act(action) }
     }
@@ -84,29 +80,10 @@ pub view Play(offer: Offer, start: Game, bar: view(), onward: view(), on.change:
     <hgroup><p>"{offer.place} · {goal(offer.room)}"</p><h1>{offer.name}</h1></hgroup>
     <div class="speaker">
       <Seller speech={speech(@session, offer.remark)}>
-        if @is_won { onward() }
+        if @shown.is_won() { onward() }
       </Seller>
     </div>
-    <div class="stage">
-      <svg
-        id="floor"
-        class.won={@is_won}
-        viewBox={frame(offer.room).view_box()}
-        style.max-width="{frame(offer.room).width * 8 / 5}px"
-        role="img"
-        aria-label={describe(@shown)}
-        on.pointerdown={press_floor(event)}
-        on.pointermove={}
-      >
-        <Floor game={@shown} unrolling={@session.just_laid}>
-          if @session.just_laid is some(carpet) { <Unroll game={@shown} carpet={carpet}/> }
-          <Hovering session={@session}/>
-          <Chalk session={@session}/>
-        </Floor>
-        if @is_won { <Cat room={offer.room}/> }
-      </svg>
-      <p class="sr-only" aria-live="polite">{describe_marks(@session)}</p>
-    </div>
+    <Stage session={@session} on.press={press_floor(value)}/>
     <div class="count"><Tally game={@shown}/></div>
     <div class="shelf">
       <Stock session={@session} on.grab={press_stock(value)} on.choose={act(:pick(value))}/>
