@@ -8,6 +8,7 @@
 .onward:hover { background: #a82c3a }
 .waiting { display: grid; place-items: center; min-height: 100dvh; background: none; font: 1.2rem var(--font-heading) }
 
-@media (width < 820px) {
+@media (width < 820px), (height < 560px) {
   .name { gap: 7px; font-size: 0.9rem }
+  .top .wide-only { display: none }
 }

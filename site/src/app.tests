@@ -85,7 +85,7 @@ test "a room is made to order, and its address gives a friend the same one" {
 
 test "the largest room fits a laptop and a phone without scrolling" {
   tab = open_tab("/?room=ballroom")
-  for (width, height) in [(1366, 660), (1360, 800), (1600, 900), (360, 720)] {
+  for (width, height) in [(1366, 660), (1360, 800), (1600, 900), (360, 720), (844, 390)] {
     tab.resize(width, height)
     expect not tab.overflows_horizontally(css("html"))
     expect tab.bounding_box(css("main")).height <= F64(height)

@@ -12,7 +12,7 @@
 .gauge text { fill: #fff; font: 700 17px var(--font-sans); text-anchor: middle }
 .bump .gauge rect { fill: #c81e1e; stroke: #fff; stroke-width: 2 }
 
-@media (width < 820px) {
+@media (width < 820px), (height < 560px) {
   .gauge { scale: 1.2 }
 }
 

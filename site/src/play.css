@@ -30,7 +30,7 @@ h1 { margin: 0; font: 600 2rem / 1.2 var(--font-heading) }
 .tools { grid-area: tools }
 .count { grid-area: tally }
 
-@media (width < 820px) {
+@media (width < 820px), (height < 560px) {
   .play {
     grid-template:
       "bar" auto
@@ -48,4 +48,18 @@ h1 { margin: 0; font: 600 2rem / 1.2 var(--font-heading) }
 
   hgroup p { font-size: 0.68rem }
   h1 { font-size: 1.3rem }
+}
+
+/* A phone that's held sideways has the room beside the stock again. */
+@media (width >= 600px) and (height < 560px) {
+  .play {
+    grid-template:
+      "floor bar" auto
+      "floor heading" auto
+      "floor seller" auto
+      "floor stock" 1fr
+      "tally tools" auto
+      / minmax(0, 1fr) minmax(0, 1fr);
+    gap: 4px 16px;
+  }
 }

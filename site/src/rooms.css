@@ -20,7 +20,7 @@ h3 { margin: 16px 0 6px; color: #e3b766; font: 600 0.75rem var(--font-sans); let
 
 .doors a:hover { background: rgb(255 240 220 / 0.13) }
 .doors a[aria-current] { box-shadow: inset 0 0 0 2px #e3b766 }
-.thumbnail { width: 100%; max-width: 70px; stroke: #241820; stroke-width: 8 }
+.thumbnail { width: 90%; max-width: 70px; stroke: #241820; stroke-width: 8 }
 .bare { fill: #a07a54 }
 .sunken { fill: #5b3d24 }
 .covered { fill: var(--main) }
@@ -39,6 +39,7 @@ h3 { margin: 16px 0 6px; color: #e3b766; font: 600 0.75rem var(--font-sans); let
 }
 
 @media (width < 560px) {
+  .rooms { padding: 16px 10px }
   .doors { gap: 4px }
   .doors a { font-size: 0.62rem }
   .solved { top: 2px; right: 2px }

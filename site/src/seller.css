@@ -32,7 +32,7 @@ p { margin: 0; font: 1rem / 1.32 var(--font-heading) }
 .worried .bubble { background: #fbd9c9 }
 .pleased .bubble { background: #fde7a4 }
 
-@media (width < 820px) {
+@media (width < 820px), (height < 560px) {
   .seller { gap: 12px }
   .portrait { width: 52px; height: 52px }
   .bubble { min-height: 4.4rem; padding: 5px 12px }

@@ -50,3 +50,12 @@
   .count-3, .count-6 { --columns: 3 }
   .count-5 { --columns: 5 }
 }
+
+@media (width >= 600px) and (height < 560px) {
+  .stock { --columns: 4; --place: 18vh; gap: 4px }
+  .count-3 { --columns: 3; --place: 26vh }
+  .count-4 { --place: 22vh }
+  .count-5 { --columns: 5; --place: 22vh }
+  .count-6 { --columns: 6; --place: 22vh }
+  .digit { display: none }
+}
