@@ -1,5 +1,5 @@
 import test_tabs { becomes_true, css, open_blank_tab, open_tab }
-import ./player { cupboard_keys, gauges, press_all, tally }
+import ./player { cupboard_keys, follow_hints, gauges, press_all, tally }
 
 with test_tabs
 
@@ -101,4 +101,37 @@ test "the help's picture matches its captions, and keys don't reach the game beh
   expect tab.count(css("figure .square:nth-child(3n) .missing")) == 2
   press_all(tab, "1 escape")
   expect tab.count(css("dialog")) == 0 and tab.is_disabled("Turn")
+}
+
+test "the last room is won with a level top, and leads back to the list" {
+  tab = open_tab("/?room=ballroom")
+  follow_hints(tab)
+  expect gauges(tab)
+    == "2/2 2/2 2/2 2/2 2/2 3/3 2/2 2/2 2/2 3/3 3/3 3/3 2/2 2/2 2/2 3/3 2/2 2/2 2/2 2/2 2/2"
+  tab.click("More rooms")
+  expect tab.is_visible("The Ballroom, solved")
+}
+
+test "winning an order leads to another, and isn't counted among the house's rooms" {
+  tab = open_tab("/?room=three-small-5")
+  expect becomes_true(5s, () => tab.is_visible("Order No. 5"))
+  follow_hints(tab)
+  expect tab.texts(css(".top small")) == ["0/20"]
+  tab.click("Another like it")
+  expect becomes_true(5s, () => tab.is_visible("Clear") and tab.is_disabled("Clear"))
+  expect tab.address().contains("three-small-") and not tab.is_visible("Order No. 5")
+}
+
+test "a thumbnail shows the top carpet on each square" {
+  tab = open_tab("/")
+  press_all(tab, "1 right enter 3 enter")
+  tab.click("Rooms")
+  expect tab.count(css("[aria-current] .dye-saffron")) == 4
+  expect tab.count(css("[aria-current] .dye-crimson")) == 2
+  expect tab.count(css("[aria-label='The Old Well'] .sunken")) == 1
+}
+
+test "random use never breaks the page" {
+  tab = open_tab("/")
+  tab.run_random_steps(150)
 }

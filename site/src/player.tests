@@ -53,3 +53,24 @@ pub fn press_all(tab: BrowserTab, keys: Str) {
 
 // The keys that solve the first room.
 pub const cupboard_keys = "1 right enter 2 r r r enter 3 enter"
+
+// Plays a room out by the keyboard, steering each hinted carpet until it's over the chalk.
+pub fn follow_hints(tab: BrowserTab) {
+  for _ in 0..tab.count(css(".place")) {
+    tab.press("h")
+    tab.press(tab.texts(css(".hinted .digit")).join(""))
+    for _ in 0..5 { press_all(tab, "up left") }
+    for step in 0..25 {
+      if is_over_chalk(tab) { break }
+      tab.press(if step % 5 == 4 { "down" } else if step / 5 % 2 == 0 { "right" } else { "left" })
+    }
+
+    tab.press("enter")
+  }
+}
+
+fn is_over_chalk(tab: BrowserTab) -> Bool {
+  marks = tab.texts(css(".stage .sr-only")).join("")
+  (over, chalk) = marks.cut_text(" The chalk goes round ")
+  over.strip_prefix("Over ") == chalk
+}

@@ -1,0 +1,49 @@
+// These read the drawing itself back, and not the gauges or the words beside it.
+import test_tabs { BrowserTab, css, open_tab, wait }
+import ./player { floor, press_all }
+
+with test_tabs
+
+// The box round a shape, in whole squares from the first room's top left corner. That room's
+// drawing is 344 units wide and 290 high, and its finished top starts at 22 and 50.
+fn squares_of(tab: BrowserTab, selector: Str) -> (F64, F64, F64, F64) {
+  (outer, box) = (tab.bounding_box(css("#floor .walls")), tab.bounding_box(css(selector)))
+  side = outer.width / 3.44
+  x = (box.x - outer.x) / side - 0.22
+  y = (box.y - outer.y) / side - 0.5
+  (x.round().abs(), y.round().abs(), (box.width / side).round(), (box.height / side).round())
+}
+
+test "the held carpet is drawn where it will land, and the stock shows it turned the same way" {
+  tab = open_tab("/")
+  press_all(tab, "2 r r r left right")
+  wait(1s)
+  expect squares_of(tab, ".hovering .rim") == (0.0, 0.0, 3.0, 2.0)
+  expect tab.attribute(css(".place.dye-indigo .spin"), "style")?.contains("360deg") == true
+  press_all(tab, "r")
+  wait(1s)
+  expect squares_of(tab, ".hovering .rim").2 == 2.0
+  expect tab.attribute(css(".place.dye-indigo .spin"), "style")?.contains("450deg") == true
+}
+
+test "a carpet is drawn raised where it crosses another, and shaded where it's still too low" {
+  tab = open_tab("/")
+  press_all(tab, "1 right enter 3 enter")
+  (low, high) = ("#floor [transform='translate(0 -9)']", "#floor [transform='translate(0 -18)']")
+  outline = ".rug.dye-saffron > :first-child"
+  expect tab.attribute(css("{low} {outline}"), "d") == "M0 0h100v100h-100zM0 100h100v100h-100z"
+  expect tab.attribute(css("{high} {outline}"), "d") == "M100 0h100v100h-100zM200 0h100v100h-100z"
+  expect tab.count(css("{low} .shade[opacity='0.3']")) == 2
+  expect tab.attribute(css("{high} .shade"), "opacity") == "0"
+
+  // The gauge's dots name the carpets from the bottom up.
+  expect tab.count(css(".square:nth-child(2) .dye-crimson + .dye-saffron")) == 1
+}
+
+test "a sunken square is drawn lower and darker than the floor" {
+  tab = open_tab("/?room=well")
+  pit = css("#floor [transform='translate(0 9)'] > .shade")
+  expect tab.attribute(pit, "d") == "M100 100h100v100h-100z"
+    and tab.attribute(pit, "opacity") == "0.3"
+  expect tab.name_of(floor()).contains("Row 2: 0 of 2, 0 of 3, 0 of 2.")
+}
