@@ -193,12 +193,16 @@ test "a hint turns a carpet and chalks its place, until the floor changes" {
   expect gauges(tab) == "1/2 1/2 1/2 1/2 2/2 2/2" and tab.count(css(".chalk")) == 0
 }
 
-test "a hint points out a dead end, and Undo withdraws it" {
+test "a hint points out a dead end, and Undo or Redo withdraws it" {
   tab = open_tab("/")
   press_all(tab, "2 r r r enter 1 enter h")
   expect said(tab) == "There's no way to finish from here. I'd take up the crimson carpet."
   tab.click("Undo")
   expect said(tab).starts_with("Three carpets") and tab.count(css(".chalk")) == 0
+  tab.click("Hint")
+  expect tab.count(css(".chalk")) == 1
+  tab.click("Redo")
+  expect tab.count(css(".chalk")) == 0
 }
 
 test "a carpet unrolls when it's laid, but not when Redo brings it back" {
@@ -231,4 +235,14 @@ test "a carpet that's tapped up off the floor goes back down where it hovers" {
   }
 
   expect gauges(tab) == square_on_right
+}
+
+test "a carpet is held by the square that was pressed" {
+  tab = open_tab("/")
+  side = tab.bounding_box("Crimson carpet").width
+  tab.point_at("Crimson carpet", side * 0.65, side * 0.35)
+  tab.pointer_down()
+  point(tab, 1.0, 0.0)
+  tab.pointer_up()
+  expect gauges(tab) == square_on_left
 }

@@ -6,24 +6,33 @@ with test_tabs
 
 // The box round a shape, in whole squares from the first room's top left corner. That room's
 // drawing is 344 units wide and 290 high, and its finished top starts at 22 and 50.
-fn squares_of(tab: BrowserTab, selector: Str) -> (F64, F64, F64, F64) {
+fn squares_of(tab: BrowserTab, selector: Str) -> (Int, Int, Int, Int) {
   (outer, box) = (tab.bounding_box(css("#floor .walls")), tab.bounding_box(css(selector)))
   side = outer.width / 3.44
   x = (box.x - outer.x) / side - 0.22
   y = (box.y - outer.y) / side - 0.5
-  (x.round().abs(), y.round().abs(), (box.width / side).round(), (box.height / side).round())
+  (whole(x), whole(y), whole(box.width / side), whole(box.height / side))
 }
+
+fn whole(number: F64) -> Int { number.round().to_int() else panic("not a number") }
 
 test "the held carpet is drawn where it will land, and the stock shows it turned the same way" {
   tab = open_tab("/")
-  press_all(tab, "2 r r r left right")
+  press_all(tab, "2 left left")
   wait(1s)
-  expect squares_of(tab, ".hovering .rim") == (0.0, 0.0, 3.0, 2.0)
-  expect tab.attribute(css(".place.dye-indigo .spin"), "style")?.contains("360deg") == true
-  press_all(tab, "r")
+  expect tab.is_visible("Over row 1 column 1, row 1 column 2, row 2 column 1, row 3 column 1.")
+  expect squares_of(tab, ".hovering .rim") == (0, 0, 2, 3)
+  expect tab.attribute(css(".place.dye-indigo .spin"), "style") == "rotate: 90deg;"
+  press_all(tab, "r r r right")
   wait(1s)
-  expect squares_of(tab, ".hovering .rim").2 == 2.0
-  expect tab.attribute(css(".place.dye-indigo .spin"), "style")?.contains("450deg") == true
+  expect squares_of(tab, ".hovering .rim") == (0, 0, 3, 2)
+  expect tab.attribute(css(".place.dye-indigo .spin"), "style") == "rotate: 360deg;"
+}
+
+test "only a carpet that's on the floor leaves its outline in the stock" {
+  tab = open_tab("/")
+  press_all(tab, "3 enter")
+  expect tab.count(css(".outline")) == 1 and tab.name_of(css(".down")) == "Saffron carpet"
 }
 
 test "a carpet is drawn raised where it crosses another, and shaded where it's still too low" {

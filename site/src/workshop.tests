@@ -33,3 +33,11 @@ test "an order is read back from its id" (order: Order) {
 
 expect Order.from_id(each("", "pantry", "two-small", "two-small-0", "two-huge-1", "two-small-1-1"))
   is none
+
+test "a sunken floor can't be made an ordinary one by plugging the hollow" {
+  for number in 1..=20 {
+    (made, _) = filled(Order { style: :sunken, scale: :medium, number })
+    hollow = made.plan.squares.filter(square => square.depth == 3)
+    expect hollow.size == 4 and find_single_layer(Plan { ..made.plan, squares: hollow }) is none
+  }
+}
