@@ -7,6 +7,8 @@ import ./floor { Floor, frame }
 import ./game { Game, Laid }
 import ./room { Room }
 
+const keys = commands.with_a_carpet + commands.at_any_time
+
 // `first` is the house's first room, which is used for the picture.
 pub view Help(first: Room, on.close) {
   <Dialog class="help" aria-label="How to play" on.close={on.close()}>
@@ -34,7 +36,7 @@ pub view Help(first: Room, on.close) {
     <details>
       <summary>"Keys"</summary>
       <p>"Press a carpet's number to pick it up."</p>
-      <shortcuts.Sheet commands={commands.with_a_carpet + commands.at_any_time}/>
+      <shortcuts.Sheet commands={keys}/>
     </details>
   </Dialog>
 }
