@@ -53,8 +53,9 @@ These hold for every input, whenever the call returns.
   always be carried on to a win, which is partly checked on every call (`hint.stet`).
 - **Only a win marks a room as solved,** and no later move takes the mark away (`progress.stet`).
 
-The claims and the code share the few lines that say which squares a carpet covers. So the check for
-a single layer is also tested against a brute-force version that has its own geometry.
+The claims and the code share the few lines that say which squares a carpet covers, and how large a
+room may be. So those are tested too, and the check for a single layer is compared with a
+brute-force version that has its own geometry.
 
 ## What's only tested
 
