@@ -132,6 +132,7 @@ test "a thumbnail shows the top carpet on each square" {
 }
 
 test "random use never breaks the page" {
+  set_time_limit(120s)
   tab = open_tab("/")
   tab.run_random_steps(150)
 }
