@@ -11,14 +11,14 @@ pub type Flaw = too_large | unsolved | single_layer
 
 // Other files can't write these fields, so `Room.check` is the only way to get a Room.
 pub type Room { pub readonly plan: Plan, pub readonly solution: List<Pose?> }
-  claim is_small(@plan)
+  claim is_within_limits(@plan)
   claim is_win(@plan, @solution)
   claim every layout: List<Pose?> { not is_single_layer(@plan, layout) }
 
 pub fn Room.check(sketch: Sketch) -> Room {
   // A sketch is never turned down without cause.
   claim if fails {
-    not is_small(sketch.plan)
+    not is_within_limits(sketch.plan)
       or not is_win(sketch.plan, sketch.solution)
       or any layout: List<Pose?> { is_single_layer(sketch.plan, layout) }
   }
@@ -37,6 +37,14 @@ pub fn is_small(plan: Plan) -> Bool {
   plan.squares.size <= max_squares
     and plan.carpets.size <= max_carpets
     and plan.squares.all(square => 0 <= square.cell.x < max_span and 0 <= square.cell.y < max_span)
+}
+
+// The limits that README.md promises. The numbers are written out again, so that a slip in a
+// constant can't change the claims along with the code.
+spec fn is_within_limits(plan: Plan) -> Bool {
+  plan.squares.size <= 30
+    and plan.carpets.size <= 9
+    and every square in plan.squares { 0 <= square.cell.x < 7 and 0 <= square.cell.y < 7 }
 }
 
 pub fn find_single_layer(plan: Plan) -> List<Pose?>? {

@@ -1,5 +1,6 @@
 import random
 import ./carpet { Carpet, Cell }
+import ./dye { Dye }
 import ./helpers { sketched, three_ring }
 import ./plan { Square }
 
@@ -26,6 +27,20 @@ test "a room that's too large to check is refused" {
   expect Room.check(sketched("9" + " #".repeat(10))) fails Flaw.too_large
   expect Room.check(sketched("11111111 ####.... ....####")) fails Flaw.too_large
 }
+
+// Each of these has one layer, so `single_layer` shows that it got past the check of its size.
+test "the limits are exactly 30 squares, 9 carpets and 7 squares across" {
+  thirty = "111111 ######\n".repeat(5)
+  expect Room.check(sketched(thirty)) fails Flaw.single_layer
+  expect Room.check(sketched(thirty + "1..... #.....")) fails Flaw.too_large
+  expect Room.check(sketched("9" + " #".repeat(9))) fails Flaw.single_layer
+  expect Room.check(sketched("1111111 #######")) fails Flaw.single_layer
+  expect Room.check(sketched("1 #\n".repeat(7))) fails Flaw.single_layer
+  expect Room.check(sketched("1 # .\n".repeat(4) + "1 . #\n".repeat(4))) fails Flaw.too_large
+}
+
+// Every carpet of the fullest room has a dye of its own.
+expect Dye.all.size >= max_carpets
 
 // The model shares no geometry with the rules. It tries every carpet in every turn and place, or
 // leaves it out, and takes squares off a list of those that are bare.
