@@ -14,8 +14,10 @@ import ./workshop { Order }
 
 const config = site.Config { base: "./" }
 
+claim never uses Storage.set except [save]
+
 var house = offers.check_house()
-live saved = storage.slot("carpets", Progress {})
+live saved = storage.slot("carpets", Progress())
 
 // This is read just once, so that playing in another tab doesn't change the room in this one.
 var room_left_open = @saved.value.latest
@@ -39,7 +41,11 @@ live offer: Offer? = match @order {
 
 var is_choosing = false
 
-fn save(id: Text, game: Game) { @saved.change(it => it.record(id, game)) }
+fn save(id: Text, game: Game) {
+  claim Progress.record(id: id, game: game) called
+
+  @saved.change(it => it.record(id, game))
+}
 
 view Page() {
   if @offer is some(offer) {

@@ -1,5 +1,5 @@
 import test_tabs { becomes_true, css, open_blank_tab, open_tab }
-import ./player { cupboard_keys, follow_hints, gauges, press_all, tally }
+import ./player { cupboard_keys, follow_hints, gauges, press_all, tally, wait_for }
 
 with test_tabs
 
@@ -44,6 +44,56 @@ test "the page comes back to the room that was left, as it was left" {
   expect left.contains("1/2")
   tab.visit("/")
   expect tab.texts(css("h1")) == ["The Pantry"] and gauges(tab) == left
+}
+
+test "an order comes back as it was left, and is the room that the page reopens" {
+  tab = open_tab("/?room=pantry")
+  tab.visit("/?room=three-small-5")
+  wait_for(tab, "Order No. 5")
+  follow_hints(tab)
+  press_all(tab, "2 backspace")
+  left = gauges(tab)
+  expect tally(tab)[1] == "4 of 5 carpets down"
+  tab.visit("/")
+  wait_for(tab, "Order No. 5")
+  expect gauges(tab) == left
+
+  // The same number in another size is another room, with a save of its own.
+  tab.visit("/?room=three-medium-5")
+  wait_for(tab, "Order No. 5")
+  expect tally(tab)[1] == "0 of 6 carpets down"
+  tab.visit("/?room=three-small-5")
+  wait_for(tab, "Order No. 5")
+  expect gauges(tab) == left
+}
+
+test "every kind of change is kept, and a carpet in the hand is kept where it lay" {
+  (keys, kept) = each(
+    ("1 left enter", "2/2 2/2 1/2 2/2 1/2 0/2"),
+    ("1 backspace", "1/2 1/2 1/2 1/2 0/2 0/2"),
+    ("ctrl+z", "0/2 1/2 1/2 0/2 1/2 1/2"),
+    ("ctrl+z ctrl+z ctrl+shift+z", "0/2 1/2 1/2 0/2 1/2 1/2"),
+    ("ctrl+z ctrl+z", "0/2 0/2 0/2 0/2 0/2 0/2"),
+    ("1 left", "1/2 2/2 2/2 1/2 1/2 1/2"),
+  )
+
+  tab = open_tab("/")
+  press_all(tab, "1 right enter 3 enter {keys}")
+  tab.reload()
+  expect gauges(tab) == kept and tab.is_disabled("Undo")
+}
+
+test "if two tabs play the same room, the later move is kept, and so is an earlier win" {
+  (first, second) = (open_tab("/"), open_tab("/"))
+  press_all(first, cupboard_keys)
+
+  // Handling a carpet or asking for a hint is no move.
+  press_all(second, "2 r escape h")
+  expect gauges(open_tab("/")) == "2/2 2/2 2/2 2/2 2/2 2/2"
+
+  press_all(second, "3 enter")
+  third = open_tab("/")
+  expect gauges(third) == "1/2 1/2 1/2 1/2 0/2 0/2" and third.texts(css(".top small")) == ["1/20"]
 }
 
 test "two tabs keep their own rooms, and neither loses the other's win" {

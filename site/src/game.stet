@@ -10,6 +10,7 @@ pub type Game { pub readonly room: Room, pub readonly layout: List<Pose?>, times
   claim @times.size == @layout.size
 
 pub fn Game.new(room: Room) -> Game {
+  claim result.room == room
   claim every entry in result.layout { entry is none }
 
   Game { room, layout: room.plan.empty_layout(), times: List.filled(room.plan.carpets.size, 0) }
@@ -89,6 +90,8 @@ Laid is Json
 
 // The carpets that are down, from the first laid to the last.
 pub fn Game.laid(self) -> List<Laid> {
+  claim describes(result, @layout)
+
   var laid = List<Laid>()
   for carpet, entry in @layout {
     if entry is some(pose) { laid.push(Laid { carpet, pose }) }
@@ -97,10 +100,34 @@ pub fn Game.laid(self) -> List<Laid> {
   laid.sorted_by(it => @times[it.carpet])
 }
 
+// A save names every carpet that's down and its pose, and nothing else.
+pub spec fn describes(saved: [Laid], layout: [Pose?]) -> Bool {
+  (every laid in saved { layout.get(laid.carpet) == some(some(laid.pose)) })
+    and every carpet, entry in layout {
+      if entry is some(pose) { saved.has(Laid { carpet, pose }) }
+    }
+}
+
 // Picks up a saved game. Whatever in it makes no sense for this room stays in stock.
 pub fn Game.resume(room: Room, saved: [Laid]) -> Game {
+  claim result.room == room
+
+  // A save that isn't damaged puts every carpet back as it was left.
+  claim every left: List<Pose?> {
+    if climbs_no_wall(room.plan, left) and describes(saved, left) { result.layout == left }
+  }
+
   var resumed = Game(room)
-  for laid in saved {
+  for at, laid in saved {
+    invariant resumed.room == room
+    invariant every left: List<Pose?> {
+      if climbs_no_wall(room.plan, left) and describes(saved, left) {
+        every carpet, entry in resumed.layout {
+          entry == if saved[..at].any(it => it.carpet == carpet) { left[carpet] } else { none }
+        }
+      }
+    }
+
     if 0 <= laid.carpet < resumed.layout.size { _ = resumed.lay(laid.carpet, laid.pose) }
   }
 

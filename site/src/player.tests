@@ -1,5 +1,5 @@
 // What the page tests use to play, and to read the floor back.
-import test_tabs { BrowserTab, css }
+import test_tabs { BrowserTab, becomes_true, css }
 
 pub fn floor() -> Text { css("#floor") }
 
@@ -49,6 +49,11 @@ pub fn said(tab: BrowserTab) -> Text { tab.texts(css(".bubble p")).join("") }
 
 pub fn press_all(tab: BrowserTab, keys: Str) {
   for key in keys.words() { tab.press(key) }
+}
+
+// An order takes a moment to fill.
+pub fn wait_for(tab: BrowserTab, room: Str) {
+  expect becomes_true(5s, () => tab.texts(css("h1")) == [room])
 }
 
 // The keys that solve the first room.
