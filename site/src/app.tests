@@ -1,5 +1,8 @@
 import test_tabs { becomes_true, css, open_blank_tab, open_tab }
-import ./player { cupboard_keys, follow_hints, gauges, press_all, tally, wait_for }
+import ./player { cupboard_keys, floor, follow_hints, gauges, press_all, tally, wait_for }
+import ./shapes { filled }
+import ./speech { describe }
+import ./workshop { Scale, Style }
 
 with test_tabs
 
@@ -131,6 +134,19 @@ test "a room is made to order, and its address gives a friend the same one" {
 
   tab.back()
   expect tab.texts(css("h1")) == ["The Broom Cupboard"]
+}
+
+// The records in offers.tests are checked on native code, and the page runs as JavaScript.
+test "the page makes the same room from an address as the records have" {
+  asked = Order { style: each(Style.all), scale: each(Scale.all), number: 1 }
+  recorded = (await offers.fill(asked)).room
+  tab = open_tab("/?room={asked.id()}")
+  wait_for(tab, "Order No. 1")
+  expect tab.name_of(floor()) == describe(Game(recorded))
+  for index, carpet in recorded.plan.carpets {
+    shape = css(".place:nth-child({index + 1}) .rug > :first-child")
+    expect tab.attribute(shape, "d") == filled(carpet.outline(:north))
+  }
 }
 
 test "the largest room fits a laptop and a phone without scrolling" {

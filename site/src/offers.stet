@@ -29,6 +29,15 @@ pub fn check_house() -> List<Offer> {
 
 // This rests now and then, so that the page stays awake while it works.
 pub fn fill(order: Order) -> Offer {
+  claim result.id == order.id()
+
+  // The room is the first that the workshop can make for this order, and depends on nothing else.
+  claim any count: Int {
+    count >= 0
+      and workshop.attempt(order, count) == result.room
+      and every earlier in 0..count { workshop.attempt(order, earlier) is none }
+  }
+
   var count = 0
   loop {
     if workshop.attempt(order, count) is some(made) {

@@ -21,6 +21,13 @@ test "every kind of order is filled as it was asked for" {
   }
 }
 
+test "any order is filled, with carpets that fit the stock" (order: Order) {
+  for carpet in filled(order).0.plan.carpets {
+    box = bounds(carpet.outline(:north))
+    expect box.width <= 4 and box.height <= 4
+  }
+}
+
 test "an order always gives the same room, and another number gives another" {
   order = Order { style: :two, scale: :medium, number: 7 }
   expect filled(order).0.plan == filled(order).0.plan
@@ -30,6 +37,9 @@ test "an order always gives the same room, and another number gives another" {
 test "an order is read back from its id" (order: Order) {
   expect Order.from_id(order.id()) == order
 }
+
+expect Order.from_id("sunken-large-999999")
+  == Order { style: :sunken, scale: :large, number: 999_999 }
 
 expect Order.from_id(each("", "pantry", "two-small", "two-small-0", "two-huge-1", "two-small-1-1"))
   is none
