@@ -108,6 +108,18 @@ test "two tabs keep their own rooms, and neither loses the other's win" {
   expect second.texts(css(".top small")) == ["1/20"] and first.texts(css(".top small")) == ["1/20"]
 }
 
+const old_save: Str = embed "golden/save.json"
+
+test "a save from an earlier visit is found, with its room, its carpets and its marks" {
+  tab = open_blank_tab()
+  tab.store(:local, "carpets", old_save)
+  tab.visit("/")
+  expect tab.texts(css("h1")) == ["The Pantry"]
+  expect gauges(tab) == "1/2 1/2 2/2 2/2 +1 +1 1/2 2/2 +1"
+  tab.click("Rooms")
+  expect tab.texts(css(".doors a:has(.solved)")) == ["Broom Cupboard", "Pantry", "Porch"]
+}
+
 test "an unknown room, or a damaged save, gives the first room" {
   tab = open_blank_tab()
   off_the_floor = `{"visits":{"cupboard":{"laid":[{"carpet":0,"pose":{"turn":"north","x":2,"y":0}},{"carpet":7,"pose":{"turn":"north","x":0,"y":0}}]}}}`

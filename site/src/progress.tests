@@ -1,6 +1,7 @@
 import json
 import ./carpet { Pose }
-import ./helpers { game_of, well }
+import ./helpers { drawing_of, game_of, well }
+import ./workshop { Order }
 
 // A house room, and two orders whose ids start alike.
 table Door | id: Str {
@@ -55,4 +56,32 @@ test "every room comes back from the saved text as it was left" (steps: List<(Do
     expect Door.all.map(it => reloaded.game(offer_at(it, bare)).laid()) == left
     expect Door.all.map(it => reloaded.is_solved(it.id)) == was_won
   }
+}
+
+// A save names a room by its id, a carpet by its number and a pose by the carpet's first square, so
+// any change to those alters what players have saved. This one has every carpet down, in each room
+// of the house and in an order of each kind. If it stops reading back, undo the change or give the
+// changed room a new id. Add to these records for a new room, and leave the rest as they are.
+const old_save: Str = embed "golden/save.json"
+const old_floors: Str = embed "golden/save.txt"
+
+test "a save from an earlier visit still puts each carpet on the same squares" {
+  progress = json.decode<Progress>(old_save)
+  house = offers.check_house()
+  expect house.all(offer => progress.visits.has(offer.id))
+
+  var floors = List<Text>()
+  for id, visit in progress.visits {
+    offer = if Order.from_id(id) is some(order) {
+      await offers.fill(order)
+    } else {
+      house.first_where(offer => offer.id == id) else panic("{id} has gone")
+    }
+
+    game = progress.game(offer)
+    expect game.laid() == visit.laid
+    floors.push("{id}\n{drawing_of(offer.room.plan, game.layout)}\n")
+  }
+
+  expect floors.join("\n") == old_floors
 }
