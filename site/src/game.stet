@@ -25,6 +25,10 @@ pub fn Game.lay(edit self, carpet: Int, pose: Pose) -> Bool {
     @layout == (old @layout).with_item_at(carpet, pose) and @room == old @room
   }
 
+  claim if result {
+    every other in 0..@layout.size { other == carpet or @is_above(carpet, other) }
+  }
+
   claim if not result { identical(self, old self) }
 
   if not @room.plan.fits(@room.plan.carpets[carpet], pose) { return false }
@@ -45,6 +49,11 @@ pub fn Game.without(self, carpet: Int) -> Game {
   var rest = self
   rest.lift(carpet)
   rest
+}
+
+// Whether one carpet was laid later than another, and so lies on top wherever they cross.
+pub spec fn Game.is_above(self, carpet: Int, other: Int) -> Bool {
+  (@times.get(carpet) else 0) > (@times.get(other) else 0)
 }
 
 pub fn Game.is_won(self) -> Bool {
@@ -91,6 +100,9 @@ Laid is Json
 // The carpets that are down, from the first laid to the last.
 pub fn Game.laid(self) -> List<Laid> {
   claim describes(result, @layout)
+  claim every later in 0..result.size {
+    every earlier in 0..later { not @is_above(result[earlier].carpet, result[later].carpet) }
+  }
 
   var laid = List<Laid>()
   for carpet, entry in @layout {

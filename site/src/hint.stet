@@ -18,9 +18,41 @@ pub spec fn can_be_won(game: Game, layout: [Pose?]) -> Bool {
   any win: List<Pose?> { extends(layout, win) and is_win(game.room.plan, win) }
 }
 
+spec fn is_down(game: Game, carpet: Int) -> Bool { game.layout.get(carpet) is some(some(_)) }
+
+// The game could be won if this carpet alone were taken up.
+spec fn is_the_only_obstacle(game: Game, carpet: Int) -> Bool {
+  is_down(game, carpet) and can_be_won(game, game.layout.with_item_at(carpet, none))
+}
+
+// The carpet is down, and doesn't cover just the squares that it does in the seller's solution.
+spec fn is_out_of_place(game: Game, carpet: Int) -> Bool {
+  is_down(game, carpet) and any square in game.room.plan.squares {
+    game.room.plan.lies_on(game.layout, carpet, square.cell)
+      != game.room.plan.lies_on(game.room.solution, carpet, square.cell)
+  }
+}
+
+// Taking this carpet up is a step toward a win. If one removal is enough, it's one that would do.
+spec fn is_to_blame(game: Game, carpet: Int) -> Bool {
+  if any other: Int { is_the_only_obstacle(game, other) } {
+    is_the_only_obstacle(game, carpet)
+  } else {
+    is_out_of_place(game, carpet)
+  }
+}
+
+spec fn is_latest_to_blame(game: Game, carpet: Int) -> Bool {
+  is_to_blame(game, carpet) and every other: Int {
+    if is_to_blame(game, other) { not game.is_above(other, carpet) }
+  }
+}
+
 pub fn hint_for(game: Game) -> Hint? {
   claim (result is none) == is_win(game.room.plan, game.layout)
   claim if result is some(:lift(_)) { not can_be_won(game, game.layout) }
+  claim if result is some(:lift(carpet)) { is_down(game, carpet) }
+  claim if result is some(:lift(carpet)) { is_latest_to_blame(game, carpet) }
   claim if result is some(:lay(laid)) {
     game.layout.get(laid.carpet) == some(none)
       and can_be_won(game, game.layout.with_item_at(laid.carpet, laid.pose))
@@ -63,7 +95,13 @@ fn agrees(layout: [Pose?], solution: [Pose?]) -> Bool {
 // The latest carpet whose removal would save the game. If it would take more than one, this is the
 // latest that isn't where the seller had it.
 fn culprit(game: Game) -> Int {
-  latest_first = game.laid().reversed().map(laid => laid.carpet)
+  claim is_latest_to_blame(game, result)
+
+  latest_first = carpets_from_the_top(game)
+  prove every carpet in latest_first {
+    is_the_only_obstacle(game, carpet) == can_be_won(game, game.layout.with_item_at(carpet, none))
+  }
+
   if latest_first.first_where(carpet => finish(game.without(carpet)) is not none) is some(carpet) {
     return carpet
   }
@@ -71,7 +109,22 @@ fn culprit(game: Game) -> Int {
   latest_first.first_where(carpet => is_astray(game, carpet)) else panic("every carpet is right")
 }
 
+fn carpets_from_the_top(game: Game) -> List<Int> {
+  claim every carpet: Int { result.has(carpet) == is_down(game, carpet) }
+  claim every lower in 0..result.size {
+    every upper in 0..lower { not game.is_above(result[lower], result[upper]) }
+  }
+
+  game.laid().reversed().map(laid => laid.carpet)
+}
+
 // This compares squares, since a carpet such as a rectangle can cover the same ones in two poses.
 fn is_astray(game: Game, carpet: Int) -> Bool {
-  not game.cells_of(carpet).all(cell => game.room.plan.lies_on(game.room.solution, carpet, cell))
+  claim if is_down(game, carpet) { result == is_out_of_place(game, carpet) }
+
+  plan = game.room.plan
+  plan.squares.any(square => {
+    plan.lies_on(game.layout, carpet, square.cell)
+      != plan.lies_on(game.room.solution, carpet, square.cell)
+  })
 }

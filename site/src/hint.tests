@@ -18,6 +18,23 @@ test "a dead end is blamed on the latest carpet that would clear it" {
   expect hint_for(ring) == :lift(0)
 }
 
+test "if two carpets have to go, the later is named, and not one that's where the seller had it" {
+  var landing = game_of("""
+    22..  ##..  ....  ....  ....  ##..
+    2222  ##..  ....  .###  ..##  #...
+    2222  ....  ..##  .#.#  ###.  #...
+    .22.  ....  .##.  .#..  ..#.  ....
+    """)
+
+  // Each of these is a dead end by itself.
+  expect landing.lay(2, pose(2, 1, turn: :east)) and landing.lay(1, pose(1, 1))
+
+  // The square carpet covers the seller's squares in either pose.
+  expect landing.lay(0, each(pose(0, 0), pose(1, 0, turn: :east)))
+  expect hint_for(landing) == :lift(1)
+  expect hint_for(landing.without(1)) == :lift(2)
+}
+
 test "following the hints wins any room, from any mess" {
   set_time_limit(2m)
   var rng = random.new(3)
