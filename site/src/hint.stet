@@ -1,8 +1,10 @@
 // Advice that starts from the carpets as they lie. Any solution will do, not just the seller's.
 import ./carpet { Pose }
 import ./game { Game, Laid }
-import ./plan { is_win }
+import ./plan { depth_at, is_win }
 import ./search { extends }
+
+part proofs/hint
 
 pub type Hint = lay(Laid) | lift(Int)
 
@@ -49,6 +51,7 @@ spec fn is_latest_to_blame(game: Game, carpet: Int) -> Bool {
 }
 
 pub fn hint_for(game: Game) -> Hint? {
+  claim terminates
   claim (result is none) == is_win(game.room.plan, game.layout)
   claim if result is some(:lift(_)) { not can_be_won(game, game.layout) }
   claim if result is some(:lift(carpet)) { is_down(game, carpet) }

@@ -16,6 +16,8 @@ pub type Room { pub readonly plan: Plan, pub readonly solution: List<Pose?> }
   claim every layout: List<Pose?> { not is_single_layer(@plan, layout) }
 
 pub fn Room.check(sketch: Sketch) -> Room {
+  claim terminates
+
   // A sketch is never turned down without cause.
   claim if fails {
     not is_within_limits(sketch.plan)

@@ -71,6 +71,7 @@ fn move_for(plan: Plan, carpet: Int, pose: Pose) -> Move {
 fn search(plan: Plan, depths: [u8], layout: [Pose?], moves: [Move]) -> List<Pose?>? {
   proved require depths.size == plan.squares.size and climbs_no_wall(plan, layout)
   proved require every move in moves { is_legal(plan, move) }
+  decreases layout.count(entry => entry is none)
   claim if result is some(answer) { completes(plan, depths, layout, answer) }
   claim if result is none {
     every answer: List<Pose?> { not is_within_reach(plan, depths, layout, moves, answer) }
@@ -98,6 +99,7 @@ fn search(plan: Plan, depths: [u8], layout: [Pose?], moves: [Move]) -> List<Pose
 
   square = hardest_square(needs, open) else return layout
   loop {
+    decreases open.size
     invariant every move in open { is_legal(plan, move) and layout[move.carpet] is none }
     invariant every answer: List<Pose?> {
       if is_within_reach(plan, depths, layout, moves, answer) {
