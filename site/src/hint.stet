@@ -50,6 +50,15 @@ spec fn is_latest_to_blame(game: Game, carpet: Int) -> Bool {
   }
 }
 
+// What the seller says in giving this hint is true of the game.
+pub spec fn is_true_of(game: Game, hint: Hint) -> Bool {
+  match hint {
+    :lift(carpet) => is_down(game, carpet) and not can_be_won(game, game.layout)
+    :lay(laid) => game.layout.get(laid.carpet) == some(none)
+      and can_be_won(game, game.layout.with_item_at(laid.carpet, laid.pose))
+  }
+}
+
 pub fn hint_for(game: Game) -> Hint? {
   claim terminates
   claim (result is none) == is_win(game.room.plan, game.layout)

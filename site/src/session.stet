@@ -3,7 +3,7 @@ import extra/undo
 import ./aim { Aim, Point, grip_at, landing, middle }
 import ./carpet { Carpet, Cell, Offset, Pose, Turn, bounds }
 import ./game { Game }
-import ./hint { Hint, hint_for }
+import ./hint { Hint, hint_for, is_true_of }
 
 // A held carpet stays in the game until it's put down, so a move that's given up changes nothing.
 pub data Held { carpet: Int, grip: Offset, aim: Aim }
@@ -21,9 +21,17 @@ pub type Session {
   // A hint stands until the carpets on the floor change.
   pub readonly hint: Hint? = none,
 }
+  // A hint never outlasts the floor that it was true of.
+  claim if @hint is some(hint) { is_true_of(@game, hint) }
+  // Nothing else moves a carpet: not picking it up, turning it in the hand or asking for a hint.
+  claim every method except [put_down, return_to_stock, clear, undo, redo, move_on] {
+    @game == old @game
+  }
 
 // The stock starts out turned every which way, so that it gives nothing away.
 pub fn Session.new(game: Game) -> Session {
+  claim result.game == game
+
   quarters = List.filled_by(game.layout.size, it => (3 * it + game.room.plan.squares.size) % 4)
   var session = Session { game, quarters }
   session.settle()
@@ -102,6 +110,14 @@ pub fn Session.turn(edit self) {
 
 // Lays the held carpet. If it would climb a wall, it stays in the hand and this returns false.
 pub fn Session.put_down(edit self) -> Bool {
+  claim if not result { @game == old @game and @held?.carpet == old @held?.carpet }
+  claim if old @held is some(held) and old @landing() is some(pose) {
+    result == old @game.room.plan.fits(@carpet(held.carpet), pose)
+      and if result {
+        @game.layout == (old @game.layout).with_item_at(held.carpet, pose)
+      }
+  }
+
   carpet = @held?.carpet else return false
   pose = @landing() else return false
   var next = @game
