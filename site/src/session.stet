@@ -5,6 +5,9 @@ import ./carpet { Carpet, Cell, Offset, Pose, Turn, bounds }
 import ./game { Game }
 import ./hint { Hint, hint_for, is_true_of }
 
+// Undo goes back as far as the room's opening. Left to itself, a History keeps only 1000 steps.
+const never_forget: Size = 1 << 56
+
 // A held carpet stays in the game until it's put down, so a move that's given up changes nothing.
 pub data Held { carpet: Int, grip: Offset, aim: Aim }
 
@@ -13,7 +16,7 @@ pub type Session {
   pub readonly held: Held? = none,
   // How many quarter turns each carpet has had. It only goes up, so a drawing never spins back.
   pub readonly quarters: List<Int>,
-  pub readonly history: undo.History<Game> = undo.History<Game>.new(),
+  pub readonly history: undo.History<Game> = undo.History<Game>.new(max_steps: never_forget),
   // Whether the latest try at laying a carpet ran into a wall.
   pub readonly was_refused: Bool = false,
   // The carpet that was put down, if that was the last thing to happen.

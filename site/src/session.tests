@@ -1,4 +1,5 @@
-import ./helpers { game_of, three_ring }
+import ./game { Laid }
+import ./helpers { game_of, pose, three_ring }
 
 fn ring() -> Session { Session(game_of(three_ring)) }
 
@@ -67,4 +68,75 @@ test "each change is one step to undo, and putting a carpet back where it was is
   expect session.game.in_stock() == 3 and not session.history.can_undo()
   session.redo()
   expect session.game.in_stock() == 2
+}
+
+test "Undo goes back to the room's opening, however long the game has been" {
+  var session = ring()
+  for move in 0..2500 { lay_square(edit session, F64(move % 2) * 2.0) }
+  for _ in 0..2500 { session.undo() }
+  expect session.game.in_stock() == 3 and not session.history.can_undo()
+}
+
+type Index = Int where 0 <= it < 3
+type Step = lay(Index, u8) | put_back(Index) | fiddle(Index) | clear | undo | redo
+
+// Carries a carpet to one of the poses that fit.
+fn carry(edit session: Session, carpet: Int, choice: Int) -> Pose {
+  poses = session.game.room.plan.poses_for(session.carpet(carpet))
+  pose = poses[choice % poses.size]
+  session.pick_up(carpet)
+  while session.turn_of(carpet) != pose.turn { session.turn() }
+  session.point(:on(pose.place(session.held?.grip else panic("it wasn't picked up"))))
+  pose
+}
+
+// The model is a list of every floor so far, with a finger on the one that's showing.
+test "Undo and Redo walk along the floors that there have been" (steps: List<Step>) {
+  var resumed = game_of(three_ring)
+  expect resumed.lay(0, pose(1, 0))
+  var floors: List<List<Laid>> = [resumed.laid()]
+  var session = Session(resumed), at = 0
+  for step in steps {
+    var next = floors[at]
+    match step {
+      :lay(carpet, choice) => {
+        next.retain(laid => laid.carpet != carpet)
+        next.push(Laid { carpet, pose: carry(edit session, carpet, choice) })
+        expect session.put_down()
+      }
+      :put_back(carpet) => {
+        next.retain(laid => laid.carpet != carpet)
+        session.pick_up(carpet)
+        session.return_to_stock()
+      }
+      :fiddle(carpet) => {
+        session.ask_for_hint()
+        _ = carry(edit session, carpet, 1)
+      }
+      :clear => {
+        next = []
+        session.clear()
+      }
+      :undo => {
+        at = max(at - 1, 0)
+        next = floors[at]
+        session.undo()
+      }
+      :redo => {
+        at = min(at + 1, floors.size - 1)
+        next = floors[at]
+        session.redo()
+      }
+    }
+
+    if next != floors[at] {
+      at += 1
+      floors.truncate(at)
+      floors.push(next)
+    }
+
+    expect session.game.laid() == floors[at]
+    expect session.history.can_undo() == (at > 0)
+    expect session.history.can_redo() == (at < floors.size - 1)
+  }
 }
