@@ -33,6 +33,13 @@ task fill_order {
   if @order is some(order) { @made = await offers.fill(order) }
 }
 
+// The seller says to share the page's address, so an order that's reopened has to be named in it.
+task name_order {
+  run while router.query("room") is none
+
+  if @order is some(order) { router.replace("?room={order.id()}") }
+}
+
 // This is none while an order is being filled.
 live offer: Offer? = match @order {
   some(order) => if @made?.id == order.id() { @made } else { none }

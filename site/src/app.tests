@@ -70,6 +70,27 @@ test "an order comes back as it was left, and is the room that the page reopens"
   expect gauges(tab) == left
 }
 
+test "an order that's reopened has its own address, since the seller says to share that" {
+  tab = open_tab("/?room=three-small-5")
+  wait_for(tab, "Order No. 5")
+  tab.visit("/")
+  wait_for(tab, "Order No. 5")
+  expect tab.address() == "/?room=three-small-5"
+  wait_for(open_tab(tab.address(), browser: "friend"), "Order No. 5")
+}
+
+test "going back to the bare address never leaves an order without its own" {
+  tab = open_tab("/")
+  tab.click("Rooms")
+  tab.click("Make a room")
+  expect becomes_true(5s, () => tab.is_visible("Made to measure · Exactly 2 deep"))
+  address = tab.address()
+  tab.reload()
+  tab.back()
+  expect becomes_true(5s, () => tab.is_visible("Made to measure · Exactly 2 deep"))
+  expect tab.address() == address
+}
+
 test "every kind of change is kept, and a carpet in the hand is kept where it lay" {
   (keys, kept) = each(
     ("1 left enter", "2/2 2/2 1/2 2/2 1/2 0/2"),
