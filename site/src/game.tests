@@ -1,4 +1,4 @@
-import ./helpers { game_of, pose, three_ring }
+import ./helpers { game_of, pose, three_ring, well }
 
 test "the last carpet in the right place wins, and lifting any undoes that" {
   var ring = game_of(three_ring)
@@ -14,6 +14,15 @@ test "a bump is allowed, and counted" {
   expect ring.lay(0, pose(0, 0)) and ring.lay(1, pose(0, 0)) and ring.lay(2, pose(0, 0))
   expect ring.room.plan.squares.map(square => ring.excess(square)) == [1, 0, -1, 1, 0, -1]
   expect (ring.level_squares(), ring.bumps(), ring.is_won()) == (2, 2, false)
+}
+
+test "a square that's two layers too thick is one bump" {
+  var pile = game_of(well)
+  expect pile.lay(0, pose(0, 0)) and pile.lay(1, pose(0, 0))
+  expect pile.lay(2, pose(0, 0, turn: :west)) and pile.lay(3, pose(0, 0))
+  expect pile.room.plan.squares.map(square => pile.excess(square))
+    == [2, 1, -1, 1, 0, -1, 0, -1, -1]
+  expect pile.bumps() == 3
 }
 
 test "a carpet that would climb a wall stays where it was" {

@@ -1,6 +1,7 @@
 import test_tabs { css, open_tab }
 import ./player {
-  click_floor, cupboard_keys, drag_in, floor, gauges, is_held, point, press_all, said, tally,
+  click_floor, cupboard_keys, drag_in, floor, follow_hints, gauges, is_held, point, press_all, said,
+  tally,
 }
 
 with test_tabs
@@ -165,6 +166,17 @@ test "a level floor wins, until a carpet is picked up again" {
   expect said(tab).starts_with("Three carpets") and tab.count(css(".cat")) == 0
 }
 
+test "nothing hails a floor that has every carpet down and just one bump" {
+  tab = open_tab("/?room=pantry")
+  follow_hints(tab)
+  signs = [css(".cat"), css(".won"), css(".onward"), css(".pleased")]
+  expect signs.all(sign => tab.count(sign) == 1) and tab.is_disabled("Hint")
+  press_all(tab, "2 r r enter")
+  expect tally(tab) == ["7 of 9 squares level", "4 of 4 carpets down", "1 bump"]
+  expect signs.all(sign => tab.count(sign) == 0) and not tab.is_disabled("Hint")
+  expect said(tab) == "A bump to trip over! Move a carpet off the raised square."
+}
+
 test "the seller explains why a carpet wasn't laid" {
   tab = open_tab("/")
   press_all(tab, "2 enter")
@@ -203,6 +215,15 @@ test "a hint points out a dead end, and Undo or Redo withdraws it" {
   expect tab.count(css(".chalk")) == 1
   tab.click("Redo")
   expect tab.count(css(".chalk")) == 0
+}
+
+test "the seller, the stock and the chalk all point to the carpet that's to be taken up" {
+  tab = open_tab("/")
+  press_all(tab, "1 enter 2 r r r enter h")
+  expect said(tab) == "There's no way to finish from here. I'd take up the indigo carpet."
+  expect tab.name_of(css(".hinted")) == "Indigo carpet"
+  expect tab.texts(css(".stage .sr-only"))
+    == ["The chalk goes round row 1 column 1, row 2 column 1, row 2 column 2, row 2 column 3."]
 }
 
 test "a carpet unrolls when it's laid, but not when Redo brings it back" {

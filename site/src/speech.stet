@@ -3,6 +3,7 @@ import ./carpet { Cell, bounds }
 import ./dye { dye_of }
 import ./game { Game }
 import ./hint { Hint }
+import ./plan { is_win }
 import ./room { Room }
 import ./session { Session }
 
@@ -12,6 +13,10 @@ pub data Speech { mood: Mood, text: Text }
 
 // `remark` is the seller's introduction to the room.
 pub fn speech(session: Session, remark: Str) -> Speech {
+  // The seller is pleased by a win and by nothing else.
+  claim (result.mood == :pleased)
+    == (session.held is none and is_win(session.game.room.plan, session.game.layout))
+
   game = session.shown()
   if game.is_won() {
     return pleased("Perfectly level, and every carpet used! Even the cat approves.")
