@@ -1,4 +1,6 @@
+import json
 import test_tabs { becomes_true, css, open_blank_tab, open_tab }
+import ./house { entries }
 import ./player { cupboard_keys, floor, follow_hints, gauges, press_all, tally, wait_for }
 import ./shapes { filled }
 import ./speech { describe }
@@ -25,6 +27,40 @@ test "a win leads to the next room, and is remembered even once the floor is cle
   expect tab.texts(css(".top small")) == ["1/20"] and tally(tab)[1] == "0 of 3 carpets down"
   tab.click("Rooms")
   expect tab.is_visible("The Broom Cupboard, solved") and tab.count(css(".solved")) == 1
+}
+
+test "every room is open from the start, behind the door that has its name" {
+  tab = open_tab("/")
+  for entry in entries.reversed() {
+    tab.click("Rooms")
+    tab.click(entry.name)
+    expect tab.texts(css("h1")) == [entry.name]
+  }
+}
+
+test "Next room leads through the whole house in order" {
+  var progress = Progress()
+  for checked in offers.check_house() {
+    var won = Game(checked.room)
+    for carpet, pose in checked.room.solution { expect won.lay(carpet, pose else panic("unlaid")) }
+    progress.record(checked.id, won)
+  }
+
+  tab = open_blank_tab()
+  tab.store(:local, "carpets", json.encode(progress))
+  tab.visit("/?room=cupboard")
+  for entry in entries[1..] {
+    tab.click("Next room")
+    expect tab.texts(css("h1")) == [entry.name]
+  }
+
+  expect tab.is_visible("More rooms") and tab.texts(css(".top small")) == ["20/20"]
+}
+
+test "an address that names no room gives the first, and not the one that was left" {
+  tab = open_tab("/?room=pantry")
+  tab.visit("/?room={each("dungeon", "", "two-small-0", "two-small-1000000")}")
+  expect tab.texts(css("h1")) == ["The Broom Cupboard"]
 }
 
 test "later rooms ask for three layers, or for a level top over a sunken floor" {
@@ -219,6 +255,30 @@ test "winning an order leads to another, and isn't counted among the house's roo
   tab.click("Another like it")
   expect becomes_true(5s, () => tab.is_visible("Clear") and tab.is_disabled("Clear"))
   expect tab.address().contains("three-small-") and not tab.is_visible("Order No. 5")
+}
+
+test "another like it has the same floor and size" {
+  tab = open_tab("/?room=sunken-medium-1")
+  wait_for(tab, "Order No. 1")
+  follow_hints(tab)
+  tab.click("Another like it")
+  expect tab.address().starts_with("/?room=sunken-medium-")
+}
+
+test "one order is never shown at another's address while that's being filled" {
+  // This order takes many tries, so the page has to wait for it.
+  tab = open_tab("/?room=three-small-5")
+  wait_for(tab, "Order No. 5")
+  tab.click("Rooms")
+  tab.click("Make a room")
+  expect becomes_true(5s, () => tab.is_visible("Made to measure · Exactly 2 deep"))
+  always(
+    () => not (tab.address() == "/?room=three-small-5" and tab.count(css(".place")) == 6),
+    () => {
+      tab.back()
+      wait_for(tab, "Order No. 5")
+    },
+  )
 }
 
 test "a thumbnail shows the top carpet on each square" {
