@@ -89,7 +89,12 @@ pub fn is_one_piece(cells: [Cell]) -> Bool {
 
 pub fn Carpet.area(self) -> Int { @offsets.size }
 
-pub fn Carpet.cells(self, pose: Pose) -> List<Cell> { @offsets.map(offset => pose.place(offset)) }
+// These are the squares that get drawn, and `covers` gives those that the rules count.
+pub fn Carpet.cells(self, pose: Pose) -> List<Cell> {
+  claim every cell: Cell { result.has(cell) == @covers(pose, cell) }
+
+  @offsets.map(offset => pose.place(offset))
+}
 
 pub fn Carpet.covers(self, pose: Pose, cell: Cell) -> Bool {
   @offsets.any(offset => pose.place(offset) == cell)
@@ -109,4 +114,15 @@ pub proof fn carpets_are_rigid(pose: Pose, a: Offset, b: Offset) {
   spec q = pose.place(b)
   claim (p.x - q.x).abs() + (p.y - q.y).abs() == (a.x - b.x).abs() + (a.y - b.y).abs()
   claim (p.x - pose.x) * (q.y - pose.y) - (p.y - pose.y) * (q.x - pose.x) == a.x * b.y - a.y * b.x
+}
+
+// Each turn is a quarter clockwise from the one before, so a search that tries all four has tried
+// every way that a carpet can face.
+pub proof fn turns_are_quarters(pose: Pose, offset: Offset) {
+  spec before = pose.place(offset)
+  spec after = Pose { ..pose, turn: pose.turn.clockwise() }.place(offset)
+  claim after.x - pose.x == -(before.y - pose.y) and after.y - pose.y == before.x - pose.x
+  claim if pose.turn == :north {
+    before.x == pose.x + offset.x and before.y == pose.y + offset.y
+  }
 }

@@ -12,7 +12,11 @@ pub fn Plan.empty_layout(self) -> List<Pose?> { List.filled(@carpets.size, none)
 
 pub fn Plan.cells(self) -> List<Cell> { @squares.map(square => square.cell) }
 
-pub fn Plan.is_floor(self, cell: Cell) -> Bool { @squares.any(square => square.cell == cell) }
+pub fn Plan.is_floor(self, cell: Cell) -> Bool {
+  claim result == @cells().has(cell)
+
+  @squares.any(square => square.cell == cell)
+}
 
 // Whether a carpet in this pose would lie wholly on the floor, and climb no wall.
 pub fn Plan.fits(self, carpet: Carpet, pose: Pose) -> Bool {
@@ -46,6 +50,11 @@ pub fn Plan.poses_for(self, carpet: Carpet) -> List<Pose> {
 }
 
 pub fn Plan.lies_on(self, layout: [Pose?], carpet: Int, cell: Cell) -> Bool {
+  claim result
+    == (layout.get(carpet) is some(some(pose))
+      and @carpets.get(carpet) is some(shape)
+      and shape.cells(pose).has(cell))
+
   if not 0 <= carpet < min(layout.size, @carpets.size) { return false }
   layout[carpet] is some(pose) and @carpets[carpet].covers(pose, cell)
 }
