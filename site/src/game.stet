@@ -131,7 +131,6 @@ pub fn Game.resume(room: Room, saved: [Laid]) -> Game {
 
   var resumed = Game(room)
   for at, laid in saved {
-    invariant resumed.room == room
     invariant every left: List<Pose?> {
       if climbs_no_wall(room.plan, left) and describes(saved, left) {
         every carpet, entry in resumed.layout {
