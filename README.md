@@ -25,7 +25,8 @@ chalks out a next move or says that the carpets can't be finished as they lie.
 - A win has exactly the required depth on every square, with all carpets used and none on a wall.
 - A room is offered only after the page, in the player's browser, has found that no selection of
   its carpets covers the floor once, in any turn or place.
-- A room has at most 30 squares and 9 carpets, so that it's small enough to check.
+- A room has at most 30 squares and 9 carpets, and is at most 7 squares across, so that it's small
+  enough to check.
 
 Where the brief is silent, these were decided:
 
@@ -35,34 +36,61 @@ Where the brief is silent, these were decided:
 - Every room is open from the start, and hints cost nothing.
 - The browser keeps each room as it was left, and a solved room stays marked. If two tabs play the
   same room, the later move is the one that's kept. Undo goes back as far as the room's opening.
-- An order's address always gives the same room, so it can be shared. An address that names no room
-  gives the first.
+- An order's address always gives the same room, so it can be shared. The bare address reopens the
+  room that was left, and changes to that room's own if it's an order. An address for a room that
+  doesn't exist gives the first.
+- A hint to take a carpet up names the latest whose removal would save the game. If no one carpet
+  would, it names the latest that isn't where the seller had it.
 
 ## What's proved
 
 These hold for every input, whenever the call returns.
 
-- **No room has a single layer,** and every room has a solution and is within the size limits. A
-  game can't be made from anything else. The search behind this misses no covering, and a room is
-  refused only if it breaks one of those conditions (`room.stet`, `search.stet`).
-- **A game counts as won exactly when it meets the rule above** (`plan.stet`, `game.stet`).
+- **No room has a single layer,** and every room has a solution and is within the limits of 30, 9
+  and 7. A game can't be made from anything else. The search behind this misses no covering, and a
+  room is refused only if it breaks one of those conditions (`room.stet`, `search.stet`).
+- **A game counts as won exactly when it meets the rule above,** and the seller is pleased just when
+  it's won and no carpet is in the hand (`plan.stet`, `game.stet`, `speech.stet`).
 - **No carpet in a game is ever on a wall,** even one from a damaged save. A move is refused just
-  when it would climb one, and it moves no other carpet (`game.stet`).
-- **Turning or moving a carpet never stretches, folds or mirrors it** (`carpet.stet`).
-- **When a hint says that there's no way to finish, there is none.** A hint to lay a carpet can
-  always be carried on to a win, which is partly checked on every call (`hint.stet`).
+  when it would climb one, and the carpet then stays in the hand. A move shifts no other carpet.
+  Picking a carpet up, turning it in the hand or asking for a hint changes nothing in the game
+  (`game.stet`, `session.stet`).
+- **Turning or moving a carpet never stretches, folds or mirrors it,** and its four turns are a
+  quarter apart (`carpet.stet`).
+- **When a hint says that there's no way to finish, there is none.** The carpet that it picks is on
+  the floor, and is the one that the rule above gives. A hint to lay a carpet can always be carried
+  on to a win. No hint stays once it has stopped being true (`hint.stet`, `session.stet`).
+- **Checking a room and finding a hint both come to an end,** though not within any stated time.
+- **Recording a game keeps where each carpet lies,** so that resuming it gives the same floor. It
+  makes that room the latest, and touches no other room. Only `save` writes to the browser's
+  storage, and it records whichever room it's given (`game.stet`, `progress.stet`, `app.stet`).
 - **Only a win marks a room as solved,** and no later move takes the mark away (`progress.stet`).
+  A save that has been edited by hand is believed.
+- **An order's room depends on nothing but the order:** it's the first that the workshop can make
+  for it (`offers.stet`). That the workshop stays the same from one version to the next is only
+  tested.
 
-The claims and the code share the few lines that say which squares a carpet covers, and how large a
-room may be. So those are tested too, and the check for a single layer is compared with a
-brute-force version that has its own geometry.
+The claims and the code share the few lines that say which squares a carpet covers. So those have
+claims and tests of their own, and the check for a single layer is compared with a brute-force
+version that has its own geometry. The claims in `app.stet` rest on Stet's experimental model of a
+page.
+
+## What's checked at run time
+
+Whenever a hint's search finds a way to finish, the page checks that it uses every carpet, and
+panics if it doesn't. The proof about a hint to lay a carpet relies on that check.
 
 ## What's only tested
 
-- That the searches end, that all twenty rooms pass their check, and that orders get filled.
-- Which carpet a hint says to take up, and that following the hints wins from a mess.
-- Everything that's drawn or said: the heights, shading, gauges, tally and the seller's words.
-- The mouse, touch and keys, undo, saving, addresses, and fitting on small screens.
+- That all twenty rooms pass their check, and that orders get filled.
+- That shared links and old saves keep their meaning. site/src/golden has the rooms of nine orders
+  and a save with every carpet of 29 rooms down, and `offers.tests` has fingerprints of 450 orders.
+  If one of those tests fails, players would notice, so don't just bring the record up to date.
+- That the page saves after each move, that the saved text reads back, which carpet is then on top,
+  and what two tabs do. Saving, and Undo and Redo, are each compared with a plain model.
+- That following the hints wins from a mess, and that the words and the chalk match the hint.
+- Everything else that's drawn or said: the heights, shading, gauges, tally and the seller's words.
+- The mouse, touch and keys, addresses, and fitting on small screens.
 
 The animations were only looked at, and the text for screen readers hasn't been tried with one.
 
