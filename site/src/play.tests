@@ -1,7 +1,7 @@
 import test_tabs { css, open_tab }
 import ./player {
   click_floor, cupboard_keys, drag_in, floor, follow_hints, gauges, is_held, point, press_all, said,
-  tally,
+  tally, wait_for,
 }
 
 with test_tabs
@@ -191,6 +191,16 @@ test "a screen reader is told the layers, and where the held carpet is" {
   tab.press("enter")
   expect tab.name_of(floor())
     .ends_with("Row 1: 0 of 2, 1 of 2, 1 of 2. Row 2: 0 of 2, 1 of 2, 1 of 2.")
+}
+
+test "a screen reader's columns start at the floor, where an order's first column is all wall" {
+  tab = open_tab("/?room=two-medium-23")
+  wait_for(tab, "Order No. 23")
+  press_all(tab, "2 enter")
+  expect tab.name_of(floor()).contains("Row 1: 1 of 2, 1 of 2, 0 of 2, 0 of 2.")
+  tab.press("2")
+  expect tab.texts(css(".stage .sr-only"))
+    == ["Over row 1 column 1, row 1 column 2, row 2 column 2, row 3 column 2."]
 }
 
 test "a hint turns a carpet and chalks its place, until the floor changes" {
