@@ -44,12 +44,9 @@ pub view Rooms(offers: [Offer], progress: Progress, current: Str, on.close) {
 // The floor plan, with the top carpet on each square as the player left it.
 view Thumbnail(game: Game) {
   box = bounds(game.room.plan.cells())
+  (x, y) = (box.left * unit + box.width * unit / 2, box.top * unit + box.height * unit / 2)
 
-  <svg
-    class="thumbnail"
-    viewBox="{box.width * unit / 2 - 300} {box.height * unit / 2 - 250} 600 500"
-    aria-hidden="true"
-  >
+  <svg class="thumbnail" viewBox="{x - 300} {y - 250} 600 500" aria-hidden="true">
     for index, square in game.room.plan.squares key index {
       shape = filled([square.cell])
       if game.pile(square.cell).last() is some(carpet) {

@@ -84,18 +84,21 @@ fn describe_cell(game: Game, cell: Cell) -> Text {
 // Where the chalk line is, and where the held carpet would land.
 pub fn describe_marks(session: Session) -> Text {
   var sentences = List<Text>()
+  room = session.game.room
   if session.held is some(held) and session.landing() is some(pose) {
-    sentences.push("Over {listed(session.carpet(held.carpet).cells(pose))}.")
+    sentences.push("Over {listed(room, session.carpet(held.carpet).cells(pose))}.")
   }
 
   if session.hint is not none {
-    sentences.push("The chalk goes round {listed(session.chalked())}.")
+    sentences.push("The chalk goes round {listed(room, session.chalked())}.")
   }
 
   sentences.join(" ")
 }
 
-fn listed(cells: [Cell]) -> Text {
+// This counts from the floor's own corner, as `describe` does. An order's may not be the grid's.
+fn listed(room: Room, cells: [Cell]) -> Text {
+  box = bounds(room.plan.cells())
   in_order = cells.sorted_by(cell => (cell.y, cell.x))
-  in_order.map(cell => "row {cell.y + 1} column {cell.x + 1}").join(", ")
+  in_order.map(cell => "row {cell.y - box.top + 1} column {cell.x - box.left + 1}").join(", ")
 }
