@@ -156,6 +156,24 @@ test "if two tabs play the same room, the later move is kept, and so is an earli
   expect gauges(third) == "1/2 1/2 1/2 1/2 0/2 0/2" and third.texts(css(".top small")) == ["1/20"]
 }
 
+test "a move in a tab that was left open keeps the carpets that were laid in another" {
+  (first, second) = (open_tab("/"), open_tab("/"))
+  press_all(first, "1 right enter 3 enter")
+  press_all(second, "2 r r r enter")
+  expect gauges(open_tab("/")) == "2/2 2/2 2/2 2/2 2/2 2/2"
+}
+
+test "opening a room in a tab that slept through a save doesn't clear that room" {
+  played = open_tab("/?room=pantry", browser: "other")
+  press_all(played, "2 enter")
+  tab = open_tab("/")
+  tab.store(:local, "carpets", played.stored(:local, "carpets"), is_heard: false)
+  tab.click("Rooms")
+  tab.click("The Pantry")
+  expect gauges(tab) == "1/2 1/2 0/2 0/2 1/2 0/2 0/2 1/2 0/2"
+  expect gauges(open_tab("/")) == gauges(tab)
+}
+
 test "two tabs keep their own rooms, and neither loses the other's win" {
   first = open_tab("/")
   second = open_tab("/?room=porch")
