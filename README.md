@@ -34,8 +34,11 @@ Where the brief is silent, these were decided:
 - A bump can be laid, and is shown. A carpet that would climb a wall stays in the hand.
 - Over a sunken floor, a single layer still means one carpet on every square.
 - Every room is open from the start, and hints cost nothing.
-- The browser keeps each room as it was left, and a solved room stays marked. If two tabs play the
-  same room, the later move is the one that's kept. Undo goes back as far as the room's opening.
+- The browser keeps each room as it was left, and a solved room stays marked. Undo goes back as far
+  as the room's opening.
+- Tabs in the same room play one floor. A move from another tab empties the hand, and is a step that
+  Undo can take back. If a tab has missed a save, its next move gives way to that floor, and is one
+  Undo away.
 - An order's address always gives the same room, so it can be shared. The bare address reopens the
   room that was left, and changes to that room's own if it's an order. An address for a room that
   doesn't exist gives the first.
@@ -61,7 +64,8 @@ These hold for every input, whenever the call returns.
   the floor, and is the one that the rule above gives. A hint to lay a carpet can always be carried
   on to a win. No hint stays once it has stopped being true (`hint.stet`, `session.stet`).
 - **Checking a room and finding a hint both come to an end,** though not within any stated time.
-- **Recording a game keeps where each carpet lies,** so that resuming it gives the same floor. It
+- **Recording a game keeps where each carpet lies,** so that resuming it gives the same floor. But
+  if the saved floor isn't the one that the game was played from, the saved one stays. Recording
   makes that room the latest, and touches no other room. Only `save` writes to the browser's
   storage, and it records whichever room it's given (`game.stet`, `progress.stet`, `app.stet`).
 - **Only a win marks a room as solved,** and no later move takes the mark away (`progress.stet`).
@@ -87,7 +91,7 @@ panics if it doesn't. The proof about a hint to lay a carpet relies on that chec
   and a save with every carpet of 29 rooms down, and `offers.tests` has fingerprints of 450 orders.
   If one of those tests fails, players would notice, so don't just bring the record up to date.
 - That the page saves after each move, that the saved text reads back, which carpet is then on top,
-  and what two tabs do. Saving, and Undo and Redo, are each compared with a plain model.
+  and that a tab follows the others' moves and says truly which floor it played from. Saving, and Undo and Redo, are each compared with a plain model.
 - That following the hints wins from a mess, and that the words and the chalk match the hint.
 - Everything else that's drawn or said: the heights, shading, gauges, tally and the seller's words.
 - The mouse, touch and keys, addresses, and fitting on small screens.

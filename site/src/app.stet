@@ -51,7 +51,9 @@ var is_choosing = false
 fn save(id: Text, game: Game) {
   claim Progress.record(id: id, game: game) called
 
-  @saved.change(it => it.record(id, game))
+  // The screen follows this value, but the browser may hold a newer one that it hasn't heard of.
+  seen = @saved.value.laid_in(id)
+  @saved.change(it => it.record(id, seen, game))
 }
 
 view Page() {
@@ -60,7 +62,7 @@ view Page() {
     <Play
       key={offer.id}
       offer={offer}
-      start={@saved.value.game(offer)}
+      saved={@saved.value.game(offer)}
       on.change={save(offer.id, value)}
     >
       view bar() { <Bar current={offer.id}/> }

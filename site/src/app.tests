@@ -43,7 +43,7 @@ test "Next room leads through the whole house in order" {
   for checked in offers.check_house() {
     var won = Game(checked.room)
     for carpet, pose in checked.room.solution { expect won.lay(carpet, pose else panic("unlaid")) }
-    progress.record(checked.id, won)
+    progress.record(checked.id, [], won)
   }
 
   tab = open_blank_tab()
@@ -143,7 +143,7 @@ test "every kind of change is kept, and a carpet in the hand is kept where it la
   expect gauges(tab) == kept and tab.is_disabled("Undo")
 }
 
-test "if two tabs play the same room, the later move is kept, and so is an earlier win" {
+test "two tabs in the same room play one floor, and an earlier win is kept" {
   (first, second) = (open_tab("/"), open_tab("/"))
   press_all(first, cupboard_keys)
 
@@ -151,9 +151,36 @@ test "if two tabs play the same room, the later move is kept, and so is an earli
   press_all(second, "2 r escape h")
   expect gauges(open_tab("/")) == "2/2 2/2 2/2 2/2 2/2 2/2"
 
-  press_all(second, "3 enter")
+  press_all(second, "1 backspace 2 backspace")
   third = open_tab("/")
   expect gauges(third) == "1/2 1/2 1/2 1/2 0/2 0/2" and third.texts(css(".top small")) == ["1/20"]
+  expect gauges(first) == gauges(third)
+}
+
+test "Undo brings back a floor that another tab has cleared" {
+  (first, second) = (open_tab("/"), open_tab("/"))
+  press_all(first, "1 right enter")
+  second.click("Clear")
+  expect gauges(first) == "0/2 0/2 0/2 0/2 0/2 0/2"
+  first.click("Undo")
+  expect gauges(first) == "0/2 1/2 1/2 0/2 1/2 1/2" and gauges(second) == gauges(first)
+}
+
+test "a move in another room's tab leaves the carpet in the hand" {
+  (first, second) = (open_tab("/"), open_tab("/?room=pantry"))
+  press_all(first, "1 right")
+  press_all(second, "2 enter")
+  first.press("enter")
+  expect gauges(first) == "0/2 1/2 1/2 0/2 1/2 1/2"
+}
+
+test "a room can be won though nothing can be saved, and the player is told" {
+  tab = open_blank_tab()
+  tab.set_storage_full(true)
+  tab.visit("/")
+  press_all(tab, cupboard_keys)
+  expect gauges(tab) == "2/2 2/2 2/2 2/2 2/2 2/2" and tab.stored(:local, "carpets") is none
+  expect tab.screen().contains("couldn't be saved")
 }
 
 test "a move in a tab that was left open keeps the carpets that were laid in another" {

@@ -15,18 +15,29 @@ import ./tally { Tally }
 import ./toolbar { Toolbar }
 import ./viewport { place_under, square_pixels }
 
-// `bar` goes along the top, and `onward` is shown after a win.
-pub view Play(offer: Offer, start: Game, bar: view(), onward: view(), on.change: Game) {
-  var session = Session(start)
+// `saved` is the room as the browser has it, which another tab may change. `bar` goes along the
+// top, and `onward` is shown after a win.
+pub view Play(offer: Offer, saved: Game, bar: view(), onward: view(), on.change: Game) {
+  var session = Session(saved)
   var gesture = Gesture()
   var listener = shortcuts.Listener()
   var scale = 0.0  // How many pixels wide a square was when the pointer last moved.
   live shown = @session.shown()
 
-  task report {
+  // Even before a move, this becomes the room that the page reopens.
+  task report_opening { on.change(@session.game) }
+
+  task follow_save {
+    restart on saved
+
+    @session.catch_up(saved.laid())
+  }
+
+  // Another tab's move isn't saved again here, since that could race with its next one.
+  task report_move {
     restart on @session.game
 
-    on.change(@session.game)
+    if @session.game.laid() != saved.laid() { on.change(@session.game) }
   }
 
   fn pointer(event: PointerEvent) -> Pointer {

@@ -26,24 +26,33 @@ pub fn Progress.new() -> Progress {
 
 pub fn Progress.is_solved(self, id: Str) -> Bool { @visits.get(id)?.is_solved else false }
 
-pub fn Progress.game(self, offer: Offer) -> Game {
-  visit = @visits.get(offer.id) else return Game(offer.room)
-  Game.resume(offer.room, visit.laid)
+pub fn Progress.laid_in(self, id: Str) -> List<Laid> {
+  visit = @visits.get(id) else return []
+  visit.laid
 }
 
-// Only a win marks a room as solved, and nothing takes the mark away.
-pub fn Progress.record(edit self, id: Str, game: Game) {
+pub fn Progress.game(self, offer: Offer) -> Game { Game.resume(offer.room, @laid_in(offer.id)) }
+
+// `seen` is the floor that the game was played from, as `laid_in` gave it. Only a win marks a room
+// as solved, and nothing takes the mark away.
+pub fn Progress.record(edit self, id: Str, seen: [Laid], game: Game) {
+  spec is_up_to_date = old @laid_in(id) == seen
   claim @is_solved(id) == (old @is_solved(id) or game.is_won())
   claim every other: Text {
     other == id or @visits.get(other) == (old @visits).get(other)
   }
 
   claim @latest == id
-  claim @visits.get(id)?.laid == game.laid()
+
+  // A floor that the player hasn't seen is never replaced.
+  claim @laid_in(id) == if is_up_to_date { game.laid() } else { old @laid_in(id) }
   claim every offer: Offer {
-    if offer.id == id and offer.room == game.room { @game(offer).layout == game.layout }
+    if is_up_to_date and offer.id == id and offer.room == game.room {
+      @game(offer).layout == game.layout
+    }
   }
 
-  @visits[id] = Visit { laid: game.laid(), is_solved: @is_solved(id) or game.is_won() }
+  laid = if @laid_in(id) == seen { game.laid() } else { @laid_in(id) }
+  @visits[id] = Visit { laid, is_solved: @is_solved(id) or game.is_won() }
   @latest = id
 }

@@ -37,6 +37,7 @@ test "every room comes back from the saved text as it was left" (steps: List<(Do
   for (door, move) in steps {
     var progress = json.decode<Progress>(text)
     var game = progress.game(offer_at(door, bare))
+    seen = game.laid()
     for (carpet, place) in moves_for(move, bare) {
       left[Int(door)].retain(laid => laid.carpet != carpet)
       if place is some(pose) {
@@ -48,7 +49,7 @@ test "every room comes back from the saved text as it was left" (steps: List<(Do
     }
 
     if game.is_won() { was_won[Int(door)] = true }
-    progress.record(door.id, game)
+    progress.record(door.id, seen, game)
     text = json.encode(progress)
 
     reloaded = json.decode<Progress>(text)

@@ -2,7 +2,7 @@
 import extra/undo
 import ./aim { Aim, Point, grip_at, landing, middle }
 import ./carpet { Carpet, Cell, Offset, Pose, Turn, bounds }
-import ./game { Game }
+import ./game { Game, Laid }
 import ./hint { Hint, hint_for, is_true_of }
 
 // Undo goes back as far as the room's opening. Left to itself, a History keeps only 1000 steps.
@@ -27,7 +27,7 @@ pub type Session {
   // A hint never outlasts the floor that it was true of.
   claim if @hint is some(hint) { is_true_of(@game, hint) }
   // Nothing else moves a carpet: not picking it up, turning it in the hand or asking for a hint.
-  claim every method except [put_down, return_to_stock, clear, undo, redo, move_on] {
+  claim every method except [put_down, return_to_stock, clear, undo, redo, catch_up, move_on] {
     @game == old @game
   }
 
@@ -146,6 +146,14 @@ pub fn Session.undo(edit self) {
 pub fn Session.redo(edit self) {
   if @history.redo(edit @game) { @hint = none }
   @settle()
+}
+
+// Takes on a floor that was saved elsewhere, as one step, so that Undo brings this one back.
+pub fn Session.catch_up(edit self, saved: [Laid]) {
+  // Hearing of the floor that's here already doesn't even empty the hand.
+  claim if saved == old @game.laid() { identical(self, old self) }
+
+  if saved != @game.laid() { @move_on(Game.resume(@game.room, saved)) }
 }
 
 fn Session.move_on(edit self, take next: Game) {

@@ -20,6 +20,9 @@ type Step =
   | put_back(Index)
   | elsewhere(door: Door, carpet: Index, choice: u8, is_heard: Bool)
 
+// Page tests are slow, and two steps are enough to lose a carpet.
+type Steps = List<Step> where it.size <= 6
+
 fn offer_at(door: Door) -> Offer {
   entry = house.entries[door]
   Offer { id: entry.id, name: entry.name, place: "", remark: "", room: game_of(entry.drawing).room }
@@ -32,9 +35,10 @@ fn progress_in(tab: BrowserTab) -> Progress {
 fn save_elsewhere(tab: BrowserTab, offer: Offer, carpet: Int, choice: Int, is_heard: Bool) {
   var progress = progress_in(tab)
   var game = progress.game(offer)
+  seen = game.laid()
   poses = game.room.plan.poses_for(game.room.plan.carpets[carpet])
   expect game.lay(carpet, poses[choice % poses.size])
-  progress.record(offer.id, game)
+  progress.record(offer.id, seen, game)
   tab.store(:local, "carpets", json.encode(progress), is_heard: is_heard)
 }
 
@@ -49,7 +53,7 @@ fn lay(tab: BrowserTab, carpet: Int) {
 }
 
 test "a tab shows the floor that's saved, and changes only the carpet that's moved in it" (
-  steps: List<Step>,
+  steps: Steps,
 ) {
   rooms = [offer_at(0), offer_at(1)]
   tab = open_tab("/")
