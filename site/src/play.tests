@@ -277,3 +277,26 @@ test "a carpet is held by the square that was pressed" {
   tab.pointer_up()
   expect gauges(tab) == square_on_left
 }
+
+test "a press on a carpet's near edge picks it up, though it lies below the finished top" {
+  tab = open_tab("/?room=nook")
+  press_all(tab, "1 up left enter")
+  expect gauges(tab) == "1/3 1/3 0/3 1/3 1/3 0/3 0/3 0/3"
+
+  // One layer is drawn 9 units up, so the carpet's top reaches down to 191.
+  tab.point_at(floor(), 150.0, 185.0)
+  tab.pointer_down()
+  tab.pointer_up()
+  expect is_held(tab, "Crimson carpet")
+}
+
+test "a carpet in the stock is held by the square that was pressed, even close to the next" {
+  // This carpet is four squares in a row, and each press is just inside one of them.
+  (along, square) = each((0.23, 0), (0.27, 1), (0.48, 1), (0.52, 2), (0.73, 2), (0.77, 3))
+  tab = open_tab("/?room=study")
+  (place, cloth) = (tab.bounding_box("Plum carpet"), tab.bounding_box(css(".dye-plum .cloth")))
+  tab.point_at("Plum carpet", cloth.x - place.x + cloth.width * along, place.height / 2.0)
+  tab.pointer_down()
+  point(tab, F64(square), 0.0)
+  expect tab.attribute(css(".slide"), "style") == "translate: {square * 100 + 50}px 50px;"
+}
