@@ -1,0 +1,57 @@
+import ./carpet { Cell }
+import ./floor { thickness }
+import ./game { Game }
+import ./helpers { game_of, three_ring, well }
+import ./relief { patches }
+import ./shapes { unit }
+
+// Every square is three deep.
+const nook = """
+  333  ##.  ###  ..#  ###  ...
+  333  ##.  ..#  ###  ..#  ##.
+  .33  ...  ..#  .#.  .##  .##
+  """
+
+type Column = Int where -1 <= it <= 3
+
+// Paints one column of the drawing as floor.stet does, and gives the square that shows at each
+// unit from `top` down. A layer's sides go on first, and then its tops.
+fn painted(game: Game, column: Int, top: Int, length: Int) -> List<Cell?> {
+  var strip: List<Cell?> = List.filled(length, none)
+  all = patches(game)
+  for height in Set.of(all.map(patch => patch.height)) {
+    for drop in [thickness, 0] {
+      for patch in all.filter(it => it.height == height and (drop == 0 or it.carpet is not none)) {
+        for cell in patch.cells.filter(it => it.x == column) {
+          from = cell.y * unit - height * thickness + drop - top
+          for at in from..from + unit { strip[at] = cell }
+        }
+      }
+    }
+  }
+
+  strip
+}
+
+test "a press picks up the top carpet of the square that's drawn under it" (
+  moves: List<(u8, u8)>,
+  column: Column,
+) {
+  var game = game_of(each(three_ring, well, nook))
+  for (which, choice) in moves {
+    carpet = Int(which) % game.layout.size
+    poses = game.room.plan.poses_for(game.room.plan.carpets[carpet])
+    expect game.lay(carpet, poses[Int(choice) % poses.size])
+  }
+
+  var session = Session(game)
+  for at, shown in painted(game, column, -unit, 5 * unit) {
+    // A Point is measured at the height of the finished top.
+    y = (F64(at - unit + game.room.depth() * thickness) + 0.5) / F64(unit) - 0.5
+    pointer = Pointer { id: 1, x: 0.0, y: 0.0, over: Point { x: F64(column), y }, is_touch: false }
+    var gesture = Gesture()
+    gesture.press_floor(edit session, pointer)
+    expect session.held?.carpet == if shown is some(cell) { game.pile(cell).last() } else { none }
+    session.settle()
+  }
+}
