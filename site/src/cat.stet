@@ -1,5 +1,5 @@
 import ./aim { middle }
-import ./floor { thickness }
+import ./relief { thickness }
 import ./room { Room }
 import ./shapes { unit }
 

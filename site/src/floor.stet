@@ -3,13 +3,11 @@ import ./carpet { bounds }
 import ./dye { dye_of }
 import ./game { Game }
 import ./plan { Square }
-import ./relief { Patch, patches, top_height }
+import ./relief { Patch, patches, thickness, top_height }
 import ./room { Room }
 import ./rug { Rug }
 import ./shapes { far_faces, filled, unit }
 
-// How far one layer raises whatever is on it.
-pub const thickness = 9
 const wall_height = 46
 const wall_width = 22
 const dot_spacing = 15

@@ -1,6 +1,7 @@
 // Turns the presses of a mouse or a finger into moves. A carpet can be dragged, or it can be picked
 // up by one tap and put down by another.
 import ./aim { Point }
+import ./relief { square_under }
 import ./session { Session }
 
 // `x` and `y` are in pixels. `over` is the place in the room that's under the pointer, if any is.
@@ -46,8 +47,8 @@ pub fn Gesture.press_floor(edit self, edit session: Session, pointer: Pointer) {
   if was_holding {
     session.regrip(point)
     session.point(:near(point))
-  } else {
-    session.pick_up_from(point.cell())
+  } else if square_under(session.game, point) is some(cell) {
+    session.pick_up_from(cell)
   }
 
   @press = Press {

@@ -1,8 +1,7 @@
 import ./carpet { Cell }
-import ./floor { thickness }
 import ./game { Game }
 import ./helpers { game_of, three_ring, well }
-import ./relief { patches }
+import ./relief { patches, thickness }
 import ./shapes { unit }
 
 // Every square is three deep.

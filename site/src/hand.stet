@@ -1,8 +1,8 @@
 // Draws the carpet that's in the player's hand, and the chalk line that guides it.
 import ./carpet { Pose }
 import ./dye { dye_of }
-import ./floor { thickness }
 import ./gesture { Pointer }
+import ./relief { thickness }
 import ./rug { Rug }
 import ./session { Held, Session }
 import ./shapes { edges, filled, unit }

@@ -1,8 +1,13 @@
 // Works out how high everything in a room lies, for drawing it from above and a little in front.
+import ./aim { Point }
 import ./carpet { Cell }
 import ./game { Game }
 import ./plan { Square }
 import ./room { Room }
+import ./shapes { unit }
+
+// How far one layer raises whatever is on it.
+pub const thickness = 9
 
 // The part of a carpet, or of the bare floor, that lies at one height. Heights are in layers above
 // the ordinary floor. `whole` is all of the carpet.
@@ -11,6 +16,20 @@ pub data Patch { carpet: Int?, height: Int, cells: List<Cell>, whole: List<Cell>
 pub fn floor_height(room: Room, square: Square) -> Int { room.depth() - square.depth }
 
 pub fn top_height(game: Game, square: Square) -> Int { game.room.depth() + game.excess(square) }
+
+// The square whose floor or pile is drawn at a point. A pile hides whatever is behind it.
+pub fn square_under(game: Game, point: Point) -> Cell? {
+  layer = F64(thickness) / F64(unit)
+  in_line = game.room.plan.squares.filter(square => {
+    // A point is measured at the finished top, from which a pile reaches down by the square's
+    // depth.
+    far = F64(square.cell.y) - 0.5 - F64(game.excess(square)) * layer
+    near = F64(square.cell.y) + 0.5 + F64(square.depth) * layer
+    square.cell.x == point.cell().x and far <= point.y < near
+  })
+
+  in_line.max_by(square => square.cell.y)?.cell
+}
 
 // Lowest first, which is the order to paint them in.
 pub fn patches(game: Game) -> List<Patch> {

@@ -11,7 +11,7 @@
   aspect-ratio: 1;
   height: auto;
   min-height: 0;
-  padding: 9%;
+  padding: 0;
   border-radius: 12px;
   background: rgb(255 240 220 / 0.055);
   cursor: grab;

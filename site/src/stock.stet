@@ -6,6 +6,10 @@ import ./rug { Rug }
 import ./session { Session }
 import ./shapes { edges, unit }
 
+// How much of its place the longest carpet fills. This margin is in the drawing and not in the
+// style sheet, so that a press can allow for it.
+const percent_filled = 82
+
 // `spot` is where the carpet was pressed, in squares from its middle.
 pub data Grab { carpet: Int, spot: Point, event: PointerEvent }
 
@@ -29,9 +33,11 @@ pub view Stock(session: Session, on.grab: Grab, on.choose: Int) {
 }
 
 view Place(session: Session, carpet: Int, span: Int, on.grab: Grab, on.choose) {
+  live side = span * unit * 100 / percent_filled
+
   fn grab(event: PointerEvent) {
-    x = (event.x / event.width - 0.5) * F64(span)
-    y = (event.y / event.height - 0.5) * F64(span)
+    x = (event.x / event.width - 0.5) * F64(@side) / F64(unit)
+    y = (event.y / event.height - 0.5) * F64(@side) / F64(unit)
     on.grab(Grab { carpet, spot: Point { x, y }, event })
   }
 
@@ -39,7 +45,6 @@ view Place(session: Session, carpet: Int, span: Int, on.grab: Grab, on.choose) {
   is_down = session.game.layout[carpet] is not none
   cells = session.carpet(carpet).outline(:north)
   center = middle(cells)
-  side = span * unit
 
   <button
     type="button"
@@ -53,7 +58,7 @@ view Place(session: Session, carpet: Int, span: Int, on.grab: Grab, on.choose) {
     on.pointermove={}
     on.click={if event.click_count == 0 { on.choose() }}
   >
-    <svg viewBox="{-side / 2} {-side / 2} {side} {side}" aria-hidden="true">
+    <svg viewBox="{-@side / 2} {-@side / 2} {@side} {@side}" aria-hidden="true">
       <g class="spin" style.rotate="{90 * session.quarters[carpet]}deg">
         <g transform="translate({-(center.x + 0.5) * F64(unit)} {-(center.y + 0.5) * F64(unit)})">
           <g class="cloth"><Rug carpet={carpet} cells={cells} whole={cells}/></g>

@@ -1,7 +1,7 @@
 import ./carpet { bounds }
 import ./dye { dye_of }
-import ./floor { thickness }
 import ./game { Game }
+import ./relief { thickness }
 import ./shapes { filled, unit }
 
 // Unrolls a carpet from left to right, once, when this is first drawn. The floor clips that carpet

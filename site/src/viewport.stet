@@ -1,7 +1,8 @@
 // Relates the screen's pixels to the room's squares.
 import page
 import ./aim { Point }
-import ./floor { frame, thickness }
+import ./floor { frame }
+import ./relief { thickness }
 import ./room { Room }
 import ./shapes { unit }
 
