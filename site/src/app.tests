@@ -283,6 +283,14 @@ test "the help's picture matches its captions, and keys don't reach the game beh
   expect tab.count(css("dialog")) == 0 and tab.is_disabled("Turn")
 }
 
+test "a right click on a door doesn't turn the carpet that's in the hand behind it" {
+  tab = open_tab("/")
+  tab.press("2")
+  tab.click("Rooms")
+  tab.right_click("The Pantry")
+  expect tab.attribute(css(".place.dye-indigo .spin"), "style") == "rotate: 90deg;"
+}
+
 test "the last room is won with a level top, and leads back to the list" {
   tab = open_tab("/?room=ballroom")
   follow_hints(tab)
