@@ -47,6 +47,7 @@ live offer: Offer? = match @order {
 }
 
 var is_choosing = false
+var is_helping = false
 
 fn save(id: Text, game: Game) {
   claim Progress.record(id: id, game: game) called
@@ -65,9 +66,12 @@ view Page() {
       saved={@saved.value.game(offer)}
       on.change={save(offer.id, value)}
     >
-      view bar() { <Bar current={offer.id}/> }
+      view bar() { <Bar/> }
       view onward() { <Onward/> }
     </Play>
+
+    // These are outside Play, which would take the pointer's events in them for moves.
+    <Dialogs current={offer.id}/>
   } else {
     <main class="waiting dark">
       <p role="status">"Cutting carpets, and checking for a single layer…"</p>
@@ -75,9 +79,7 @@ view Page() {
   }
 }
 
-view Bar(current: Str) {
-  var is_helping = false
-
+view Bar() {
   solved = @house.count(offer => @saved.value.is_solved(offer.id))
 
   <header class="top">
@@ -94,6 +96,9 @@ view Bar(current: Str) {
       <small>"{solved}/{@house.size}"</small>
     </button>
   </header>
+}
+
+view Dialogs(current: Str) {
   if @is_helping {
     <Help first={@house[0].room} on.close={@is_helping = false}/>
   }

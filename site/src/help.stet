@@ -11,7 +11,7 @@ const keys = commands.with_a_carpet + commands.at_any_time
 
 // `first` is the house's first room, which is used for the picture.
 pub view Help(first: Room, on.close) {
-  <Dialog class="help" aria-label="How to play" on.close={on.close()}>
+  <Dialog class="help dark" aria-label="How to play" on.close={on.close()}>
     <header>
       <h2>"How to play"</h2>
       <button class="ghost icon" aria-label="Close" on.click={on.close()}>

@@ -11,7 +11,7 @@ import ./progress { Progress }
 import ./shapes { filled, unit }
 
 pub view Rooms(offers: [Offer], progress: Progress, current: Str, on.close) {
-  <Dialog class="rooms" aria-label="Rooms" on.close={on.close()}>
+  <Dialog class="rooms dark" aria-label="Rooms" on.close={on.close()}>
     <header>
       <h2>"Rooms"</h2>
       <button class="ghost icon" aria-label="Close" on.click={on.close()}>
