@@ -55,9 +55,10 @@ These hold for every input, whenever the call returns.
 - **A game counts as won exactly when it meets the rule above,** and the seller is pleased just when
   it's won and no carpet is in the hand (`plan.stet`, `game.stet`, `speech.stet`).
 - **No carpet in a game is ever on a wall,** even one from a damaged save. A move is refused just
-  when it would climb one, and the carpet then stays in the hand. Laying one shifts no other.
-  Picking a carpet up, turning it in the hand or asking for a hint changes nothing in the game
-  (`game.stet`, `session.stet`).
+  when it would climb one, and the carpet then stays in the hand. Laying one or putting it back
+  shifts no other, and a floor from another tab is taken on as it was saved. Picking a carpet up,
+  turning it in the hand or asking for a hint changes nothing in the game (`game.stet`,
+  `session.stet`).
 - **Turning or moving a carpet never stretches, folds or mirrors it,** and its four turns are a
   quarter apart (`carpet.stet`).
 - **When a hint says that there's no way to finish, there is none.** The carpet that it picks is on

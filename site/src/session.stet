@@ -2,8 +2,9 @@
 import extra/undo
 import ./aim { Aim, Point, grip_at, landing, middle }
 import ./carpet { Carpet, Cell, Offset, Pose, Turn, bounds }
-import ./game { Game, Laid }
+import ./game { Game, Laid, describes }
 import ./hint { Hint, hint_for, is_true_of }
+import ./plan { climbs_no_wall }
 
 // Undo goes back as far as the room's opening. Left to itself, a History keeps only 1000 steps.
 const never_forget: Size = 1 << 56
@@ -114,6 +115,7 @@ pub fn Session.turn(edit self) {
 // Lays the held carpet. If it would climb a wall, it stays in the hand and this returns false.
 pub fn Session.put_down(edit self) -> Bool {
   claim if not result { @game == old @game and @held?.carpet == old @held?.carpet }
+  claim if old @held is none or old @landing() is none { not result }
   claim if old @held is some(held) and old @landing() is some(pose) {
     result == old @game.room.plan.fits(@carpet(held.carpet), pose)
       and if result {
@@ -132,6 +134,11 @@ pub fn Session.put_down(edit self) -> Bool {
 }
 
 pub fn Session.return_to_stock(edit self) {
+  claim @game.layout == match old @held {
+    some(held) => (old @game.layout).with_item_at(held.carpet, none)
+    none => old @game.layout
+  }
+
   held = @held else return
   @move_on(@game.without(held.carpet))
 }
@@ -152,6 +159,11 @@ pub fn Session.redo(edit self) {
 pub fn Session.catch_up(edit self, saved: [Laid]) {
   // Hearing of the floor that's here already doesn't even empty the hand.
   claim if saved == old @game.laid() { identical(self, old self) }
+  claim every floor: List<Pose?> {
+    if climbs_no_wall(old @game.room.plan, floor) and describes(saved, floor) {
+      @game.layout == floor
+    }
+  }
 
   if saved != @game.laid() { @move_on(Game.resume(@game.room, saved)) }
 }
