@@ -56,7 +56,11 @@ pub fn attempt(order: Order, count: Int) -> Room? {
   sketch = try Sketch.of(squares, try cut_pieces(squares, design.carpets, edit rng))
   if not is_varied(sketch.plan.carpets) or not is_tempting(sketch.plan) { return none }
   if has_plug(sketch.plan, order.style.depth) { return none }
-  Room.check(sketch) catch _ { none }
+  Room.check(sketch) catch flaw {
+    // Trying again wouldn't mend any other flaw, and would keep the player waiting for ever.
+    if flaw != :single_layer { panic("the workshop cut a room that's {flaw.name}") }
+    none
+  }
 }
 
 fn draw_floor(design: Blueprint, depth: u8, edit rng: Rng) -> List<Square>? {
