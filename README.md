@@ -11,6 +11,24 @@ in Chromium.
     stet test           # runs the tests, some of which need Chromium
     stet release        # writes the site to site/dist, which works from any folder of a host
 
+## Open questions
+
+The brief doesn't settle these. Each gives what the page does today, and then the alternative.
+
+- **Does a flipped carpet count toward a single layer?** It doesn't, since a player can't flip one.
+  If it did, the Cloister, Kitchen, Great Hall, Attic, Nursery and Tower would have a single layer,
+  and so would many orders, whose shared links would have to change.
+- **Should Rooms list unfinished orders?** An order's floor is saved, but once another room has been
+  opened, only its address or the browser's history leads back to it.
+- **Should the player be told of a save that can't be read?** One bad entry makes the page start
+  afresh without a word, marks and all, and the old text is kept under "carpets.unread". It could
+  say so, or keep the rooms that still read. Nothing that this page writes is known to cause it.
+- **Should Enter press the focused button while a carpet is in the hand?** It lays the carpet, even
+  on Put back or Rooms, and Space presses the button. The alternative needs the focus to move to the
+  floor whenever a carpet is picked up.
+- **Should a room of the house be put in the bare address, as an order is?** It isn't, so reloading
+  the bare address gives whichever room was played last, even in another tab.
+
 ## How to play
 
 Drag a carpet into the room, or tap it and then tap the floor. To turn the one in your hand, tap it
@@ -70,7 +88,7 @@ These hold for every input, whenever the call returns.
   makes that room the latest, and touches no other room. Only `save` writes to the browser's
   storage, and it records whichever room it's given (`game.stet`, `progress.stet`, `app.stet`).
 - **Only a win marks a room as solved,** and no later move takes the mark away (`progress.stet`).
-  A save that has been edited by hand is believed.
+  A save that has been edited by hand is believed, and one that can't be read has no marks.
 - **An order's room depends on nothing but the order:** it's the first that the workshop can make
   for it (`offers.stet`). That the workshop stays the same from one version to the next is only
   tested.
@@ -91,11 +109,16 @@ panics if it doesn't. The proof about a hint to lay a carpet relies on that chec
 - That shared links and old saves keep their meaning. site/src/golden has the rooms of nine orders
   and a save with every carpet of 29 rooms down, and `offers.tests` has fingerprints of 450 orders.
   If one of those tests fails, players would notice, so don't just bring the record up to date.
-- That the page saves after each move, that the saved text reads back, which carpet is then on top,
-  and that a tab follows the others' moves and says truly which floor it played from. Saving, and Undo and Redo, are each compared with a plain model.
+- That the page saves after each move, that the saved text reads back, and which carpet is then on
+  top. Saving, and Undo and Redo, are each compared with a plain model.
+- That a tab follows the others' moves, and names the right floor as the one that it played from.
+  A browser has no lock on its storage, so if two tabs save within a few milliseconds, one move may
+  be lost.
 - That following the hints wins from a mess, and that the words and the chalk match the hint.
 - Everything else that's drawn or said: the heights, shading, gauges, tally and the seller's words.
-- The mouse, touch and keys, addresses, and fitting on small screens.
+- The mouse, touch and keys, addresses, and fitting on small screens. Which carpet a press picks up
+  is compared with a model that paints the floor.
+- That the words for a screen reader all count rows and columns alike.
 
 The animations were only looked at, and the text for screen readers hasn't been tried with one.
 
