@@ -201,6 +201,29 @@ test "opening a room in a tab that slept through a save doesn't clear that room"
   expect gauges(open_tab("/")) == gauges(tab)
 }
 
+test "a move that gives way to a save that the tab had missed is one Undo away" {
+  played = open_tab("/", browser: "other")
+  press_all(played, "3 enter")
+  tab = open_tab("/")
+  tab.store(:local, "carpets", played.stored(:local, "carpets"), is_heard: false)
+  press_all(tab, "1 right enter")
+  expect gauges(tab) == "1/2 1/2 1/2 1/2 0/2 0/2"
+  tab.click("Undo")
+  expect gauges(tab) == "0/2 1/2 1/2 0/2 1/2 1/2" and gauges(open_tab("/")) == gauges(tab)
+}
+
+test "moves that couldn't be saved stay on the floor, and are saved once there's room" {
+  tab = open_tab("/")
+  press_all(tab, "1 right enter")
+  tab.set_storage_full(true)
+  press_all(tab, "2 r r r enter")
+  expect gauges(tab) == "1/2 1/2 1/2 1/2 2/2 2/2"
+  tab.set_storage_full(false)
+  press_all(tab, "3 enter")
+  tab.reload()
+  expect gauges(tab) == "2/2 2/2 2/2 2/2 2/2 2/2"
+}
+
 test "two tabs keep their own rooms, and neither loses the other's win" {
   first = open_tab("/")
   second = open_tab("/?room=porch")
