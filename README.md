@@ -11,24 +11,6 @@ in Chromium.
     stet test           # runs the tests, some of which need Chromium
     stet release        # writes the site to site/dist, which works from any folder of a host
 
-## Open questions
-
-The brief doesn't settle these. Each gives what the page does today, and then the alternative.
-
-- **Does a flipped carpet count toward a single layer?** It doesn't, since a player can't flip one.
-  If it did, the Cloister, Kitchen, Great Hall, Attic, Nursery and Tower would have a single layer,
-  and so would many orders, whose shared links would have to change.
-- **Should Rooms list unfinished orders?** An order's floor is saved, but once another room has been
-  opened, only its address or the browser's history leads back to it.
-- **Should the player be told of a save that can't be read?** One bad entry makes the page start
-  afresh without a word, marks and all, and the old text is kept under "carpets.unread". It could
-  say so, or keep the rooms that still read. Nothing that this page writes is known to cause it.
-- **Should Enter press the focused button while a carpet is in the hand?** It lays the carpet, even
-  on Put back or Rooms, and Space presses the button. The alternative needs the focus to move to the
-  floor whenever a carpet is picked up.
-- **Should a room of the house be put in the bare address, as an order is?** It isn't, so reloading
-  the bare address gives whichever room was played last, even in another tab.
-
 ## How to play
 
 Drag a carpet into the room, or tap it and then tap the floor. To turn the one in your hand, tap it
@@ -48,7 +30,7 @@ chalks out a next move or says that the carpets can't be finished as they lie.
 
 Where the brief is silent, these were decided:
 
-- Carpets turn, but are never flipped over.
+- Carpets turn, but are never flipped over. So a flipped carpet doesn't count toward a single layer.
 - A bump can be laid, and is shown. A carpet that would climb a wall stays in the hand.
 - Over a sunken floor, a single layer still means one carpet on every square.
 - Every room is open from the start, and hints cost nothing.
@@ -58,10 +40,20 @@ Where the brief is silent, these were decided:
   Undo can take back. If a tab has missed a save, its next move gives way to that floor, and is one
   Undo away.
 - An order's address always gives the same room, so it can be shared. The bare address reopens the
-  room that was left, and changes to that room's own if it's an order. An address for a room that
-  doesn't exist gives the first.
+  room that was left, and changes to that room's own without adding a step to the history. An
+  address for a room that doesn't exist gives the first.
+- Rooms lists every order that has a carpet on its floor and has never been won, below Make a room.
+  They go by floor and then by size, as the form has them, and then by number. Orders don't count
+  toward the 20.
+- If the save can't be read, the page starts afresh, keeps the old text under "carpets.unread", and
+  says so until that's dismissed. The notice neither covers the floor nor blocks play.
+- Enter presses whichever button or link has the focus, and otherwise lays the carpet in the hand.
+  Picking a carpet up puts the focus on the floor, and so does moving or turning it by a key. The
+  page never scrolls to do that. Pressing Turn leaves the focus on Turn.
 - A hint to take a carpet up names the latest whose removal would save the game. If no one carpet
   would, it names the latest that isn't where the seller had it.
+- A hint's chalk and tint lie on its squares as they're drawn, whether bare, sunken or piled.
+- Every room fits a screen of 360 by 640 without scrolling.
 
 ## What's proved
 
