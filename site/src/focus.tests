@@ -1,6 +1,6 @@
 // Where the focus goes, and what Enter then does.
-import test_tabs { css, open_tab }
-import ./player { gauges, is_held, press_all }
+import test_tabs { BrowserTab, css, open_tab }
+import ./player { click_floor, cupboard_keys, floor, gauges, is_held, press_all }
 
 with test_tabs
 
@@ -48,4 +48,63 @@ test "Enter picks a carpet from the stock, and the next Enter lays it" {
   tab.focus("Crimson carpet")
   press_all(tab, "enter right enter")
   expect gauges(tab) == square_on_right
+}
+
+// The name of every button and link that can be pressed now. `screen` has each in brackets.
+fn controls(tab: BrowserTab) -> List<Text> {
+  var names = List<Text>()
+  for piece in tab.screen().split('[').list()[1..] {
+    name = piece.cut(']').0.cut(':').0.cut(',').0
+    if tab.is_enabled(name) { names.push(name) }
+  }
+
+  names
+}
+
+// Every tool can be pressed after these.
+const busy_keys = "3 enter 1 enter ctrl+z 2 right"
+
+test "Enter on any button or link does what a click does, whatever is in the hand" {
+  set_time_limit(120s)
+  keys = each("1 right enter", busy_keys, cupboard_keys)
+  (keyed, clicked) = (open_tab("/"), open_tab("/", browser: "mouse"))
+  for tab in [keyed, clicked] { press_all(tab, keys) }
+  control = each(controls(keyed))
+  is_in_stock = keyed.attribute(control, "aria-pressed") == "false"
+    and keyed.count(css(".down[aria-label='{control}']")) == 0
+
+  keyed.press_in(control, "enter")
+  clicked.click(control)
+
+  // A carpet that's clicked out of the stock has yet to be brought over the floor.
+  if is_in_stock { clicked.press("right") }
+  expect keyed.screen() == clicked.screen() and gauges(keyed) == gauges(clicked)
+}
+
+test "a key that picks a carpet up, moves it or turns it focuses the floor, wherever that was" {
+  tab = open_tab("/")
+  press_all(tab, busy_keys)
+  for control in controls(tab) {
+    for key in "2 1 1 r up down left right".words() {
+      tab.press_in(control, key)
+      expect tab.is_focused(floor())
+    }
+  }
+}
+
+test "any other way of picking a carpet up focuses the floor too" {
+  set_time_limit(120s)
+  tab = open_tab("/")
+  press_all(tab, "1 right enter")
+  tab.focus("Hint")
+  match each("click", "tap", "enter", "space", "click the floor", "touch the floor") {
+    "click" => tab.click("Crimson carpet")
+    "tap" => tab.tap("Crimson carpet")
+    "enter" => tab.press_in("Crimson carpet", "enter")
+    "space" => tab.press_in("Crimson carpet", "space")
+    "click the floor" => click_floor(tab, 2.0, 0.0)
+    else => tab.finger_down(floor(), 250.0, 30.0)
+  }
+
+  expect is_held(tab, "Crimson carpet") and tab.is_focused(floor())
 }
