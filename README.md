@@ -49,7 +49,8 @@ Where the brief is silent, these were decided:
   says so until that's dismissed. The notice neither covers the floor nor blocks play.
 - Enter presses whichever button or link has the focus, and otherwise lays the carpet in the hand.
   Picking a carpet up puts the focus on the floor, and so does moving or turning it by a key. The
-  page never scrolls to do that. Pressing Turn leaves the focus on Turn.
+  page never scrolls to do that. Pressing Turn leaves the focus on Turn, and pressing the held
+  carpet in the stock turns it and doesn't move the focus either.
 - A hint to take a carpet up names the latest whose removal would save the game. If no one carpet
   would, it names the latest that isn't where the seller had it.
 - A hint's chalk and tint lie on its squares as they're drawn, whether bare, sunken or piled.

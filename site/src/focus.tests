@@ -1,5 +1,5 @@
 // Where the focus goes, and what Enter then does.
-import test_tabs { BrowserTab, css, open_tab }
+import test_tabs { BrowserTab, css, open_tab, wait }
 import ./player { click_floor, cupboard_keys, floor, gauges, is_held, press_all }
 
 with test_tabs
@@ -107,4 +107,61 @@ test "any other way of picking a carpet up focuses the floor too" {
   }
 
   expect is_held(tab, "Crimson carpet") and tab.is_focused(floor())
+}
+
+test "Enter on the held carpet in the stock turns it, and keeps the focus as Turn does" {
+  tab = open_tab("/")
+  tab.press("2")
+  tab.focus("Indigo carpet")
+  press_all(tab, "enter enter")
+  expect tab.is_focused("Indigo carpet")
+  press_all(tab, "r enter")
+  expect gauges(tab) == "1/2 0/2 0/2 1/2 1/2 1/2"
+}
+
+test "an Enter that's held down picks a carpet up, and doesn't lay it" {
+  tab = open_tab("/")
+  tab.focus("Crimson carpet")
+  tab.key_down("enter")
+  tab.key_repeat("enter")
+  tab.key_up("enter")
+  expect gauges(tab) == bare and is_held(tab, "Crimson carpet")
+}
+
+test "Enter still lays the carpet once a click on the heading has taken the focus away" {
+  tab = open_tab("/")
+  press_all(tab, "1 right")
+  tab.click(css("h1"))
+  expect not tab.is_focused(floor())
+  tab.press("enter")
+  expect gauges(tab) == square_on_right
+}
+
+test "the floor shows its focus to the keys and not to the mouse, and can be tabbed back to" {
+  ring = css(".shows-focus:focus")
+  tab = open_tab("/")
+  tab.click("Crimson carpet")
+  expect tab.count(ring) == 0
+  press_all(tab, "right right")
+  expect tab.count(ring) == 1
+  tab.press("tab")
+  expect tab.count(ring) == 0 and tab.is_focused("Crimson carpet")
+  press_all(tab, "shift+tab enter")
+  expect tab.count(ring) == 1 and gauges(tab) == square_on_right
+}
+
+test "picking a carpet up doesn't scroll a window that's too short to show the floor" {
+  tab = open_tab("/?room=library")
+  tab.resize(360, 300)
+  tab.focus("Hint")
+  before = tab.bounding_box(floor())
+  expect before.y < 0.0
+  match each("number", "enter", "click") {
+    "number" => tab.press("6")
+    "enter" => tab.press_in("Ivory carpet", "enter")
+    else => tab.click("Ivory carpet")
+  }
+
+  wait(1s)
+  expect tab.is_focused(floor()) and tab.bounding_box(floor()) == before
 }

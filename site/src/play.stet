@@ -1,4 +1,5 @@
 // The screen on which a room is played.
+import page
 import widgets/shortcuts
 import ./commands { Action }
 import ./game { Game }
@@ -9,7 +10,7 @@ import ./rug { Textures }
 import ./seller { Seller }
 import ./session { Session }
 import ./speech { goal, speech }
-import ./stage { Stage }
+import ./stage { Stage, focus_floor }
 import ./stock { Stock }
 import ./tally { Tally }
 import ./toolbar { Toolbar }
@@ -21,7 +22,8 @@ pub view Play(offer: Offer, saved: Game, bar: view(), onward: view(), on.change:
   var session = Session(saved)
   var gesture = Gesture()
   var listener = shortcuts.Listener()
-  var scale = 0.0  // How many pixels wide a square was when the pointer last moved.
+  var scale = 0.0          // How many pixels wide a square was when the pointer last moved.
+  var is_pointing = false  // Whether the latest press was a pointer's, and not a key's.
   live shown = @session.shown()
 
   // Even before a move, this becomes the room that the page reopens.
@@ -47,15 +49,25 @@ pub view Play(offer: Offer, saved: Game, bar: view(), onward: view(), on.change:
   }
 
   fn press_floor(event: PointerEvent) {
+    @is_pointing = true
     if event.button != 0 { return }
     at = pointer(event)
+    focus_floor()
     @gesture.press_floor(edit @session, at)
   }
 
   fn press_stock(grab: stock.Grab) {
+    @is_pointing = true
     if grab.event.button != 0 { return }
     at = pointer(grab.event)
+    if not @session.is_holding(grab.carpet) { focus_floor() }
     @gesture.press_stock(edit @session, at, grab.carpet, grab.spot)
+  }
+
+  // On the carpet that's in the hand this is like Turn, and so keeps the focus.
+  fn choose(carpet: Int) {
+    if not @session.is_holding(carpet) { focus_floor() }
+    act(:pick(carpet))
   }
 
   fn move(event: PointerEvent) {
@@ -76,11 +88,20 @@ pub view Play(offer: Offer, saved: Game, bar: view(), onward: view(), on.change:
     if @session.held is none { @gesture = Gesture() }
   }
 
+  fn press_key(event: KeyEvent) {
+    @is_pointing = false
+
+    // Enter belongs to the focused control. If it's held down on a carpet in the stock, it mustn't
+    // go on to lay that.
+    if event.key == "Enter" and (event.repeat or page.exists("button:focus, a:focus")) { return }
+    action = @listener.press(event, commands.available(@session)) else return
+    act(action)
+    if action is :pick(_) | :nudge(_, _) | :turn { focus_floor() }
+  }
+
   <main
     class="play dark"
-    on.keydown={
-      if @listener.press(event, commands.available(@session)) is some(action) { act(action) }
-    }
+    on.keydown={press_key(event)}
     on.pointermove={move(event)}
     on.pointerup={@gesture.release(edit @session, event.id)}
     on.pointercancel={@gesture.cancel(edit @session, event.id)}
@@ -94,10 +115,10 @@ pub view Play(offer: Offer, saved: Game, bar: view(), onward: view(), on.change:
         if @shown.is_won() { onward() }
       </Seller>
     </div>
-    <Stage session={@session} on.press={press_floor(value)}/>
+    <Stage session={@session} shows_focus={not @is_pointing} on.press={press_floor(value)}/>
     <div class="count"><Tally game={@shown}/></div>
     <div class="shelf">
-      <Stock session={@session} on.grab={press_stock(value)} on.choose={act(:pick(value))}/>
+      <Stock session={@session} on.grab={press_stock(value)} on.choose={choose(value)}/>
     </div>
     <div class="tools"><Toolbar session={@session} on.act={act(value)}/></div>
     if @gesture.carrying() is some(at) {

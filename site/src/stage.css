@@ -8,6 +8,7 @@
   height: 100%;
   max-height: 720px;
   margin: auto;
+  outline: none;
   overflow: visible;
   touch-action: none;
 }
@@ -15,3 +16,6 @@
 /* A press has to land on the drawing itself, since the carpet under it is about to be redrawn. */
 #floor > :global(*) { pointer-events: none }
 .holding #floor { cursor: grabbing }
+
+/* :focus-visible would stay off when a player goes from the mouse to the keys. */
+.shows-focus:focus :global(.walls) { stroke: #e3b766; stroke-width: 3px; vector-effect: non-scaling-stroke }

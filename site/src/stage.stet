@@ -1,3 +1,4 @@
+import browser
 import ./cat { Cat }
 import ./floor { Floor, frame }
 import ./hand { Chalk, Hovering }
@@ -5,8 +6,14 @@ import ./session { Session }
 import ./speech { describe, describe_marks }
 import ./unroll { Unroll }
 
+// `Window.focus` would scroll the page, and so move the stock from under a pointer.
+pub fn focus_floor() {
+  floor = document.get_element_by_id("floor") else panic("no floor is drawn")
+  floor.focus(prevent_scroll: true)
+}
+
 // The room, with everything that's in it or held above it.
-pub view Stage(session: Session, on.press: PointerEvent) {
+pub view Stage(session: Session, shows_focus: Bool, on.press: PointerEvent) {
   live shown = session.shown()
   live outer = frame(@shown.room)
 
@@ -14,9 +21,11 @@ pub view Stage(session: Session, on.press: PointerEvent) {
     <svg
       id="floor"
       class.won={@shown.is_won()}
+      class.shows-focus={shows_focus}
       viewBox={@outer.view_box()}
       style.max-width="{@outer.width * 8 / 5}px"
       role="img"
+      tabindex="0"
       aria-label={describe(@shown)}
       on.pointerdown={on.press(event)}
       on.pointermove={}

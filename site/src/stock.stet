@@ -46,6 +46,7 @@ view Place(session: Session, carpet: Int, span: Int, on.grab: Grab, on.choose) {
   cells = session.carpet(carpet).outline(:north)
   center = middle(cells)
 
+  // Left to itself, a mouse's press would take the focus back from the floor.
   <button
     type="button"
     class="place plain dye-{dye.name}"
@@ -56,6 +57,7 @@ view Place(session: Session, carpet: Int, span: Int, on.grab: Grab, on.choose) {
     aria-pressed={session.is_holding(carpet)}
     on.pointerdown={grab(event)}
     on.pointermove={}
+    on.mousedown.prevent={}
     on.click={if event.click_count == 0 { on.choose() }}
   >
     <svg viewBox="{-@side / 2} {-@side / 2} {@side} {@side}" aria-hidden="true">
