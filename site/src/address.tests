@@ -1,6 +1,6 @@
 // Which room an address, a reload and Back lead to.
 import test_tabs { css, open_tab }
-import ./player { cupboard_keys, press_all }
+import ./player { cupboard_keys, press_all, wait_for }
 
 with test_tabs
 
@@ -18,4 +18,57 @@ test "Back after a reload returns to the room that was won at the bare address" 
   tab.reload()
   tab.back()
   expect tab.texts(css("h1")) == ["The Broom Cupboard"] and tab.is_visible("Next room")
+}
+
+table Door | id: Str         | title: Str {
+  cupboard | "cupboard"      | "The Broom Cupboard"
+  pantry   | "pantry"        | "The Pantry"
+  ordered  | "three-small-5" | "Order No. 5"
+}
+
+type Step = visit(Door) | visit_bare | elsewhere(Door) | reload | back | forward
+
+// Page tests are slow, and two steps are enough to lose a room.
+type Steps = List<Step> where it.size <= 6
+
+// The model's history has a room for each step that the player took, and nothing else.
+test "each step of the history keeps its room, and has that room's address" (steps: Steps) {
+  tab = open_tab("/")
+  var history: List<Door> = [:cupboard], at = 0, latest = Door.cupboard
+  for step in steps {
+    before = history[at]
+    match step {
+      // A browser takes a visit to the present address for a reload.
+      :visit(door) if door == before => continue
+      :visit(door) => {
+        tab.visit("/?room={door.id}")
+        history = history[..=at] + [door]
+        at += 1
+      }
+      :visit_bare => {
+        tab.visit("/")
+        history = history[..=at] + [latest]
+        at += 1
+      }
+      :elsewhere(door) => {
+        other = open_tab("/?room={door.id}")
+        wait_for(other, door.title)
+        other.close()
+      }
+      :reload => tab.reload()
+      :back if at > 0 => {
+        tab.back()
+        at -= 1
+      }
+      :forward if at + 1 < history.size => {
+        tab.forward()
+        at += 1
+      }
+      :back | :forward => continue
+    }
+
+    wait_for(tab, history[at].title)
+    expect tab.address() == "/?room={history[at].id}"
+    latest = if step is :elsewhere(door) { door } else { history[at] }
+  }
 }
