@@ -1,11 +1,13 @@
 // Which room an address, a reload and Back lead to.
-import test_tabs { css, open_tab }
+import random
+import test_tabs { css, open_blank_tab, open_tab }
 import ./player { cupboard_keys, press_all, wait_for }
 
 with test_tabs
 
 test "reloading the bare address keeps its room, though another tab has opened a different one" {
   tab = open_tab("/")
+  expect tab.address() == "/?room=cupboard"
   _ = open_tab("/?room=pantry")
   tab.reload()
   expect tab.texts(css("h1")) == ["The Broom Cupboard"] and tab.address() == "/?room=cupboard"
@@ -20,6 +22,13 @@ test "Back after a reload returns to the room that was won at the bare address" 
   expect tab.texts(css("h1")) == ["The Broom Cupboard"] and tab.is_visible("Next room")
 }
 
+test "the bare address becomes the first room's if the save names one that doesn't exist" {
+  tab = open_blank_tab()
+  tab.store(:local, "carpets", `{"latest":"dungeon"}`)
+  tab.visit("/")
+  expect tab.texts(css("h1")) == ["The Broom Cupboard"] and tab.address() == "/?room=cupboard"
+}
+
 table Door | id: Str         | title: Str {
   cupboard | "cupboard"      | "The Broom Cupboard"
   pantry   | "pantry"        | "The Pantry"
@@ -28,11 +37,19 @@ table Door | id: Str         | title: Str {
 
 type Step = visit(Door) | visit_bare | elsewhere(Door) | reload | back | forward
 
-// Page tests are slow, and two steps are enough to lose a room.
-type Steps = List<Step> where it.size <= 6
+// Loading a page is slow, so a few long runs take the place of many short ones.
+fn drawn_steps(seed: Int) -> List<Step> {
+  var kinds: List<Step> = [:visit_bare, :reload, :back, :back, :back, :forward]
+  for door in Door.all { kinds += [:visit(door), :elsewhere(door)] }
+  var steps = kinds + kinds, rng = random.new(seed)
+  rng.shuffle(edit steps)
+  steps
+}
 
 // The model's history has a room for each step that the player took, and nothing else.
-test "each step of the history keeps its room, and has that room's address" (steps: Steps) {
+test "each step of the history keeps its room, and has that room's address" {
+  set_time_limit(120s)
+  steps = drawn_steps(each(0..4))
   tab = open_tab("/")
   var history: List<Door> = [:cupboard], at = 0, latest = Door.cupboard
   for step in steps {

@@ -33,11 +33,11 @@ task fill_order {
   if @order is some(order) { @made = await offers.fill(order) }
 }
 
-// The seller says to share the page's address, so an order that's reopened has to be named in it.
-task name_order {
+// The bare address follows the save, so it's no good to reload, to go back to or to share.
+task name_room {
   run while router.query("room") is none
 
-  if @order is some(order) { router.replace("?room={order.id()}") }
+  router.replace("?room={@order?.id() else @house[@position].id}")
 }
 
 // This is none while an order is being filled.

@@ -115,7 +115,7 @@ test "an order that's reopened has its own address, since the seller says to sha
   wait_for(open_tab(tab.address(), browser: "friend"), "Order No. 5")
 }
 
-test "going back to the bare address never leaves an order without its own" {
+test "Back from an order returns to the room that the bare address opened, even after a reload" {
   tab = open_tab("/")
   tab.click("Rooms")
   tab.click("Make a room")
@@ -123,6 +123,8 @@ test "going back to the bare address never leaves an order without its own" {
   address = tab.address()
   tab.reload()
   tab.back()
+  expect tab.texts(css("h1")) == ["The Broom Cupboard"] and tab.address() == "/?room=cupboard"
+  tab.forward()
   expect becomes_true(5s, () => tab.is_visible("Made to measure · Exactly 2 deep"))
   expect tab.address() == address
 }
