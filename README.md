@@ -82,6 +82,9 @@ These hold for every input, whenever the call returns.
   storage, and it records whichever room it's given (`game.stet`, `progress.stet`, `app.stet`).
 - **Only a win marks a room as solved,** and no later move takes the mark away (`progress.stet`).
   A save that has been edited by hand is believed, and one that can't be read has no marks.
+- **The list of unfinished orders has just those that are saved with a carpet down and no win,**
+  once each and in the order above (`progress.stet`). A damaged save's carpet counts even if it's
+  on a wall, until that order is opened. That Rooms draws this list is only tested.
 - **An order's room depends on nothing but the order:** it's the first that the workshop can make
   for it (`offers.stet`). That the workshop stays the same from one version to the next is only
   tested.

@@ -44,7 +44,7 @@ pub fn fill(order: Order) -> Offer {
       remark = "Cut to measure this minute. To challenge a friend, send them this page's address."
       return Offer {
         id: order.id(),
-        name: "Order No. {order.number}",
+        name: order.name(),
         place: "Made to measure",
         remark,
         room: made,

@@ -2,6 +2,10 @@
 h3 { margin: 16px 0 6px; color: #e3b766; font: 600 0.75rem var(--font-sans); letter-spacing: 0.08em; text-transform: uppercase }
 .doors { display: grid; grid-template-columns: repeat(5, minmax(0, 1fr)); gap: 8px; margin: 0 }
 
+a { border-radius: 10px; background: rgb(255 240 220 / 0.06); color: inherit; text-decoration: none }
+a:hover { background: rgb(255 240 220 / 0.13) }
+a[aria-current] { box-shadow: inset 0 0 0 2px #e3b766 }
+
 .doors a {
   position: relative;
   display: grid;
@@ -9,17 +13,11 @@ h3 { margin: 16px 0 6px; color: #e3b766; font: 600 0.75rem var(--font-sans); let
   align-content: start;
   gap: 2px;
   padding: 8px 2px 6px;
-  border-radius: 10px;
-  background: rgb(255 240 220 / 0.06);
-  color: inherit;
   font-size: 0.82rem;
   line-height: 1.2;
   text-align: center;
-  text-decoration: none;
 }
 
-.doors a:hover { background: rgb(255 240 220 / 0.13) }
-.doors a[aria-current] { box-shadow: inset 0 0 0 2px #e3b766 }
 .thumbnail { width: 90%; max-width: 70px; stroke: #241820; stroke-width: 8 }
 .bare { fill: #a07a54 }
 .sunken { fill: #5b3d24 }
@@ -37,6 +35,10 @@ h3 { margin: 16px 0 6px; color: #e3b766; font: 600 0.75rem var(--font-sans); let
   background: #e3b766;
   color: #241820;
 }
+
+.orders { display: grid; grid-template-columns: repeat(auto-fill, minmax(min(300px, 100%), 1fr)); gap: 4px 8px; margin: 12px 0 0; padding: 0; list-style: none }
+.orders li { margin: 0 }
+.orders a { display: block; padding: 10px 12px; font-size: 0.88rem }
 
 @media (width < 560px) {
   .rooms { padding: 16px 10px }

@@ -38,6 +38,24 @@ pub view Rooms(offers: [Offer], progress: Progress, current: Str, on.close) {
     }
     <h3>"Made to measure"</h3>
     <OrderForm on.order={on.close()}/>
+
+    // These come after the form, since there may be hundreds.
+    orders = progress.unfinished_orders()
+    if not orders.is_empty() {
+      <ul class="orders" aria-label="Unfinished orders">
+        for order in orders key order.id() {
+          <li>
+            <a
+              href="?room={order.id()}"
+              aria-current={if order.id() == current { "page" }}
+              on.click={on.close()}
+            >
+              "{order.name()} · {order.style.label} · {order.scale.label}"
+            </a>
+          </li>
+        }
+      </ul>
+    }
   </Dialog>
 }
 

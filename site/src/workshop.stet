@@ -24,7 +24,13 @@ pub data Order { style: Style, scale: Scale, number: Number }
 
 pub fn Order.id(self) -> Text { "{@style.name}-{@scale.name}-{@number}" }
 
+pub fn Order.name(self) -> Text { "Order No. {@number}" }
+
 pub fn Order.from_id(id: Str) -> Order? {
+  claim every order: Order {
+    if id == order.id() { result == order }
+  }
+
   [style, scale, digits] = id.split('-').list() else return none
   number = try Number.of(try digits.to_int())
   Order { style: try Style.from_name(style), scale: try Scale.from_name(scale), number }

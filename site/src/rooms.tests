@@ -1,0 +1,127 @@
+// The list of unfinished orders.
+import json
+import test_tabs { BrowserTab, css, open_blank_tab, open_tab, wait }
+import ./offers
+import ./player { floor, follow_hints, gauges, press_all, tally, wait_for }
+import ./speech { describe }
+import ./workshop { Order, Scale, Style }
+
+with test_tabs
+
+const two_small_3 = "Order No. 3 · Two deep · Small"
+const two_small_12 = "Order No. 12 · Two deep · Small"
+const three_small_5 = "Order No. 5 · Three deep · Small"
+
+fn listed(tab: BrowserTab) -> List<Text> {
+  tab.click("Rooms")
+  links = tab.texts(css(".orders a"))
+  tab.click("Close")
+  links
+}
+
+fn open_with(save: Str) -> BrowserTab {
+  tab = open_blank_tab()
+  tab.store(:local, "carpets", save)
+  tab.visit("/")
+  tab
+}
+
+// A save in which each of these rooms has one carpet down.
+fn save_of(ids: [Text]) -> Text {
+  visit = `{"laid":[{"carpet":0,"pose":{"turn":"north","x":1,"y":1}}]}`
+  `{"visits":{` + ids.map(id => "\"{id}\":{visit}").join(",") + "}}"
+}
+
+test "an order is listed while it has a carpet down, until it's won" {
+  set_time_limit(120s)
+  tab = open_tab("/")
+  for (kind, number) in [("three-small", 5), ("two-small", 12), ("two-small", 3)] {
+    tab.visit("/?room={kind}-{number}")
+    wait_for(tab, "Order No. {number}")
+    press_all(tab, "1 enter")
+  }
+
+  tab.visit("/?room=two-medium-1")
+  wait_for(tab, "Order No. 1")
+  tab.visit("/?room=pantry")
+  expect listed(tab) == [two_small_3, two_small_12, three_small_5]
+
+  tab.click("Rooms")
+  expect tab.texts(css("[aria-current]")) == ["Pantry"]
+  tab.click(three_small_5)
+  wait_for(tab, "Order No. 5")
+  expect gauges(tab) == "1/3 1/3 1/3 0/3 1/3 1/3 0/3 1/3 0/3 0/3"
+  expect tab.name_of(floor()).contains("Row 1: 1 of 3, 1 of 3, 1 of 3, wall.")
+  tab.click("Rooms")
+  expect tab.texts(css("[aria-current='page']")) == [three_small_5]
+  tab.click("Close")
+
+  tab.click("Clear")
+  expect listed(tab) == [two_small_3, two_small_12]
+  tab.click("Undo")
+  expect listed(tab) == [two_small_3, two_small_12, three_small_5]
+
+  tab.click("Clear")
+  follow_hints(tab)
+  press_all(tab, "2 backspace")
+  expect tally(tab)[1] == "4 of 5 carpets down"
+  expect listed(tab) == [two_small_3, two_small_12] and tab.texts(css(".top small")) == ["0/20"]
+}
+
+test "there's no list until an order has a carpet down, which another tab may lay" {
+  tab = open_tab("/")
+  press_all(tab, "1 enter")
+  tab.click("Rooms")
+  other = open_tab("/?room=three-small-5")
+  wait_for(other, "Order No. 5")
+  expect tab.count(css(".orders")) == 0
+  press_all(other, "1 enter")
+  expect tab.texts(css(".orders")) == [three_small_5]
+}
+
+const old_save: Str = embed "golden/save.json"
+
+test "the orders in an old save are listed in the form's order, and each opens as it was left" {
+  set_time_limit(120s)
+  tab = open_with(old_save)
+  expect tab.texts(css(".top small")) == ["3/20"]
+  links = listed(tab)
+  expect links == [
+    "Order No. 1 · Two deep · Small",
+    "Order No. 1 · Two deep · Medium",
+    "Order No. 1 · Two deep · Large",
+    "Order No. 1 · Three deep · Small",
+    "Order No. 1 · Three deep · Medium",
+    "Order No. 1 · Three deep · Large",
+    "Order No. 1 · Sunken floor · Small",
+    "Order No. 1 · Sunken floor · Medium",
+    "Order No. 1 · Sunken floor · Large",
+  ]
+
+  for at, link in links {
+    tab.click("Rooms")
+    tab.click(link)
+    offer =
+      await offers.fill(Order { style: Style.all[at / 3], scale: Scale.all[at % 3], number: 1 })
+    wait_for(tab, "Order No. 1")
+    expect tab.name_of(floor()) == describe(json.decode<Progress>(old_save).game(offer))
+  }
+}
+
+test "an id that no order is saved under isn't listed" {
+  ids: List<Text> = ["two-small-03", "two-small-+3", "two-small-0", "two-huge-3", "two-small-12"]
+  expect listed(open_with(save_of(ids))) == [two_small_12]
+}
+
+test "200 orders are listed at once, and don't push Make a room down a phone's screen" {
+  tab = open_with(save_of(List.filled_by(200, at => "sunken-medium-{999_999 - at}")))
+  fresh = open_tab("/", browser: "fresh")
+  for phone in [tab, fresh] {
+    phone.resize(360, 640)
+    phone.click("Rooms")
+  }
+
+  expect tab.count(css(".orders a")) == 200 and not tab.overflows_horizontally(css("dialog"))
+  wait(1s)
+  expect tab.bounding_box("Make a room").y <= fresh.bounding_box("Make a room").y
+}
