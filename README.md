@@ -131,5 +131,7 @@ It's all in site/src.
 | The screen | `app`, `play`, `stage`, `stock`, `toolbar`, `tally`, `seller`, `rooms`, `ordering`, `help` |
 
 It uses Stet's look, icons, dialog, shortcuts and extra/undo. It leaves extra/sortable, which puts
-rows in order and can't drop overlapping shapes on a grid. It leaves toasts because the seller gives
-the notices, and menus because two plain selects are enough for an order.
+rows in order and can't drop overlapping shapes on a grid. It leaves toasts because they float
+over the page, where on a phone the notice of a lost save would cover the floor or the tools. It
+leaves menus because two plain selects are enough for an order, and extra/data_table because the
+unfinished orders are plain links in a fixed order.

@@ -46,6 +46,15 @@ live offer: Offer? = match @order {
   none => @house[@position]
 }
 
+// Opening a room saves over a text that can't be read, and the notice has to outlast that.
+var has_lost_save = @saved.is_unreadable
+
+task notice_lost_save {
+  run while @saved.is_unreadable
+
+  @has_lost_save = true
+}
+
 var is_choosing = false
 var is_helping = false
 
@@ -54,6 +63,13 @@ fn save(id: Text, game: Game) {
 
   // The screen follows this value, but the browser may hold a newer one that it hasn't heard of.
   seen = @saved.value.laid_in(id)
+
+  // That one may be unreadable, and this is the last chance to find out.
+  if not @saved.is_unreadable {
+    @saved.read_again()
+    if @saved.is_unreadable { @has_lost_save = true }
+  }
+
   @saved.change(it => it.record(id, seen, game))
 }
 
@@ -66,7 +82,10 @@ view Page() {
       saved={@saved.value.game(offer)}
       on.change={save(offer.id, value)}
     >
-      view bar() { <Bar/> }
+      view bar() {
+        <Bar/>
+        <LostSave/>
+      }
       view onward() { <Onward/> }
     </Play>
 
@@ -74,6 +93,7 @@ view Page() {
     <Dialogs current={offer.id}/>
   } else {
     <main class="waiting dark">
+      <LostSave/>
       <p role="status">"Cutting carpets, and checking for a single layer…"</p>
     </main>
   }
@@ -96,6 +116,17 @@ view Bar() {
       <small>"{solved}/{@house.size}"</small>
     </button>
   </header>
+}
+
+view LostSave() {
+  if not @has_lost_save { return }
+
+  <div class="lost-save">
+    <p role="alert">"Your saved rooms couldn't be read, so you're starting afresh."</p>
+    <button class="ghost icon" aria-label="Dismiss" on.click={@has_lost_save = false}>
+      <Icon name={icons.x}/>
+    </button>
+  </div>
 }
 
 view Dialogs(current: Str) {

@@ -1,5 +1,12 @@
 // What the page tests use to play, and to read the floor back.
-import test_tabs { BrowserTab, becomes_true, css }
+import test_tabs { BrowserTab, becomes_true, css, open_blank_tab }
+
+pub fn open_with(save: Str, address: Str = "/") -> BrowserTab {
+  tab = open_blank_tab()
+  tab.store(:local, "carpets", save)
+  tab.visit(address)
+  tab
+}
 
 pub fn floor() -> Text { css("#floor") }
 

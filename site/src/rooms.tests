@@ -1,8 +1,8 @@
 // The list of unfinished orders.
 import json
-import test_tabs { BrowserTab, css, open_blank_tab, open_tab, wait }
+import test_tabs { BrowserTab, css, open_tab, wait }
 import ./offers
-import ./player { floor, follow_hints, gauges, press_all, tally, wait_for }
+import ./player { floor, follow_hints, gauges, open_with, press_all, tally, wait_for }
 import ./speech { describe }
 import ./workshop { Order, Scale, Style }
 
@@ -17,13 +17,6 @@ fn listed(tab: BrowserTab) -> List<Text> {
   links = tab.texts(css(".orders a"))
   tab.click("Close")
   links
-}
-
-fn open_with(save: Str) -> BrowserTab {
-  tab = open_blank_tab()
-  tab.store(:local, "carpets", save)
-  tab.visit("/")
-  tab
 }
 
 // A save in which each of these rooms has one carpet down.

@@ -1,0 +1,87 @@
+// What the player is told of a save that can't be read.
+import test_tabs { BrowserTab, css, open_blank_tab, open_tab, role, wait }
+import ./player { floor, gauges, open_with, press_all, wait_for }
+
+with test_tabs
+
+const ell_along_top = "1/2 1/2 1/2 1/2 0/2 0/2"
+const old_save: Str = embed "golden/save.json"
+
+fn is_told(tab: BrowserTab) -> Bool {
+  tab.texts(role(:alert)).has("Your saved rooms couldn't be read, so you're starting afresh.")
+}
+
+test "a save that can't be read is kept, and the player is told until a reload finds a good one" {
+  bad = each("nonsense", "", `{"visits":{"pantry":{"laid":[{"carpet":0}]}}}`)
+  tab = open_with(bad)
+  expect tab.texts(css("h1")) == ["The Broom Cupboard"] and is_told(tab)
+  expect tab.stored(:local, "carpets.unread") == bad
+  press_all(tab, "3 enter")
+  expect gauges(tab) == ell_along_top and is_told(tab)
+  tab.reload()
+  expect gauges(tab) == ell_along_top and not is_told(tab)
+}
+
+test "a first visit has no notice, and nor has an old save" {
+  expect not is_told(open_tab("/", browser: "new")) and not is_told(open_with(old_save))
+}
+
+test "the notice stays from room to room, until it's dismissed" {
+  tab = open_with("nonsense", address: "/?room=three-small-5")
+  always(
+    () => is_told(tab),
+    () => {
+      wait_for(tab, "Order No. 5")
+      tab.click("Rooms")
+      tab.click("Make a room")
+      wait(10m)
+      tab.back()
+      wait_for(tab, "Order No. 5")
+    },
+  )
+
+  tab.click("Dismiss")
+  expect not is_told(tab)
+  tab.click("Rooms")
+  tab.click("The Pantry")
+  expect not is_told(tab)
+}
+
+test "Enter on Dismiss lays nothing, and the keys play on before it and after" {
+  tab = open_with("nonsense")
+  tab.press_in("Dismiss", "3")
+  tab.press_in("Dismiss", "enter")
+  expect not is_told(tab) and gauges(tab) == "0/2 0/2 0/2 0/2 0/2 0/2"
+  tab.press("enter")
+  expect gauges(tab) == ell_along_top
+}
+
+test "a reload tells the player again if the bad save couldn't be replaced" {
+  tab = open_blank_tab()
+  tab.store(:local, "carpets", "nonsense")
+  tab.set_storage_full(true)
+  tab.visit("/")
+  tab.click(css(".lost-save button"))
+  press_all(tab, "3 enter")
+  expect not is_told(tab)
+  tab.reload()
+  expect is_told(tab)
+}
+
+test "the player is told of a save that goes bad while the page is open" {
+  tab = open_tab("/")
+  tab.store(:local, "carpets", "nonsense", is_heard: each(true, false))
+  press_all(tab, "3 enter")
+  expect is_told(tab) and tab.stored(:local, "carpets.unread") == "nonsense"
+}
+
+test "the notice covers none of the game" {
+  tab = open_with("nonsense")
+  for (width, height) in [(1280, 800), (360, 640), (844, 390)] {
+    tab.resize(width, height)
+    notice = tab.bounding_box(css(".lost-save"))
+    for part in [floor(), css(".stock"), css(".toolbar"), css(".top")] {
+      expect not notice.overlaps(tab.bounding_box(part))
+    }
+  }
+}
