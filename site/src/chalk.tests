@@ -1,5 +1,14 @@
 // Where a hint's chalk and tint are drawn.
+import json
+import random { Rng }
 import test_tabs { BrowserTab, css, open_tab }
+import ./carpet { Cell, max_span }
+import ./game { Game }
+import ./helpers { painted }
+import ./offers
+import ./progress { Progress }
+import ./session { Session }
+import ./shapes { unit }
 
 with test_tabs
 
@@ -23,4 +32,115 @@ test "the first hint in the Cellar Steps goes down both steps" {
   tab = open_tab("/?room=stairs")
   tab.press("h")
   expect reach(tab, ".tint", 3) == (0.0, 218.0) and reach(tab, ".line", 3) == (0.0, 218.0)
+}
+
+// A column of squares, and a distance down the drawing in its units.
+type Spot = (Int, Int)
+
+// A piece of a path, which is a box or a straight line.
+data Piece { x: Int, y: Int, width: Int, height: Int }
+
+fn pieces(tab: BrowserTab, selector: Str) -> List<Piece> {
+  moved = tab.attribute(css(".chalk"), "transform") else "translate(0 0)"
+  drop = moved.cut(' ').1?.cut(')').0.to_int() else panic("a bad transform")
+  path = tab.attribute(css(selector), "d") else panic("no path")
+  path.split('M').list()[1..].map(piece => Piece {
+    x: number_after("M{piece}", 'M'),
+    y: number_after(piece, ' ') + drop,
+    width: number_after(piece, 'h'),
+    height: number_after(piece, 'v'),
+  })
+}
+
+// A line has no `h` or no `v`, and goes nowhere in that direction.
+fn number_after(text: Str, mark: u8) -> Int {
+  rest = text.cut(mark).1 else return 0
+  end = rest.bytes.find_where(byte => not byte.is_digit() and byte != '-') else rest.size
+  rest.first_bytes(end).to_int() else panic("not a number: {rest}")
+}
+
+fn spots(piece: Piece) -> List<Spot> {
+  List.filled_by(piece.height, down => (piece.x / unit, piece.y + down))
+}
+
+// Wherever the top of one of these squares shows, and then that with the steps between them.
+fn showing(game: Game, cells: [Cell]) -> (List<Spot>, Set<Spot>) {
+  var tops = List<Spot>(), whole = Set<Spot>()
+  for column in 0..max_span {
+    var last: (Cell, Int)? = none
+    for at, shown in painted(game, column, -unit, (max_span + 2) * unit) {
+      paint = shown else continue
+      if not paint.is_top or not cells.has(paint.cell) { continue }
+      y = at - unit
+      tops.push((column, y))
+      from = if last is some((cell, above)) and paint.cell == cell.plus(0, 1) { above } else { y }
+      for step in from..=y { whole.add((column, step)) }
+      last = (paint.cell, y)
+    }
+  }
+
+  (tops, whole)
+}
+
+// The spots that have the region's edge just before them, in one direction.
+fn edge(region: Set<Spot>, across: Int, down: Int) -> List<Spot> {
+  var found = List<Spot>()
+  for (column, y) in region {
+    if not region.has((column - across, y - down)) { found.push((column, y)) }
+    if not region.has((column + across, y + down)) { found.push((column + across, y + down)) }
+  }
+
+  found.sorted()
+}
+
+fn expect_chalk_on_squares(tab: BrowserTab, session: Session) {
+  (tops, whole) = showing(session.shown(), session.chalked())
+  (tint, line) = (pieces(tab, ".tint"), pieces(tab, ".line"))
+  expect (tint + line).all(it => it.x % unit == 0 and (it.width == 0 or it.width == unit))
+  expect tint.all(it => it.width == unit) and tint.flat_map(spots).sorted() == tops
+  expect line.flat_map(spots).sorted() == edge(whole, 1, 0)
+  expect line.filter(it => it.width > 0).map(it => (it.x / unit, it.y)).sorted()
+    == edge(whole, 0, 1)
+}
+
+// Some of the carpets lie where the seller had them, and `strays` more are dropped anywhere.
+fn heaped(bare: Game, strays: Int, edit rng: Rng) -> Game {
+  var game = bare
+  plan = bare.room.plan
+  for carpet in 1..plan.carpets.size {
+    if rng.below(2) == 0 {
+      expect game.lay(carpet, bare.room.solution[carpet] else panic("unlaid"))
+    }
+  }
+
+  for _ in 0..strays {
+    carpet = 1 + rng.below(plan.carpets.size - 1)
+    expect game.lay(carpet, rng.choice(plan.poses_for(plan.carpets[carpet])) else panic("no fit"))
+  }
+
+  game
+}
+
+test "the tint is on just what shows of the hinted squares, and the chalk goes round it" {
+  set_time_limit(120s)
+  house = offers.check_house()
+  at = each(0..20)
+  (id, bare) = (house[at].id, Game(house[at].room))
+  tab = open_tab("/?room={id}")
+  var rng = random.new(at)
+  for strays in [0, 0, 1, 2, 9] {
+    var progress = Progress(), session = Session(heaped(bare, strays, edit rng))
+    progress.record(id, [], session.game)
+    tab.store(:local, "carpets", json.encode(progress))
+    tab.press("h")
+    session.ask_for_hint()
+    expect_chalk_on_squares(tab, session)
+
+    // The floor is lower without a carpet that has been picked up.
+    if session.game.laid().last() is some(laid) {
+      tab.press("{laid.carpet + 1}")
+      session.pick_up(laid.carpet)
+      expect_chalk_on_squares(tab, session)
+    }
+  }
 }

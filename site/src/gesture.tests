@@ -1,7 +1,5 @@
-import ./carpet { Cell }
-import ./game { Game }
-import ./helpers { game_of, three_ring, well }
-import ./relief { patches, thickness }
+import ./helpers { game_of, painted, three_ring, well }
+import ./relief { thickness }
 import ./shapes { unit }
 
 // Every square is three deep.
@@ -12,25 +10,6 @@ const nook = """
   """
 
 type Column = Int where -1 <= it <= 3
-
-// Paints one column of the drawing as floor.stet does, and gives the square that shows at each
-// unit from `top` down. A layer's sides go on first, and then its tops.
-fn painted(game: Game, column: Int, top: Int, length: Int) -> List<Cell?> {
-  var strip: List<Cell?> = List.filled(length, none)
-  all = patches(game)
-  for height in Set.of(all.map(patch => patch.height)) {
-    for drop in [thickness, 0] {
-      for patch in all.filter(it => it.height == height and (drop == 0 or it.carpet is not none)) {
-        for cell in patch.cells.filter(it => it.x == column) {
-          from = cell.y * unit - height * thickness + drop - top
-          for at in from..from + unit { strip[at] = cell }
-        }
-      }
-    }
-  }
-
-  strip
-}
 
 test "a press picks up the top carpet of the square that's drawn under it" (
   moves: List<(u8, u8)>,
@@ -50,7 +29,8 @@ test "a press picks up the top carpet of the square that's drawn under it" (
     pointer = Pointer { id: 1, x: 0.0, y: 0.0, over: Point { x: F64(column), y }, is_touch: false }
     var gesture = Gesture()
     gesture.press_floor(edit session, pointer)
-    expect session.held?.carpet == if shown is some(cell) { game.pile(cell).last() } else { none }
+    expect session.held?.carpet
+      == if shown is some(paint) { game.pile(paint.cell).last() } else { none }
     session.settle()
   }
 }

@@ -1,7 +1,9 @@
 import ./carpet { Cell, Pose, Turn, bounds }
 import ./game { Game }
 import ./plan { Plan }
+import ./relief { patches, thickness }
 import ./room { Room }
+import ./shapes { unit }
 import ./sketch { Sketch }
 
 // A square and two Ls, each of which overlaps both of the others.
@@ -44,4 +46,26 @@ pub fn drawing_of(plan: Plan, layout: [Pose?]) -> Text {
 fn depth_mark(plan: Plan, cell: Cell) -> Text {
   square = plan.squares.first_where(square => square.cell == cell) else return "."
   "{square.depth}"
+}
+
+// A square shows the top of its floor or pile, or else the side of a carpet.
+pub data Paint { cell: Cell, is_top: Bool }
+
+// Paints one column of the drawing as floor.stet does, and gives the square that shows at each
+// unit from `top` down. A layer's sides go on first, and then its tops.
+pub fn painted(game: Game, column: Int, top: Int, length: Int) -> List<Paint?> {
+  var strip: List<Paint?> = List.filled(length, none)
+  all = patches(game)
+  for height in Set.of(all.map(patch => patch.height)) {
+    for drop in [thickness, 0] {
+      for patch in all.filter(it => it.height == height and (drop == 0 or it.carpet is not none)) {
+        for cell in patch.cells.filter(it => it.x == column) {
+          from = cell.y * unit - height * thickness + drop - top
+          for at in from..from + unit { strip[at] = Paint { cell, is_top: drop == 0 } }
+        }
+      }
+    }
+  }
+
+  strip
 }
