@@ -32,6 +32,8 @@ test "the first hint in the Cellar Steps goes down both steps" {
   tab = open_tab("/?room=stairs")
   tab.press("h")
   expect reach(tab, ".tint", 3) == (0.0, 218.0) and reach(tab, ".line", 3) == (0.0, 218.0)
+  far_edges = pieces(tab, ".line").filter(it => it.width > 0 and it.y < 50)
+  expect far_edges.map(it => (it.x, it.y)) == [(0, 0), (100, 0), (200, 9), (300, 18)]
 }
 
 // A column of squares, and a distance down the drawing in its units.
@@ -41,12 +43,10 @@ type Spot = (Int, Int)
 data Piece { x: Int, y: Int, width: Int, height: Int }
 
 fn pieces(tab: BrowserTab, selector: Str) -> List<Piece> {
-  moved = tab.attribute(css(".chalk"), "transform") else "translate(0 0)"
-  drop = moved.cut(' ').1?.cut(')').0.to_int() else panic("a bad transform")
   path = tab.attribute(css(selector), "d") else panic("no path")
   path.split('M').list()[1..].map(piece => Piece {
     x: number_after("M{piece}", 'M'),
-    y: number_after(piece, ' ') + drop,
+    y: number_after(piece, ' '),
     width: number_after(piece, 'h'),
     height: number_after(piece, 'v'),
   })

@@ -3,7 +3,7 @@ import ./carpet { bounds }
 import ./dye { dye_of }
 import ./game { Game }
 import ./plan { Square }
-import ./relief { Patch, patches, thickness, top_height }
+import ./relief { Patch, far_edge, patches, thickness }
 import ./room { Room }
 import ./rug { Rug }
 import ./shapes { far_faces, filled, unit }
@@ -107,7 +107,7 @@ table shade(layers_short: Int) -> F64 {
 
 // What's on top of a square: a swelling if it's too thick, and a gauge of its layers.
 view Top(game: Game, square: Square) {
-  y = square.cell.y * unit - top_height(game, square) * thickness
+  y = far_edge(game, square)
   excess = game.excess(square)
 
   <g

@@ -2,10 +2,10 @@
 import ./carpet { Pose }
 import ./dye { dye_of }
 import ./gesture { Pointer }
-import ./relief { thickness }
+import ./relief { faces, thickness }
 import ./rug { Rug }
 import ./session { Held, Session }
-import ./shapes { edges, filled, unit }
+import ./shapes { edges, face_edges, filled, filled_faces, unit }
 
 // The carpet, with the middle of the square that it's held by at the origin.
 view Gripped(session: Session, held: Held) {
@@ -54,13 +54,10 @@ pub view Carried(session: Session, pointer: Pointer, scale: F64) {
 
 pub view Chalk(session: Session) {
   hint = session.hint else return
-  cells = session.chalked()
+  hinted = faces(session.shown(), session.chalked())
 
-  <g
-    class="chalk dye-{dye_of(hint.carpet()).name}"
-    transform="translate(0 {-session.game.room.depth() * thickness})"
-  >
-    <path class="tint" d={filled(cells)}/>
-    <path class="line" d={edges(cells)}/>
+  <g class="chalk dye-{dye_of(hint.carpet()).name}">
+    <path class="tint" d={filled_faces(hinted)}/>
+    <path class="line" d={face_edges(hinted)}/>
   </g>
 }

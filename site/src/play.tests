@@ -210,7 +210,7 @@ test "a hint turns a carpet and chalks its place, until the floor changes" {
   expect said(tab) == "So far, so good. The indigo carpet can go inside the chalk line."
   expect tab.name_of(css(".hinted")) == "Indigo carpet"
   expect tab.attribute(css(".tint"), "d")
-    == "M0 0h100v100h-100zM0 100h100v100h-100zM100 100h100v100h-100zM200 100h100v100h-100z"
+    == "M0 0h100v100h-100zM0 100h100v100h-100zM100 91h100v100h-100zM200 91h100v100h-100z"
   press_all(tab, "2 enter")
   expect gauges(tab) == "1/2 1/2 1/2 1/2 2/2 2/2" and tab.count(css(".chalk")) == 0
 }

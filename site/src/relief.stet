@@ -4,7 +4,7 @@ import ./carpet { Cell }
 import ./game { Game }
 import ./plan { Square }
 import ./room { Room }
-import ./shapes { unit }
+import ./shapes { Face, unit }
 
 // How far one layer raises whatever is on it.
 pub const thickness = 9
@@ -16,6 +16,22 @@ pub data Patch { carpet: Int?, height: Int, cells: List<Cell>, whole: List<Cell>
 pub fn floor_height(room: Room, square: Square) -> Int { room.depth() - square.depth }
 
 pub fn top_height(game: Game, square: Square) -> Int { game.room.depth() + game.excess(square) }
+
+// How far down the drawing the top of a square's floor or pile begins.
+pub fn far_edge(game: Game, square: Square) -> Int {
+  square.cell.y * unit - top_height(game, square) * thickness
+}
+
+// What shows of the tops of these squares. A higher one in front hides the near part of each.
+pub fn faces(game: Game, cells: [Cell]) -> List<Face> {
+  squares = game.room.plan.squares
+  squares.filter(square => cells.has(square.cell)).map(square => {
+    far = far_edge(game, square)
+    in_front = squares.first_where(other => other.cell == square.cell.plus(0, 1))
+    near = if in_front is some(other) { min(far + unit, far_edge(game, other)) } else { far + unit }
+    Face { cell: square.cell, far, near }
+  })
+}
 
 // The square whose floor or pile is drawn at a point. A pile hides whatever is behind it.
 pub fn square_under(game: Game, point: Point) -> Cell? {

@@ -47,6 +47,39 @@ pub fn edges(cells: [Cell]) -> Text {
   path
 }
 
+// What shows of the top of a cell, at any height. `far` and `near` are distances down the drawing.
+pub data Face { cell: Cell, far: Int, near: Int }
+
+pub fn filled_faces(faces: [Face]) -> Text {
+  faces.map(face => box(face.cell.x * unit, face.far, unit, face.near - face.far)).join("")
+}
+
+// One line round some faces, which runs up and down the steps between them.
+pub fn face_edges(faces: [Face]) -> Text {
+  var path = "", ends = Map<Int, List<Int>>()
+  for face in faces {
+    x = face.cell.x * unit
+    in_front = faces.first_where(other => other.cell == face.cell.plus(0, 1))
+    if not faces.any(other => other.cell == face.cell.plus(0, -1)) {
+      path.add("M{x} {face.far}h{unit}")
+    }
+
+    if in_front is none { path.add("M{x} {face.near}h{unit}") }
+    for side in [x, x + unit] {
+      ends.get_or_insert(side, []).extend([face.far, in_front?.far else face.near])
+    }
+  }
+
+  // Taking the sides' ends in pairs leaves out each stretch that two columns share.
+  for x, along in ends {
+    for pair in along.sorted().chunks(2) {
+      if pair[0] < pair[1] { path.add("M{x} {pair[0]}v{pair[1] - pair[0]}") }
+    }
+  }
+
+  path
+}
+
 // A strip along each far edge of some cells, from `from` to `to` above that edge.
 pub fn far_faces(cells: [Cell], from: Int, to: Int) -> Text {
   far = cells.filter(cell => not cells.has(cell.plus(0, -1)))
