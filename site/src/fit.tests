@@ -1,6 +1,11 @@
 // Whether a room fits a small phone.
-import test_tabs { BrowserTab, css, open_tab }
-import ./player { floor }
+import json
+import test_tabs { BrowserTab, css, open_blank_tab, open_tab }
+import ./game { Game }
+import ./offers { Offer }
+import ./player { floor, wait_for }
+import ./progress { Progress }
+import ./workshop { Order, Scale, Style }
 
 with test_tabs
 
@@ -17,4 +22,47 @@ test "the Library and the Ballroom fit a small phone" {
   tab = open_tab("/?room={each("library", "ballroom")}")
   tab.resize(360, 640)
   expect_fit(tab)
+}
+
+// Every room of the house, and an order of each kind.
+fn all_offers() -> List<Offer> {
+  var all = offers.check_house()
+  for style in Style.all {
+    for scale in Scale.all {
+      all.push(await offers.fill(Order { style, scale, number: 1 }))
+    }
+  }
+
+  all
+}
+
+fn save_won(tab: BrowserTab, offer: Offer) {
+  var game = Game(offer.room), progress = Progress()
+  for carpet, pose in offer.room.solution { expect game.lay(carpet, pose else panic("unlaid")) }
+  progress.record(offer.id, [], game)
+  tab.store(:local, "carpets", json.encode(progress))
+}
+
+// A touch screen has taller buttons, and the notice of a lost save takes a row.
+test "every room fits a small phone, whatever the seller says, and leaves the floor big enough" {
+  set_time_limit(4m)
+  (is_crowded, least_floor) = each((false, 220.0), (true, 160.0))
+  tab = open_blank_tab()
+  tab.resize(360, 640)
+  if is_crowded { tab.add_touch_screen() }
+  for offer in all_offers() {
+    if is_crowded { tab.store(:local, "carpets", "nonsense") }
+    tab.visit("/?room={offer.id}")
+    wait_for(tab, offer.name)
+    expect tab.bounding_box(floor()).height >= least_floor
+    expect_fit(tab)
+    for key in ["h", "1"] {
+      tab.press(key)
+      expect_fit(tab)
+    }
+
+    save_won(tab, offer)
+    expect tab.count(css(".onward")) == 1
+    expect_fit(tab)
+  }
 }
