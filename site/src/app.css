@@ -7,7 +7,7 @@
 .onward { border: none; background: #8c2430; color: #fff; white-space: nowrap }
 .onward:hover { background: #a82c3a }
 .lost-save { display: flex; align-items: center; gap: 8px; margin-top: 6px; padding-left: 12px; border-radius: 10px; background: #5a2029; font: 0.9rem / 1.2 var(--font-sans) }
-.lost-save p { flex: 1; margin: 0 }
+.lost-save p { flex: 1; margin: 4px 0 }
 .lost-save button { flex: none; color: inherit }
 .waiting { display: grid; place-items: center; align-content: center; gap: 16px; min-height: 100dvh; background: none; font: 1.2rem var(--font-heading) }
 

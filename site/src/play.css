@@ -36,7 +36,7 @@ h1 { margin: 0; font: 600 2rem / 1.2 var(--font-heading) }
       "bar" auto
       "heading" auto
       "seller" auto
-      "floor" minmax(220px, 1fr)
+      "floor" minmax(var(--least-floor, 220px), 1fr)
       "tally" auto
       "stock" auto
       "tools" auto
@@ -48,6 +48,11 @@ h1 { margin: 0; font: 600 2rem / 1.2 var(--font-heading) }
 
   hgroup p { font-size: 0.68rem }
   h1 { font-size: 1.3rem }
+}
+
+/* On a short phone the floor gives way, so that the tools stay on the screen. */
+@media (width < 820px) and (560px <= height < 700px) {
+  .play { --least-floor: 150px }
 }
 
 /* A phone that's held sideways has the room beside the stock again. */

@@ -1,5 +1,5 @@
 /* The drawing takes whatever room is left, and never asks for more. */
-.stage { grid-area: floor; position: relative; min-height: 200px }
+.stage { grid-area: floor; position: relative; min-height: var(--least-floor, 200px) }
 
 #floor {
   position: absolute;

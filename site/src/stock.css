@@ -51,6 +51,12 @@
   .count-5 { --columns: 5 }
 }
 
+/* Two rows at full size would leave a short phone too little floor. */
+@media (width < 820px) and (560px <= height < 700px) {
+  .count-6 { --columns: 6 }
+  .count-7, .count-8 { --place: 8.5vh }
+}
+
 @media (width >= 600px) and (height < 560px) {
   .stock { --columns: 4; --place: 18vh; gap: 4px }
   .count-3 { --columns: 3; --place: 26vh }
