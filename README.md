@@ -17,8 +17,9 @@ Drag a carpet into the room, or tap it and then tap the floor. To turn the one i
 in the stock, right-click or press R. Drag one out of the room to put it back. Each square has a dot
 for every layer that it needs. Thin squares lie in shade, and thick ones swell up with a red badge.
 
-On a keyboard, a carpet's number picks it up, the arrows move it and Enter lays it. Hint either
-chalks out a next move or says that the carpets can't be finished as they lie.
+On a keyboard, a carpet's number picks it up, the arrows move it and Enter lays it. The room is
+edged in gold while the floor has the focus. Hint either chalks out a next move or says that the
+carpets can't be finished as they lie.
 
 ## The rules that it keeps
 
@@ -50,7 +51,8 @@ Where the brief is silent, these were decided:
 - Enter presses whichever button or link has the focus, and otherwise lays the carpet in the hand.
   Picking a carpet up puts the focus on the floor, and so does moving or turning it by a key. The
   page never scrolls to do that. Pressing Turn leaves the focus on Turn, and pressing the held
-  carpet in the stock turns it and doesn't move the focus either.
+  carpet in the stock turns it and doesn't move the focus either. A carpet that's taken from the
+  stock by Enter comes over the floor at once, where one that's clicked waits for the pointer.
 - A hint to take a carpet up names the latest whose removal would save the game. If no one carpet
   would, it names the latest that isn't where the seller had it.
 - A hint's chalk and tint lie on its squares as they're drawn, whether bare, sunken or piled.
@@ -110,10 +112,13 @@ panics if it doesn't. The proof about a hint to lay a carpet relies on that chec
 - That a tab follows the others' moves, and names the right floor as the one that it played from.
   A browser has no lock on its storage, so if two tabs save within a few milliseconds, one move may
   be lost.
-- That following the hints wins from a mess, and that the words and the chalk match the hint.
+- That following the hints wins from a mess, and that the words and the chalk match the hint. The
+  chalk and its tint are compared with a model that paints the floor, in every room of the house.
 - Everything else that's drawn or said: the heights, shading, gauges, tally and the seller's words.
-- The mouse, touch and keys, addresses, and fitting on small screens. Which carpet a press picks up
-  is compared with a model that paints the floor.
+- The mouse, touch, keys and focus. Which carpet a press picks up is compared with that model too,
+  and Enter is compared with a click on each button and link of a room's screen.
+- Addresses and the history, and the notice of a save that can't be read.
+- Fitting on small screens. At 360 by 640, that's every room of the house and an order of each kind.
 - That the words for a screen reader all count rows and columns alike.
 
 The animations were only looked at, and the text for screen readers hasn't been tried with one.
