@@ -21,6 +21,13 @@ On a keyboard, a carpet's number picks it up, the arrows move it and Enter lays 
 edged in gold while the floor has the focus. Hint either chalks out a next move or says that the
 carpets can't be finished as they lie.
 
+Three more tools help with the larger rooms:
+
+- **Next place** (N) lays the carpet in your hand, or else moves the latest loose one, to the next
+  place where it fits without a bump. Each carpet that isn't down shows how many places it has.
+- **Tack** (T), and then a carpet's number or a press on it, tacks that carpet down or frees it.
+- **Look under** (L) makes the floor see-through, and shows the carpets on every square.
+
 ## The rules that it keeps
 
 - A win has exactly the required depth on every square, with all carpets used and none on a wall.
@@ -28,6 +35,17 @@ carpets can't be finished as they lie.
   its carpets covers the floor once, in any turn or place.
 - A room has at most 30 squares and 9 carpets, and is at most 7 squares across, so that it's small
   enough to check.
+- A carpet's place is a set of squares that it can cover, in any turn, all of them floor and short
+  of their depth without it. Its count is exactly its places, on the floor as it looks.
+- Places go in dictionary order, by their squares in reading order. Next place takes the first after
+  where the carpet lies, or else the first of all, so it reaches each in turn and never lays a
+  carpet on a bump. If there's no other place, nothing changes.
+- Only Undo, Redo or another tab's move can shift a tacked carpet. Clear leaves it, and a press on
+  the floor takes the topmost loose one. Tacking and freeing are moves, which change neither what
+  lies on top nor whether the room is won. Old saves have no tacks.
+- While the tacked carpets alone can lead to a win, a hint never names one. Otherwise it says to free
+  the one that it would take up if only they were down.
+- Looking under isn't a move, and is off when a room opens.
 
 Where the brief is silent, these were decided:
 
@@ -53,10 +71,19 @@ Where the brief is silent, these were decided:
   page never scrolls to do that. Pressing Turn leaves the focus on Turn, and pressing the held
   carpet in the stock turns it and doesn't move the focus either. A carpet that's taken from the
   stock by Enter comes over the floor at once, where one that's clicked waits for the pointer.
-- A hint to take a carpet up names the latest whose removal would save the game. If no one carpet
-  would, it names the latest that isn't where the seller had it.
+- A hint to take a carpet up names the latest loose one whose removal would save the game. If no one
+  of them would, it names the latest that isn't where the seller had it, and failing that the latest.
+- A carpet that's been picked up off the floor shows its count too. Next place goes on from where it
+  lay, and not from where it hovers, and doesn't turn a carpet that already faces the right way.
+- Tack goes on waiting after a press on a bare square or a wall. Pressing Tack again ends the wait,
+  and so does a move from another tab.
+- Trying to pick up a tacked carpet leaves the hand as it was. A press on a square that has only
+  tacked carpets gets the same words, for the top one. On a won floor the seller still says them,
+  and still asks which carpet to tack, but stays pleased.
+- The see-through floor is flat, and the cat keeps off it.
 - A hint's chalk and tint lie on its squares as they're drawn, whether bare, sunken or piled.
-- Every room fits a screen of 360 by 640 without scrolling.
+- Every room fits a screen of 360 by 640 without scrolling, and there each tool and each carpet in
+  the stock is at least 44 pixels each way.
 
 ## What's proved
 
