@@ -52,6 +52,15 @@ pub fn is_held(tab: BrowserTab, carpet: Str) -> Bool {
 
 pub fn tally(tab: BrowserTab) -> List<Text> { tab.texts(css(".tally li")) }
 
+// Each carpet's count of places, or "-" if it shows none.
+pub fn counts(tab: BrowserTab) -> Text {
+  shown = List.filled_by(tab.count(css(".place")), carpet => {
+    tab.texts(css(".place:nth-child({carpet + 1}) .places")).first() else "-"
+  })
+
+  shown.join(" ")
+}
+
 pub fn said(tab: BrowserTab) -> Text { tab.texts(css(".bubble p")).join("") }
 
 pub fn press_all(tab: BrowserTab, keys: Str) {

@@ -21,7 +21,7 @@
 
 .place:hover { background: rgb(255 240 220 / 0.11) }
 .place[aria-pressed="true"] { background: rgb(255 240 220 / 0.14); box-shadow: inset 0 0 0 2px var(--light) }
-.place svg { display: block; width: 100%; height: 100%; overflow: visible; pointer-events: none }
+.place > svg { display: block; width: 100%; height: 100%; overflow: visible; pointer-events: none }
 .spin { transition: rotate 140ms ease-out }
 .cloth { transition: opacity 200ms }
 .down:not([aria-pressed="true"]) { background: none; box-shadow: inset 0 0 0 1px rgb(255 240 220 / 0.07) }
@@ -29,6 +29,29 @@
 .hinted { outline: 2px dashed #fff; outline-offset: -2px }
 .outline { fill: none; stroke: var(--main); stroke-width: 7; stroke-linecap: round }
 .digit { position: absolute; top: 3px; left: 7px; font-size: 0.7rem; opacity: 0.55 }
+
+.badge {
+  position: absolute;
+  right: -2px;
+  bottom: -2px;
+  display: flex;
+  align-items: center;
+  gap: 0.2em;
+  padding: 0.15em 0.45em 0.15em 0.3em;
+  border-radius: 1em;
+  background: #4b3a45;
+  box-shadow: 0 0 0 2px #1d131b;
+  color: #fff4e0;
+  font: 700 0.8rem / 1.1 var(--font-sans);
+  pointer-events: none;
+}
+
+.badge :global(svg) { width: 1em; height: 1em }
+.nowhere { background: #c81e1e; box-shadow: 0 0 0 2px #fff; color: #fff }
+
+@media (width < 820px), (height < 560px) {
+  .badge { font-size: 0.68rem }
+}
 
 @media (hover: none) {
   .digit { display: none }

@@ -1,7 +1,9 @@
 // The seller's stock, with a place for each carpet. One that's on the floor leaves its outline.
+import icons { Icon }
 import ./aim { Point, middle }
 import ./carpet { bounds }
 import ./dye { dye_of }
+import ./places
 import ./rug { Rug }
 import ./session { Session }
 import ./shapes { edges, unit }
@@ -15,6 +17,9 @@ pub data Grab { carpet: Int, spot: Point, event: PointerEvent }
 
 // `on.choose` is for a carpet that was picked by the keyboard or a screen reader.
 pub view Stock(session: Session, on.grab: Grab, on.choose: Int) {
+  live shown = session.shown()
+  live counts = places.counts(@shown)
+
   carpets = session.game.room.plan.carpets
   boxes = carpets.map(carpet => bounds(carpet.outline(:north)))
   span = boxes.map(box => max(box.width, box.height)).max() else 1
@@ -24,6 +29,7 @@ pub view Stock(session: Session, on.grab: Grab, on.choose: Int) {
       <Place
         session={session}
         carpet={carpet}
+        count={@counts[carpet]}
         span={span}
         on.grab={on.grab(value)}
         on.choose={on.choose(carpet)}
@@ -32,7 +38,7 @@ pub view Stock(session: Session, on.grab: Grab, on.choose: Int) {
   </div>
 }
 
-view Place(session: Session, carpet: Int, span: Int, on.grab: Grab, on.choose) {
+view Place(session: Session, carpet: Int, count: Int?, span: Int, on.grab: Grab, on.choose) {
   live side = span * unit * 100 / percent_filled
 
   fn grab(event: PointerEvent) {
@@ -45,6 +51,8 @@ view Place(session: Session, carpet: Int, span: Int, on.grab: Grab, on.choose) {
   is_down = session.game.layout[carpet] is not none
   cells = session.carpet(carpet).outline(:north)
   center = middle(cells)
+  whereabouts = if is_down { "on the floor" } else { "in stock" }
+  choices = if count is some(number) { ", {number.with_noun("place", "places")}" } else { "" }
 
   // Left to itself, a mouse's press would take the focus back from the floor.
   <button
@@ -53,7 +61,7 @@ view Place(session: Session, carpet: Int, span: Int, on.grab: Grab, on.choose) {
     class.down={is_down}
     class.hinted={session.hint?.carpet() == carpet}
     aria-label="{dye.label} carpet"
-    aria-description="{cells.size} squares, {if is_down { "on the floor" } else { "in stock" }}"
+    aria-description="{cells.size} squares, {whereabouts}{choices}"
     aria-pressed={session.is_holding(carpet)}
     on.pointerdown={grab(event)}
     on.pointermove={}
@@ -69,5 +77,10 @@ view Place(session: Session, carpet: Int, span: Int, on.grab: Grab, on.choose) {
       </g>
     </svg>
     <span class="digit" aria-hidden="true">"{carpet + 1}"</span>
+    if count is some(number) {
+      <span class="badge places" class.nowhere={number == 0} aria-hidden="true">
+        <Icon name={icons.locate}/>"{number}"
+      </span>
+    }
   </button>
 }

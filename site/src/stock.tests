@@ -1,0 +1,31 @@
+// The counts of places in the stock.
+import test_tabs { css, open_tab }
+import ./player { counts, press_all }
+
+with test_tabs
+
+test "a bare room shows every carpet's count of places" {
+  expect counts(open_tab("/")) == "2 2 2"
+  expect counts(open_tab("/?room=stairs")) == "2 6 2 10 2"
+}
+
+test "the counts go by the floor as it looks, without the carpet in the hand" {
+  tab = open_tab("/?room=tower")
+  press_all(tab, "1 enter 2 enter 3 enter 4 enter")
+  expect counts(tab) == "- - - - 1 1 2"
+  tab.press("4")
+  expect counts(tab) == "- - - 4 4 2 4"
+  tab.press("escape")
+  expect counts(tab) == "- - - - 1 1 2"
+}
+
+test "a count of 0 stands out, and a screen reader is told the counts" {
+  tab = open_tab("/")
+  press_all(tab, "1 right enter")
+  expect tab.count(css(".nowhere")) == 0
+  expect tab.attribute("Indigo carpet", "aria-description") == "4 squares, in stock, 2 places"
+  press_all(tab, "2 r enter")
+  expect counts(tab) == "- - 0" and tab.name_of(css(".place:has(.nowhere)")) == "Saffron carpet"
+  expect tab.attribute("Saffron carpet", "aria-description") == "4 squares, in stock, 0 places"
+  expect tab.attribute("Indigo carpet", "aria-description") == "4 squares, on the floor"
+}
