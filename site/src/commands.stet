@@ -10,6 +10,7 @@ pub type Action =
   | put_down
   | put_back
   | let_go
+  | next_place
   | undo
   | redo
   | clear
@@ -27,6 +28,7 @@ pub const with_a_carpet: List<Command<Action>> = [
 ]
 
 pub const at_any_time: List<Command<Action>> = [
+  Command { id: :next_place, label: "Next place", keys: "n" },
   Command { id: :hint, label: "Hint", keys: "h" },
   Command { id: :undo, label: "Undo", keys: "mod+z" },
   Command { id: :redo, label: "Redo", keys: "mod+shift+z" },
@@ -55,6 +57,7 @@ pub fn perform(edit session: Session, action: Action) {
     :put_down => _ = session.put_down()
     :put_back => session.return_to_stock()
     :let_go => session.settle()
+    :next_place => session.lay_in_next_place()
     :undo => session.undo()
     :redo => session.redo()
     :clear => session.clear()

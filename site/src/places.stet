@@ -78,3 +78,25 @@ pub fn counts(game: Game) -> List<Int?> {
     none
   })
 }
+
+// A carpet's next place is number `number` of its `count`, going from 1.
+pub data Next { pose: Pose, number: Int, count: Int }
+
+// The first place after where the carpet lies, or else the first of all. This is none if the carpet
+// has no other place.
+pub fn next_place(game: Game, carpet: Int, facing: Turn) -> Next? {
+  require 0 <= carpet < game.layout.size
+  claim if result is some(next) { is_open(game, carpet, next.pose) }
+
+  here = if game.layout[carpet] is some(pose) {
+    squares_of(game.room.plan.carpets[carpet], pose)
+  } else {
+    []
+  }
+
+  all = places(game, carpet, facing: facing)
+  at = all.find_where(place => here < place.squares) else 0
+  place = try all.get(at)
+  if place.squares == here { return none }
+  Next { pose: place.pose, number: at + 1, count: all.size }
+}

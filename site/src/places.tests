@@ -1,5 +1,6 @@
 import ./helpers { game_of, pose, three_ring }
 import ./house
+import ./session { Session }
 
 test "turns that cover the same squares are one place" {
   ring = game_of(three_ring)
@@ -64,5 +65,41 @@ test "the places are those of a plain model, in its order" (door: Door, moves: L
     words = plain_places(game, carpet)
     expect places(game, carpet).map(place => word_for(place.squares)) == words
     expect count == if game.layout[carpet] is none { words.size } else { none }
+  }
+}
+
+fn word_of(game: Game, carpet: Int) -> Text {
+  word_for(game.cells_of(carpet).map(cell => (cell.y, cell.x)))
+}
+
+test "Next place goes round every place in turn, from wherever the carpet lies" (
+  door: Door,
+  moves: List<(u8, u8)>,
+  which: u8,
+) {
+  game = heap(door, moves)
+  carpet = Int(which) % game.layout.size
+  (words, start) = (plain_places(game, carpet), word_of(game, carpet))
+  var session = Session(game)
+  session.pick_up(carpet)
+  session.nudge(0, 0)
+  session.turn()
+  if words.all(word => word == start) {
+    before = copy session
+    session.lay_in_next_place()
+    expect session.news == :nowhere_else(carpet)
+    expect (session.game, session.held, session.quarters)
+      == (before.game, before.held, before.quarters)
+    return
+  }
+
+  for word in words.filter(it => it > start) + words {
+    session.lay_in_next_place()
+    expect word_of(session.game, carpet) == word and session.held is none
+    expect session.game.without(carpet).laid() == game.without(carpet).laid()
+    expect session.game.laid().last()?.carpet == carpet
+    expect session.game.bumps() == game.without(carpet).bumps()
+    if words.size == 1 { break }
+    expect session.news == :placed(carpet, words.count(it => it <= word), words.size)
   }
 }

@@ -28,6 +28,16 @@ pub fn gauges(tab: BrowserTab) -> Text {
   readings.join(" ")
 }
 
+// The layers row by row as a screen reader has them, such as "1 1 0 / wall 1 0".
+pub fn layers(tab: BrowserTab) -> Text {
+  rows = tab.name_of(floor()).split_text(" Row ").list()[1..].map(row => {
+    squares = (row.cut_text(": ").1 else panic("not a row")).cut('.').0.split_text(", ").list()
+    squares.map(square => square.cut(' ').0).join(" ")
+  })
+
+  rows.join(" / ")
+}
+
 // Moves the mouse to a place in the room, where whole numbers are the middles of squares.
 pub fn point(tab: BrowserTab, x: F64, y: F64) {
   tab.point_at(floor(), x * 100.0 + 50.0, y * 100.0 + 32.0)

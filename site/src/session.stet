@@ -4,6 +4,7 @@ import ./aim { Aim, Point, grip_at, landing, middle }
 import ./carpet { Carpet, Cell, Offset, Pose, Turn, bounds }
 import ./game { Game, Laid, describes }
 import ./hint { Hint, hint_for, is_true_of }
+import ./places { next_place }
 import ./plan { climbs_no_wall }
 
 // Undo goes back as far as the room's opening. Left to itself, a History keeps only 1000 steps.
@@ -12,14 +13,16 @@ const never_forget: Size = 1 << 56
 // A held carpet stays in the game until it's put down, so a move that's given up changes nothing.
 pub data Held { carpet: Int, grip: Offset, aim: Aim }
 
+// What the seller has to say about the latest thing that the player tried.
+pub type News = hit_a_wall | placed(carpet: Int, number: Int, count: Int) | nowhere_else(Int)
+
 pub type Session {
   pub readonly game: Game,
   pub readonly held: Held? = none,
   // How many quarter turns each carpet has had. It only goes up, so a drawing never spins back.
   pub readonly quarters: List<Int>,
   pub readonly history: undo.History<Game> = undo.History<Game>.new(max_steps: never_forget),
-  // Whether the latest try at laying a carpet ran into a wall.
-  pub readonly was_refused: Bool = false,
+  pub readonly news: News? = none,
   // The carpet that was put down, if that was the last thing to happen.
   pub readonly just_laid: Int? = none,
   // A hint stands until the carpets on the floor change.
@@ -28,9 +31,17 @@ pub type Session {
   // A hint never outlasts the floor that it was true of.
   claim if @hint is some(hint) { is_true_of(@game, hint) }
   // Nothing else moves a carpet: not picking it up, turning it in the hand or asking for a hint.
-  claim every method except [put_down, return_to_stock, clear, undo, redo, catch_up, move_on] {
-    @game == old @game
-  }
+  claim every method except [
+    put_down,
+    lay_in_next_place,
+    lay,
+    return_to_stock,
+    clear,
+    undo,
+    redo,
+    catch_up,
+    move_on,
+  ] { @game == old @game }
 
 // The stock starts out turned every which way, so that it gives nothing away.
 pub fn Session.new(game: Game) -> Session {
@@ -109,7 +120,7 @@ pub fn Session.nudge(edit self, x: Int, y: Int) {
 pub fn Session.turn(edit self) {
   held = @held else return
   @quarters[held.carpet] += 1
-  @was_refused = false
+  @news = none
 }
 
 // Lays the held carpet. If it would climb a wall, it stays in the hand and this returns false.
@@ -125,9 +136,32 @@ pub fn Session.put_down(edit self) -> Bool {
 
   carpet = @held?.carpet else return false
   pose = @landing() else return false
+  @lay(carpet, pose)
+}
+
+// The carpet that Next place would move.
+pub fn Session.next_to_move(self) -> Int? {
+  if @held is some(held) { held.carpet } else { @game.laid().last()?.carpet }
+}
+
+pub fn Session.lay_in_next_place(edit self) {
+  carpet = @next_to_move() else return
+  next = next_place(@game, carpet, @turn_of(carpet)) else {
+    @news = :nowhere_else(carpet)
+    return
+  }
+
+  if not @lay(carpet, next.pose) { panic("a place is on a wall") }
+  @news = :placed(carpet, next.number, next.count)
+}
+
+fn Session.lay(edit self, carpet: Int, pose: Pose) -> Bool {
   var next = @game
-  @was_refused = not next.lay(carpet, pose)
-  if @was_refused { return false }
+  if not next.lay(carpet, pose) {
+    @news = :hit_a_wall
+    return false
+  }
+
   @move_on(next)
   @just_laid = carpet
   true
@@ -197,7 +231,7 @@ pub fn Session.chalked(self) -> List<Cell> {
 pub fn Session.settle(edit self) {
   @held = none
   @just_laid = none
-  @was_refused = false
+  @news = none
   for laid in @game.laid() { @face(laid.carpet, laid.pose.turn) }
 }
 

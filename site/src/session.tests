@@ -26,9 +26,9 @@ test "a carpet that can't get clear of a wall stays in the hand" {
   session.pick_up(1)
   expect session.turn_of(1) == :east
   session.point(near(1.0, 0.5))
-  expect not session.put_down() and session.was_refused and session.is_holding(1)
+  expect not session.put_down() and session.news == :hit_a_wall and session.is_holding(1)
   session.turn()
-  expect not session.was_refused and session.put_down() and session.held is none
+  expect session.news is none and session.put_down() and session.held is none
 }
 
 test "a move that's given up leaves the carpet as it lay" {

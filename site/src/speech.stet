@@ -5,7 +5,7 @@ import ./game { Game }
 import ./hint { Hint }
 import ./plan { is_win }
 import ./room { Room }
-import ./session { Session }
+import ./session { News, Session }
 
 pub type Mood = calm | worried | pleased
 
@@ -22,10 +22,7 @@ pub fn speech(session: Session, remark: Str) -> Speech {
     return pleased("Perfectly level, and every carpet used! Even the cat approves.")
   }
 
-  if session.was_refused {
-    return worried("That would climb the wall. Turn it, or try it somewhere else.")
-  }
-
+  if session.news is some(news) { return report(news) }
   if session.hint is some(hint) { return advice(hint, session.game) }
   if session.held is some(held) and game.laid().is_empty() {
     return calm(
@@ -37,6 +34,15 @@ pub fn speech(session: Session, remark: Str) -> Speech {
     0 => calm(remark)
     1 => worried("A bump to trip over! Move a carpet off the raised square.")
     else => worried("{game.bumps()} bumps to trip over! Move a carpet off the raised squares.")
+  }
+}
+
+fn report(news: News) -> Speech {
+  match news {
+    :hit_a_wall => worried("That would climb the wall. Turn it, or try it somewhere else.")
+    :placed(carpet, number, count) =>
+      calm("Place {number} of {count} for the {dye_of(carpet).name} carpet.")
+    :nowhere_else(carpet) => worried("There's nowhere else for the {dye_of(carpet).name} carpet.")
   }
 }
 

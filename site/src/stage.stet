@@ -31,7 +31,10 @@ pub view Stage(session: Session, shows_focus: Bool, on.press: PointerEvent) {
       on.pointermove={}
     >
       <Floor game={@shown} unrolling={session.just_laid}>
-        if session.just_laid is some(carpet) { <Unroll game={@shown} carpet={carpet}/> }
+        // Next place can lay one carpet twice running, and it unrolls each time.
+        if session.just_laid is some(carpet) {
+          <Unroll key={@shown.layout[carpet]} game={@shown} carpet={carpet}/>
+        }
         <Hovering session={session}/>
         <Chalk session={session}/>
       </Floor>

@@ -12,6 +12,9 @@ pub view Toolbar(session: Session, on.act: Action) {
     <button disabled={is_empty_handed} on.click={on.act(:put_back)}>
       <Icon name={icons.archive_restore}/>"Put back"
     </button>
+    <button disabled={session.next_to_move() is none} on.click={on.act(:next_place)}>
+      <Icon name={icons.locate}/>"Next place"
+    </button>
     <button disabled={not session.history.can_undo()} on.click={on.act(:undo)}>
       <Icon name={icons.undo_2}/>"Undo"
     </button>
