@@ -44,3 +44,23 @@ test "any saved game can be resumed" (saved: List<Laid>) {
   resumed = Game.resume(game_of(three_ring).room, saved)
   expect resumed.laid().all(laid => saved.has(laid))
 }
+
+test "a tack changes neither the piles nor the win, and only a carpet that's down takes one" {
+  var ring = game_of(three_ring)
+  expect ring.lay(2, pose(0, 0)) and ring.lay(1, pose(0, 0))
+  ring.toggle_tack(0)
+  expect ring.lay(0, pose(1, 0))
+  ring.toggle_tack(2)
+  expect ring.tacks == [false, false, true] and ring.is_won()
+  expect ring.pile(Cell { x: 0, y: 0 }) == [2, 1]
+  ring.toggle_tack(2)
+  expect ring.tacks == [false, false, false] and ring.pile(Cell { x: 0, y: 0 }) == [2, 1]
+}
+
+test "clearing leaves the tacked carpets, in their order" {
+  var ring = game_of(three_ring)
+  expect ring.lay(2, pose(0, 0)) and ring.lay(0, pose(1, 0)) and ring.lay(1, pose(0, 0))
+  for carpet in [1, 2] { ring.toggle_tack(carpet) }
+  expect ring.latest_loose() == 0 and ring.cleared().latest_loose() is none
+  expect ring.cleared().laid().map(laid => (laid.carpet, laid.is_tacked)) == [(2, true), (1, true)]
+}

@@ -88,7 +88,7 @@ pub fn Progress.record(edit self, id: Str, seen: [Laid], game: Game) {
   claim @laid_in(id) == if is_up_to_date { game.laid() } else { old @laid_in(id) }
   claim every offer: Offer {
     if is_up_to_date and offer.id == id and offer.room == game.room {
-      @game(offer).layout == game.layout
+      @game(offer).layout == game.layout and @game(offer).tacks == game.tacks
     }
   }
 

@@ -11,7 +11,7 @@ table Door | id: Str {
 }
 
 type Index = Int where 0 <= it < 4
-type Move = lay(Index, u8) | lift(Index) | solve
+type Move = lay(Index, u8) | lift(Index) | tack(Index) | solve
 
 // Every door leads to the same floor, so a save that's filed under the wrong one would still fit.
 fn offer_at(door: Door, game: Game) -> Offer {
@@ -25,6 +25,7 @@ fn moves_for(move: Move, game: Game) -> List<(Int, Pose?)> {
       [(carpet, poses[Int(choice) % poses.size])]
     }
     :lift(carpet) => [(carpet, none)]
+    :tack(_) => []
     :solve => List.filled_by(4, carpet => (carpet, game.room.solution[carpet]))
   }
 }
@@ -45,6 +46,13 @@ test "every room comes back from the saved text as it was left" (steps: List<(Do
         left[Int(door)].push(Laid { carpet, pose })
       } else {
         game.lift(carpet)
+      }
+    }
+
+    if move is :tack(carpet) {
+      game.toggle_tack(carpet)
+      for edit laid in left[Int(door)] {
+        if laid.carpet == carpet { laid.is_tacked = not laid.is_tacked }
       }
     }
 
@@ -80,7 +88,7 @@ test "a save from an earlier visit still puts each carpet on the same squares" {
     }
 
     game = progress.game(offer)
-    expect game.laid() == visit.laid
+    expect game.laid() == visit.laid and not game.tacks.has(true)
     floors.push("{id}\n{drawing_of(offer.room.plan, game.layout)}\n")
   }
 
