@@ -11,6 +11,7 @@ pub type Action =
   | put_back
   | let_go
   | next_place
+  | tack
   | undo
   | redo
   | clear
@@ -29,9 +30,14 @@ pub const with_a_carpet: List<Command<Action>> = [
 
 pub const at_any_time: List<Command<Action>> = [
   Command { id: :next_place, label: "Next place", keys: "n" },
+  Command { id: :tack, label: "Tack or free a carpet", keys: "t" },
   Command { id: :hint, label: "Hint", keys: "h" },
   Command { id: :undo, label: "Undo", keys: "mod+z" },
   Command { id: :redo, label: "Redo", keys: "mod+shift+z" },
+]
+
+const while_tacking: List<Command<Action>> = [
+  Command { id: :let_go, label: "Tack nothing", keys: "escape" },
 ]
 
 // With an empty hand, Enter and the arrows are left to the browser.
@@ -42,15 +48,17 @@ pub fn available(session: Session) -> List<Command<Action>> {
     keys: "{carpet + 1}",
   })
 
+  if session.is_tacking { return picks + at_any_time + while_tacking }
   if session.held is none { picks + at_any_time } else { picks + at_any_time + with_a_carpet }
 }
 
 pub fn perform(edit session: Session, action: Action) {
   match action {
+    :pick(carpet) if session.is_tacking => session.toggle_tack(carpet)
     :pick(carpet) if session.is_holding(carpet) => session.turn()
     :pick(carpet) => {
       session.pick_up(carpet)
-      session.nudge(0, 0)
+      if session.is_holding(carpet) { session.nudge(0, 0) }
     }
     :nudge(x, y) => session.nudge(x, y)
     :turn => session.turn()
@@ -58,6 +66,7 @@ pub fn perform(edit session: Session, action: Action) {
     :put_back => session.return_to_stock()
     :let_go => session.settle()
     :next_place => session.lay_in_next_place()
+    :tack => session.toggle_tacking()
     :undo => session.undo()
     :redo => session.redo()
     :clear => session.clear()

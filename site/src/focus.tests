@@ -70,8 +70,8 @@ test "Enter on any button or link does what a click does, whatever is in the han
   (keyed, clicked) = (open_tab("/"), open_tab("/", browser: "mouse"))
   for tab in [keyed, clicked] { press_all(tab, keys) }
   control = each(controls(keyed))
-  is_in_stock = keyed.attribute(control, "aria-pressed") == "false"
-    and keyed.count(css(".down[aria-label='{control}']")) == 0
+  is_in_stock =
+    keyed.count(css(".place[aria-pressed='false']:not(.down)[aria-label='{control}']")) == 1
 
   keyed.press_in(control, "enter")
   clicked.click(control)

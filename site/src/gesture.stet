@@ -35,14 +35,23 @@ pub fn Gesture.press_stock(
   spot: Point,
 ) {
   if @is_second_finger(pointer.id) { return session.turn() }
+  if session.is_tacking { return session.toggle_tack(carpet) }
   was_held = session.is_holding(carpet)
   if not was_held or session.landing() is none { session.pick_up(carpet, spot: spot) }
+
+  // A tacked carpet stays down, and this press mustn't go on to drag another that's in the hand.
+  if not session.is_holding(carpet) { return }
   @press = Press { start: pointer, latest: pointer, tap: if was_held { :turn } else { :keep } }
 }
 
 pub fn Gesture.press_floor(edit self, edit session: Session, pointer: Pointer) {
   if @is_second_finger(pointer.id) { return session.turn() }
   point = pointer.over else return
+  if session.is_tacking {
+    cell = square_under(session.game, point) else return
+    return session.toggle_tack(session.game.pile(cell).last() else return)
+  }
+
   was_holding = session.held is not none
   if was_holding {
     session.regrip(point)

@@ -60,13 +60,17 @@ pub view Play(offer: Offer, saved: Game, bar: view(), onward: view(), on.change:
     @is_pointing = true
     if grab.event.button != 0 { return }
     at = pointer(grab.event)
-    if not @session.is_holding(grab.carpet) { focus_floor() }
+    if would_pick_up(grab.carpet) { focus_floor() }
     @gesture.press_stock(edit @session, at, grab.carpet, grab.spot)
   }
 
-  // On the carpet that's in the hand this is like Turn, and so keeps the focus.
+  // Choosing the carpet that's in the hand is like Turn, and so keeps the focus, as tacking does.
+  fn would_pick_up(carpet: Int) -> Bool {
+    not (@session.is_holding(carpet) or @session.is_tacking or @session.game.tacks[carpet])
+  }
+
   fn choose(carpet: Int) {
-    if not @session.is_holding(carpet) { focus_floor() }
+    if would_pick_up(carpet) { focus_floor() }
     act(:pick(carpet))
   }
 
@@ -95,8 +99,11 @@ pub view Play(offer: Offer, saved: Game, bar: view(), onward: view(), on.change:
     // go on to lay that.
     if event.key == "Enter" and (event.repeat or page.exists("button:focus, a:focus")) { return }
     action = @listener.press(event, commands.available(@session)) else return
+
+    // A key that's held down would switch this on and off.
+    if event.repeat and action is :tack { return }
     act(action)
-    if action is :pick(_) | :nudge(_, _) | :turn { focus_floor() }
+    if action is :pick(_) | :nudge(_, _) | :turn and @session.held is not none { focus_floor() }
   }
 
   <main

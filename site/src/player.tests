@@ -1,5 +1,6 @@
 // What the page tests use to play, and to read the floor back.
 import test_tabs { BrowserTab, becomes_true, css, open_blank_tab }
+import ./dye { dye_of }
 
 pub fn open_with(save: Str, address: Str = "/") -> BrowserTab {
   tab = open_blank_tab()
@@ -69,6 +70,26 @@ pub fn counts(tab: BrowserTab) -> Text {
   })
 
   shown.join(" ")
+}
+
+// The carpets that show a tack, which the floor, the stock and a screen reader must agree on.
+pub fn tacked(tab: BrowserTab) -> Text {
+  var names = List<Text>()
+  told = tab.texts(css(".stock [aria-live]")).join("")
+  for carpet in 0..tab.count(css(".place")) {
+    dye = dye_of(carpet)
+    signs = [
+      tab.count(css("#floor .tack.dye-{dye.name}")) == 1,
+      tab.count(css(".place.dye-{dye.name} .tacked")) == 1,
+      (tab.attribute("{dye.label} carpet", "aria-description") else "").ends_with("tacked down"),
+      told.contains(dye.name),
+    ]
+
+    expect signs.all(sign => sign == signs[0])
+    if signs[0] { names.push(dye.name) }
+  }
+
+  names.join(" ")
 }
 
 pub fn said(tab: BrowserTab) -> Text { tab.texts(css(".bubble p")).join("") }

@@ -14,7 +14,11 @@ const never_forget: Size = 1 << 56
 pub data Held { carpet: Int, grip: Offset, aim: Aim }
 
 // What the seller has to say about the latest thing that the player tried.
-pub type News = hit_a_wall | placed(carpet: Int, number: Int, count: Int) | nowhere_else(Int)
+pub type News =
+  | hit_a_wall
+  | placed(carpet: Int, number: Int, count: Int)
+  | nowhere_else(Int)
+  | tacked_down(Int)
 
 pub type Session {
   pub readonly game: Game,
@@ -25,11 +29,21 @@ pub type Session {
   pub readonly news: News? = none,
   // The carpet that was put down, if that was the last thing to happen.
   pub readonly just_laid: Int? = none,
+  // Whether Tack is waiting for a carpet to be chosen.
+  pub readonly is_tacking: Bool = false,
   // A hint stands until the carpets on the floor change.
   pub readonly hint: Hint? = none,
 }
   // A hint never outlasts the floor that it was true of.
   claim if @hint is some(hint) { is_true_of(@game, hint) }
+  // The hand never holds a tacked carpet, and is empty while Tack waits.
+  claim if @held is some(held) { @game.tacks.get(held.carpet) == false and not @is_tacking }
+  // Only Undo, Redo or another tab's move can shift a tacked carpet.
+  claim every pub method except [undo, redo, catch_up] {
+    every carpet, is_tacked in old @game.tacks {
+      if is_tacked { @game.layout.get(carpet) == (old @game.layout).get(carpet) }
+    }
+  }
   // Nothing else moves a carpet: not picking it up, turning it in the hand or asking for a hint.
   claim every method except [
     put_down,
@@ -37,6 +51,7 @@ pub type Session {
     lay,
     return_to_stock,
     clear,
+    toggle_tack,
     undo,
     redo,
     catch_up,
@@ -72,6 +87,14 @@ pub fn Session.landing(self) -> Pose? {
 
 // Picks a carpet up by its square that's nearest to `spot`, which is measured from its middle.
 pub fn Session.pick_up(edit self, carpet: Int, spot: Point = Point { x: 0.0, y: 0.0 }) {
+  claim @is_holding(carpet) == not @game.tacks[carpet]
+  claim if @game.tacks[carpet] { @held == old @held and @news == :tacked_down(carpet) }
+
+  if @game.tacks[carpet] {
+    @news = :tacked_down(carpet)
+    return
+  }
+
   @settle()
   pose = @game.layout[carpet] else Pose { turn: @turn_of(carpet), x: 0, y: 0 }
   center = middle(@carpet(carpet).cells(pose))
@@ -80,9 +103,11 @@ pub fn Session.pick_up(edit self, carpet: Int, spot: Point = Point { x: 0.0, y: 
   @held = Held { carpet, grip, aim }
 }
 
-// Picks up the top carpet on a cell, if there is one.
+// Picks up the topmost loose carpet on a cell. If they're all tacked, it tries the top one.
 pub fn Session.pick_up_from(edit self, cell: Cell) {
-  carpet = @game.pile(cell).last() else return
+  pile = @game.pile(cell)
+  top = pile.last() else return
+  carpet = pile.last_where(it => @game.is_loose(it)) else top
   center = middle(@game.cells_of(carpet))
   @pick_up(carpet, spot: Point { x: F64(cell.x) - center.x, y: F64(cell.y) - center.y })
 }
@@ -141,7 +166,7 @@ pub fn Session.put_down(edit self) -> Bool {
 
 // The carpet that Next place would move.
 pub fn Session.next_to_move(self) -> Int? {
-  if @held is some(held) { held.carpet } else { @game.laid().last()?.carpet }
+  if @held is some(held) { held.carpet } else { @game.latest_loose() }
 }
 
 pub fn Session.lay_in_next_place(edit self) {
@@ -177,7 +202,22 @@ pub fn Session.return_to_stock(edit self) {
   @move_on(@game.without(held.carpet))
 }
 
-pub fn Session.clear(edit self) { @move_on(Game(@game.room)) }
+pub fn Session.clear(edit self) { @move_on(@game.cleared()) }
+
+// Empties the hand and waits for a carpet, or else stops waiting.
+pub fn Session.toggle_tacking(edit self) {
+  was_tacking = @is_tacking
+  @settle()
+  @is_tacking = not was_tacking
+}
+
+pub fn Session.toggle_tack(edit self, carpet: Int) {
+  claim @game.layout == old @game.layout and not @is_tacking
+
+  var next = @game
+  next.toggle_tack(carpet)
+  @move_on(next)
+}
 
 pub fn Session.undo(edit self) {
   if @history.undo(edit @game) { @hint = none }
@@ -227,11 +267,13 @@ pub fn Session.chalked(self) -> List<Cell> {
   }
 }
 
-// Empties the hand, and turns each carpet that's on the floor to match how it lies.
+// Empties the hand, ends Tack's wait, and turns each carpet that's on the floor to match how it
+// lies.
 pub fn Session.settle(edit self) {
   @held = none
   @just_laid = none
   @news = none
+  @is_tacking = false
   for laid in @game.laid() { @face(laid.carpet, laid.pose.turn) }
 }
 

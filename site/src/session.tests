@@ -78,7 +78,7 @@ test "Undo goes back to the room's opening, however long the game has been" {
 }
 
 type Index = Int where 0 <= it < 3
-type Step = lay(Index, u8) | put_back(Index) | fiddle(Index) | clear | undo | redo
+type Step = lay(Index, u8) | put_back(Index) | fiddle(Index) | tack(Index) | clear | undo | redo
 
 // Carries a carpet to one of the poses that fit.
 fn carry(edit session: Session, carpet: Int, choice: Int) -> Pose {
@@ -99,6 +99,20 @@ test "Undo and Redo walk along the floors that there have been" (steps: List<Ste
   for step in steps {
     var next = floors[at]
     match step {
+      :lay(carpet, _) | :put_back(carpet) | :fiddle(carpet)
+          if next.any(laid => laid.carpet == carpet and laid.is_tacked) => {
+        held = copy session.held
+        session.pick_up(carpet)
+        expect session.held == held and session.news == :tacked_down(carpet)
+      }
+      :tack(carpet) => {
+        for edit laid in next {
+          if laid.carpet == carpet { laid.is_tacked = not laid.is_tacked }
+        }
+
+        session.toggle_tacking()
+        session.toggle_tack(carpet)
+      }
       :lay(carpet, choice) => {
         next.retain(laid => laid.carpet != carpet)
         next.push(Laid { carpet, pose: carry(edit session, carpet, choice) })
@@ -114,7 +128,7 @@ test "Undo and Redo walk along the floors that there have been" (steps: List<Ste
         _ = carry(edit session, carpet, 1)
       }
       :clear => {
-        next = []
+        next.retain(laid => laid.is_tacked)
         session.clear()
       }
       :undo => {

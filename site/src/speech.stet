@@ -11,6 +11,8 @@ pub type Mood = calm | worried | pleased
 
 pub data Speech { mood: Mood, text: Text }
 
+const which_to_tack = "Which carpet shall I tack down, or free?"
+
 // `remark` is the seller's introduction to the room.
 pub fn speech(session: Session, remark: Str) -> Speech {
   // The seller is pleased by a win and by nothing else.
@@ -19,9 +21,12 @@ pub fn speech(session: Session, remark: Str) -> Speech {
 
   game = session.shown()
   if game.is_won() {
+    if session.news is some(:tacked_down(carpet)) { return pleased(tacked_down(carpet)) }
+    if session.is_tacking { return pleased(which_to_tack) }
     return pleased("Perfectly level, and every carpet used! Even the cat approves.")
   }
 
+  if session.is_tacking { return calm(which_to_tack) }
   if session.news is some(news) { return report(news) }
   if session.hint is some(hint) { return advice(hint, session.game) }
   if session.held is some(held) and game.laid().is_empty() {
@@ -43,8 +48,11 @@ fn report(news: News) -> Speech {
     :placed(carpet, number, count) =>
       calm("Place {number} of {count} for the {dye_of(carpet).name} carpet.")
     :nowhere_else(carpet) => worried("There's nowhere else for the {dye_of(carpet).name} carpet.")
+    :tacked_down(carpet) => calm(tacked_down(carpet))
   }
 }
+
+fn tacked_down(carpet: Int) -> Text { "The {dye_of(carpet).name} carpet is tacked down." }
 
 fn advice(hint: Hint, game: Game) -> Speech {
   name = dye_of(hint.carpet()).name
@@ -85,6 +93,11 @@ pub fn describe(game: Game) -> Text {
 fn describe_cell(game: Game, cell: Cell) -> Text {
   square = game.room.plan.squares.first_where(square => square.cell == cell) else return "wall"
   "{game.pile(cell).size} of {square.depth}"
+}
+
+pub fn describe_tacks(game: Game) -> Text {
+  names = game.laid().filter(laid => laid.is_tacked).map(laid => dye_of(laid.carpet).name)
+  if names.is_empty() { "No carpet is tacked down." } else { "Tacked down: {names.join(", ")}." }
 }
 
 // Where the chalk line is, and where the held carpet would land.

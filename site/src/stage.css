@@ -16,6 +16,7 @@
 /* A press has to land on the drawing itself, since the carpet under it is about to be redrawn. */
 #floor > :global(*) { pointer-events: none }
 .holding #floor { cursor: grabbing }
+.tacking #floor { cursor: crosshair }
 
 /* :focus-visible would stay off when a player goes from the mouse to the keys. */
 .shows-focus:focus :global(.walls) { stroke: #e3b766; stroke-width: 3px; vector-effect: non-scaling-stroke }

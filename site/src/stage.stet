@@ -4,6 +4,7 @@ import ./floor { Floor, frame }
 import ./hand { Chalk, Hovering }
 import ./session { Session }
 import ./speech { describe, describe_marks }
+import ./tacks { Tacks }
 import ./unroll { Unroll }
 
 // `Window.focus` would scroll the page, and so move the stock from under a pointer.
@@ -17,7 +18,7 @@ pub view Stage(session: Session, shows_focus: Bool, on.press: PointerEvent) {
   live shown = session.shown()
   live outer = frame(@shown.room)
 
-  <div class="stage" class.holding={session.held is not none}>
+  <div class="stage" class.holding={session.held is not none} class.tacking={session.is_tacking}>
     <svg
       id="floor"
       class.won={@shown.is_won()}
@@ -39,6 +40,7 @@ pub view Stage(session: Session, shows_focus: Bool, on.press: PointerEvent) {
         <Chalk session={session}/>
       </Floor>
       if @shown.is_won() { <Cat room={@shown.room}/> }
+      <Tacks game={@shown}/>
     </svg>
     <p class="sr-only" aria-live="polite">{describe_marks(session)}</p>
   </div>

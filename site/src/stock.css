@@ -26,6 +26,7 @@
 .cloth { transition: opacity 200ms }
 .down:not([aria-pressed="true"]) { background: none; box-shadow: inset 0 0 0 1px rgb(255 240 220 / 0.07) }
 .down:not([aria-pressed="true"]) .cloth { opacity: 0.13 }
+.place.down.tackable { background: rgb(227 183 102 / 0.14); box-shadow: inset 0 0 0 2px #e3b766; cursor: crosshair }
 .hinted { outline: 2px dashed #fff; outline-offset: -2px }
 .outline { fill: none; stroke: var(--main); stroke-width: 7; stroke-linecap: round }
 .digit { position: absolute; top: 3px; left: 7px; font-size: 0.7rem; opacity: 0.55 }
@@ -47,6 +48,8 @@
 }
 
 .badge :global(svg) { width: 1em; height: 1em }
+.tacked { padding: 0.3em; background: #ffd673; color: #2a1810 }
+.tacked :global(svg) { width: 1.15em; height: 1.15em; rotate: -30deg; fill: currentColor }
 .nowhere { background: #c81e1e; box-shadow: 0 0 0 2px #fff; color: #fff }
 
 @media (width < 820px), (height < 560px) {

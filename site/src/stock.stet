@@ -7,6 +7,7 @@ import ./places
 import ./rug { Rug }
 import ./session { Session }
 import ./shapes { edges, unit }
+import ./speech { describe_tacks }
 
 // How much of its place the longest carpet fills. This margin is in the drawing and not in the
 // style sheet, so that a press can allow for it.
@@ -35,6 +36,7 @@ pub view Stock(session: Session, on.grab: Grab, on.choose: Int) {
         on.choose={on.choose(carpet)}
       />
     }
+    <p class="sr-only" aria-live="polite">{describe_tacks(@shown)}</p>
   </div>
 }
 
@@ -51,7 +53,15 @@ view Place(session: Session, carpet: Int, count: Int?, span: Int, on.grab: Grab,
   is_down = session.game.layout[carpet] is not none
   cells = session.carpet(carpet).outline(:north)
   center = middle(cells)
-  whereabouts = if is_down { "on the floor" } else { "in stock" }
+  is_tacked = session.game.tacks[carpet]
+  whereabouts = if is_tacked {
+    "tacked down"
+  } else if is_down {
+    "on the floor"
+  } else {
+    "in stock"
+  }
+
   choices = if count is some(number) { ", {number.with_noun("place", "places")}" } else { "" }
 
   // Left to itself, a mouse's press would take the focus back from the floor.
@@ -59,6 +69,7 @@ view Place(session: Session, carpet: Int, count: Int?, span: Int, on.grab: Grab,
     type="button"
     class="place plain dye-{dye.name}"
     class.down={is_down}
+    class.tackable={is_down and session.is_tacking}
     class.hinted={session.hint?.carpet() == carpet}
     aria-label="{dye.label} carpet"
     aria-description="{cells.size} squares, {whereabouts}{choices}"
@@ -81,6 +92,8 @@ view Place(session: Session, carpet: Int, count: Int?, span: Int, on.grab: Grab,
       <span class="badge places" class.nowhere={number == 0} aria-hidden="true">
         <Icon name={icons.locate}/>"{number}"
       </span>
+    } else if is_tacked {
+      <span class="badge tacked" aria-hidden="true"><Icon name={icons.pin}/></span>
     }
   </button>
 }

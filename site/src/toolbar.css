@@ -20,3 +20,4 @@ button {
 
 button:hover:enabled { background: rgb(255 240 220 / 0.16) }
 button:disabled { opacity: 0.38 }
+button[aria-pressed="true"], button[aria-pressed="true"]:hover:enabled { background: #e3b766; color: #2a1810 }

@@ -15,13 +15,16 @@ pub view Toolbar(session: Session, on.act: Action) {
     <button disabled={session.next_to_move() is none} on.click={on.act(:next_place)}>
       <Icon name={icons.locate}/>"Next place"
     </button>
+    <button aria-pressed={session.is_tacking} on.click={on.act(:tack)}>
+      <Icon name={icons.pin}/>"Tack"
+    </button>
     <button disabled={not session.history.can_undo()} on.click={on.act(:undo)}>
       <Icon name={icons.undo_2}/>"Undo"
     </button>
     <button disabled={not session.history.can_redo()} on.click={on.act(:redo)}>
       <Icon name={icons.redo_2}/>"Redo"
     </button>
-    <button disabled={session.game.laid().is_empty()} on.click={on.act(:clear)}>
+    <button disabled={session.game.latest_loose() is none} on.click={on.act(:clear)}>
       <Icon name={icons.brush_cleaning}/>"Clear"
     </button>
     <button disabled={session.game.is_won()} on.click={on.act(:hint)}>
