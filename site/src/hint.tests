@@ -37,21 +37,56 @@ test "if two carpets have to go, the later is named, and not one that's where th
 
 test "following the hints wins any room, from any mess" {
   set_time_limit(2m)
+  has_tacks = each(false, true)
   var rng = random.new(3)
   for entry in house.entries {
     var messy = game_of(entry.drawing)
     for index, carpet in copy messy.room.plan.carpets {
       somewhere = rng.choice(messy.room.plan.poses_for(carpet)) else panic("it fits nowhere")
       if rng.chance(0.7) { expect messy.lay(index, somewhere) }
+      if has_tacks and rng.chance(0.4) { messy.toggle_tack(index) }
     }
 
-    for _ in 0..2 * messy.layout.size {
+    for _ in 0..(if has_tacks { 3 } else { 2 }) * messy.layout.size {
       match hint_for(messy) else break {
         :lay(laid) => expect messy.lay(laid.carpet, laid.pose)
-        :lift(carpet) => messy.lift(carpet)
+        :lift(carpet) => {
+          expect messy.is_loose(carpet)
+          messy.lift(carpet)
+        }
+        :free(carpet) => messy.toggle_tack(carpet)
       }
     }
 
     expect messy.is_won()
+  }
+}
+
+// Lays just these carpets, with no tacks.
+fn loosened(game: Game, laid: [Laid]) -> Game {
+  Game.resume(game.room, laid.map(it => Laid { ..it, is_tacked: false }))
+}
+
+type Door = Int where 0 <= it < 5
+
+test "tacks that can't be right get the hint that they would alone, and others are never named" (
+  door: Door,
+  moves: List<(u8, u8, Bool)>,
+) {
+  var game = game_of(house.entries[door].drawing)
+  for (which, choice, is_tacked) in moves {
+    carpet = Int(which) % game.layout.size
+    poses = game.room.plan.poses_for(game.room.plan.carpets[carpet])
+    expect game.lay(carpet, poses[Int(choice) % poses.size])
+    if is_tacked { game.toggle_tack(carpet) }
+  }
+
+  plain = hint_for(loosened(game, game.laid()))
+  if hint_for(loosened(game, game.laid().filter(it => it.is_tacked))) is some(:lift(carpet)) {
+    expect hint_for(game) == :free(carpet)
+  } else if plain is some(:lift(carpet)) and game.tacks[carpet] {
+    expect hint_for(game) is some(:lift(other)) and game.is_loose(other)
+  } else {
+    expect hint_for(game) == plain
   }
 }

@@ -262,7 +262,7 @@ pub fn Session.ask_for_hint(edit self) {
 pub fn Session.chalked(self) -> List<Cell> {
   match @hint {
     some(:lay(laid)) => @carpet(laid.carpet).cells(laid.pose)
-    some(:lift(carpet)) => @game.cells_of(carpet)
+    some(:lift(carpet)) | some(:free(carpet)) => @game.cells_of(carpet)
     none => []
   }
 }

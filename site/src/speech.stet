@@ -58,6 +58,7 @@ fn advice(hint: Hint, game: Game) -> Speech {
   name = dye_of(hint.carpet()).name
   match hint {
     :lift(_) => worried("There's no way to finish from here. I'd take up the {name} carpet.")
+    :free(_) => worried("The tacks can't all be right. I'd free the {name} carpet.")
     :lay(_) if game.laid().is_empty() =>
       calm("I'd start with the {name} carpet, inside the chalk line.")
     :lay(_) => calm("So far, so good. The {name} carpet can go inside the chalk line.")

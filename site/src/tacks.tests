@@ -123,3 +123,30 @@ test "a won room stays won as it's tacked, and the seller still answers" {
   expect said(tab) == "The crimson carpet is tacked down."
   expect [".cat", ".onward", ".pleased"].all(sign => tab.count(css(sign)) == 1)
 }
+
+fn take_up(name: Str) -> Text {
+  "There's no way to finish from here. I'd take up the {name} carpet."
+}
+
+test "a hint spares the tacked carpets, until they can't all be right" {
+  tab = open_tab("/?room=pantry")
+  press_all(tab, "1 n 2 n h")
+  expect said(tab) == take_up("indigo")
+  press_all(tab, "t 2")
+  expect tab.count(css(".chalk")) == 0
+  tab.press("h")
+  expect said(tab) == take_up("crimson")
+  press_all(tab, "t 1 h")
+  expect said(tab) == "The tacks can't all be right. I'd free the indigo carpet."
+  expect tab.name_of(css(".hinted")) == "Indigo carpet"
+  expect tab.texts(css(".stage .sr-only"))
+    == ["The chalk goes round row 1 column 1, row 1 column 2, row 1 column 3, row 2 column 1."]
+}
+
+test "a hint names the latest loose carpet, if only a tacked one is out of place" {
+  tab = open_tab("/?room=pantry")
+  press_all(tab, "1 n t 1 3 n n 4 n h")
+  expect layers(tab) == "2 2 2 / 1 1 1 / 2 2 1" and said(tab) == take_up("teal")
+  press_all(tab, "t 1 h")
+  expect said(tab) == take_up("crimson")
+}

@@ -1,4 +1,5 @@
-// The proof that `culprit` always has a carpet to name.
+// The proof that a dead end always has a carpet out of place. So with no tacks, or with only tacked
+// carpets down, `culprit` never has to fall back on the latest of all.
 part of hint
 
 pub proof fn a_dead_end_has_a_carpet_out_of_place(game: Game) {
