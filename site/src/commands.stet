@@ -12,6 +12,7 @@ pub type Action =
   | let_go
   | next_place
   | tack
+  | look_under
   | undo
   | redo
   | clear
@@ -31,6 +32,7 @@ pub const with_a_carpet: List<Command<Action>> = [
 pub const at_any_time: List<Command<Action>> = [
   Command { id: :next_place, label: "Next place", keys: "n" },
   Command { id: :tack, label: "Tack or free a carpet", keys: "t" },
+  Command { id: :look_under, label: "Look under", keys: "l" },
   Command { id: :hint, label: "Hint", keys: "h" },
   Command { id: :undo, label: "Undo", keys: "mod+z" },
   Command { id: :redo, label: "Redo", keys: "mod+shift+z" },
@@ -67,6 +69,7 @@ pub fn perform(edit session: Session, action: Action) {
     :let_go => session.settle()
     :next_place => session.lay_in_next_place()
     :tack => session.toggle_tacking()
+    :look_under => session.toggle_looking_under()
     :undo => session.undo()
     :redo => session.redo()
     :clear => session.clear()

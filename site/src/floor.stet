@@ -48,7 +48,7 @@ pub view Floor(game: Game, unrolling: Int?, children: view()) {
   </g>
 }
 
-view Walls(room: Room) {
+pub view Walls(room: Room) {
   outer = frame(room)
   cells = room.plan.cells()
 

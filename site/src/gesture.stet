@@ -1,6 +1,7 @@
 // Turns the presses of a mouse or a finger into moves. A carpet can be dragged, or it can be picked
 // up by one tap and put down by another.
 import ./aim { Point }
+import ./carpet { Cell }
 import ./relief { square_under }
 import ./session { Session }
 
@@ -48,7 +49,7 @@ pub fn Gesture.press_floor(edit self, edit session: Session, pointer: Pointer) {
   if @is_second_finger(pointer.id) { return session.turn() }
   point = pointer.over else return
   if session.is_tacking {
-    cell = square_under(session.game, point) else return
+    cell = cell_under(session, point) else return
     return session.toggle_tack(session.game.pile(cell).last() else return)
   }
 
@@ -56,7 +57,7 @@ pub fn Gesture.press_floor(edit self, edit session: Session, pointer: Pointer) {
   if was_holding {
     session.regrip(point)
     session.point(:near(point))
-  } else if square_under(session.game, point) is some(cell) {
+  } else if cell_under(session, point) is some(cell) {
     session.pick_up_from(cell)
   }
 
@@ -65,6 +66,10 @@ pub fn Gesture.press_floor(edit self, edit session: Session, pointer: Pointer) {
     latest: pointer,
     tap: if was_holding { :put_down } else { :keep },
   }
+}
+
+fn cell_under(session: Session, point: Point) -> Cell? {
+  if session.is_looking_under { point.cell() } else { square_under(session.game, point) }
 }
 
 fn Gesture.is_second_finger(self, id: Int) -> Bool {

@@ -1,4 +1,5 @@
 .slide { opacity: 0.74; filter: drop-shadow(0 10px 9px rgb(0 0 0 / 0.7)); transition: translate 90ms ease-out }
+:global(.see-through) .slide { opacity: 0.5 }
 .rim { fill: none; stroke: #fff; stroke-width: 4; stroke-linecap: round }
 .spin { transition: rotate 140ms ease-out }
 
@@ -16,3 +17,4 @@
 
 .tint { fill: var(--main); opacity: 0.4 }
 .line { fill: none; stroke: #fff; stroke-width: 5; stroke-linecap: round; stroke-dasharray: 8 12; stroke-dashoffset: 4; filter: drop-shadow(0 0 2px #000) }
+:global(.see-through) .tint { opacity: 0.2 }

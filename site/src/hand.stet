@@ -2,7 +2,7 @@
 import ./carpet { Pose }
 import ./dye { dye_of }
 import ./gesture { Pointer }
-import ./relief { faces, thickness }
+import ./relief { faces, flat_faces, thickness }
 import ./rug { Rug }
 import ./session { Held, Session }
 import ./shapes { edges, face_edges, filled, filled_faces, unit }
@@ -54,7 +54,12 @@ pub view Carried(session: Session, pointer: Pointer, scale: F64) {
 
 pub view Chalk(session: Session) {
   hint = session.hint else return
-  hinted = faces(session.shown(), session.chalked())
+  (shown, cells) = (session.shown(), session.chalked())
+  hinted = if session.is_looking_under {
+    flat_faces(shown.room, cells)
+  } else {
+    faces(shown, cells)
+  }
 
   <g class="chalk dye-{dye_of(hint.carpet()).name}">
     <path class="tint" d={filled_faces(hinted)}/>

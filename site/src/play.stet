@@ -100,8 +100,8 @@ pub view Play(offer: Offer, saved: Game, bar: view(), onward: view(), on.change:
     if event.key == "Enter" and (event.repeat or page.exists("button:focus, a:focus")) { return }
     action = @listener.press(event, commands.available(@session)) else return
 
-    // A key that's held down would switch this on and off.
-    if event.repeat and action is :tack { return }
+    // A key that's held down would switch these on and off.
+    if event.repeat and action is :tack | :look_under { return }
     act(action)
     if action is :pick(_) | :nudge(_, _) | :turn and @session.held is not none { focus_floor() }
   }

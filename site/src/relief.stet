@@ -33,6 +33,14 @@ pub fn faces(game: Game, cells: [Cell]) -> List<Face> {
   })
 }
 
+// The same on the see-through floor, where every square lies at the finished top.
+pub fn flat_faces(room: Room, cells: [Cell]) -> List<Face> {
+  cells.map(cell => {
+    far = cell.y * unit - room.depth() * thickness
+    Face { cell, far, near: far + unit }
+  })
+}
+
 // The square whose floor or pile is drawn at a point. A pile hides whatever is behind it.
 pub fn square_under(game: Game, point: Point) -> Cell? {
   layer = F64(thickness) / F64(unit)

@@ -31,6 +31,7 @@ pub type Session {
   pub readonly just_laid: Int? = none,
   // Whether Tack is waiting for a carpet to be chosen.
   pub readonly is_tacking: Bool = false,
+  pub readonly is_looking_under: Bool = false,
   // A hint stands until the carpets on the floor change.
   pub readonly hint: Hint? = none,
 }
@@ -44,7 +45,8 @@ pub type Session {
       if is_tacked { @game.layout.get(carpet) == (old @game.layout).get(carpet) }
     }
   }
-  // Nothing else moves a carpet: not picking it up, turning it in the hand or asking for a hint.
+  // Nothing else moves a carpet: not picking it up, turning it in the hand, looking under it or
+  // asking for a hint.
   claim every method except [
     put_down,
     lay_in_next_place,
@@ -217,6 +219,15 @@ pub fn Session.toggle_tack(edit self, carpet: Int) {
   var next = @game
   next.toggle_tack(carpet)
   @move_on(next)
+}
+
+// Play goes on as it was, except that any tool ends Tack's wait.
+pub fn Session.toggle_looking_under(edit self) {
+  @is_looking_under = not @is_looking_under
+  @is_tacking = false
+
+  // The ordinary floor is drawn afresh when it comes back, and nothing should unroll again then.
+  @just_laid = none
 }
 
 pub fn Session.undo(edit self) {

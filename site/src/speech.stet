@@ -81,19 +81,27 @@ pub fn goal(room: Room) -> Text {
 }
 
 // The drawing in words, for someone who can't see it.
-pub fn describe(game: Game) -> Text {
+pub fn describe(game: Game, is_looking_under: Bool = false) -> Text {
   box = bounds(game.room.plan.cells())
   rows = List.filled_by(box.height, y => {
     cells = List.filled_by(box.width, x => Cell { x: box.left + x, y: box.top + y })
-    "Row {y + 1}: {cells.map(cell => describe_cell(game, cell)).join(", ")}."
+    "Row {y + 1}: {cells.map(cell => describe_cell(game, cell, is_looking_under)).join(", ")}."
   })
 
-  "The floor, with each square's layers. {rows.join(" ")}"
+  carpets = if is_looking_under { ", and its carpets from the bottom up" } else { "" }
+  "The floor, with each square's layers{carpets}. {rows.join(" ")}"
 }
 
-fn describe_cell(game: Game, cell: Cell) -> Text {
+fn describe_cell(game: Game, cell: Cell, is_looking_under: Bool) -> Text {
   square = game.room.plan.squares.first_where(square => square.cell == cell) else return "wall"
-  "{game.pile(cell).size} of {square.depth}"
+  names = game.pile(cell).map(carpet => dye_of(carpet).name)
+  carpets = if is_looking_under and not names.is_empty() {
+    " ({names.join(" under ")})"
+  } else {
+    ""
+  }
+
+  "{names.size} of {square.depth}{carpets}"
 }
 
 pub fn describe_tacks(game: Game) -> Text {

@@ -6,6 +6,7 @@ import ./session { Session }
 import ./speech { describe, describe_marks }
 import ./tacks { Tacks }
 import ./unroll { Unroll }
+import ./weave { Weave }
 
 // `Window.focus` would scroll the page, and so move the stock from under a pointer.
 pub fn focus_floor() {
@@ -22,25 +23,33 @@ pub view Stage(session: Session, shows_focus: Bool, on.press: PointerEvent) {
     <svg
       id="floor"
       class.won={@shown.is_won()}
+      class.see-through={session.is_looking_under}
       class.shows-focus={shows_focus}
       viewBox={@outer.view_box()}
       style.max-width="{@outer.width * 8 / 5}px"
       role="img"
       tabindex="0"
-      aria-label={describe(@shown)}
+      aria-label={describe(@shown, is_looking_under: session.is_looking_under)}
       on.pointerdown={on.press(event)}
       on.pointermove={}
     >
-      <Floor game={@shown} unrolling={session.just_laid}>
-        // Next place can lay one carpet twice running, and it unrolls each time.
-        if session.just_laid is some(carpet) {
-          <Unroll key={@shown.layout[carpet]} game={@shown} carpet={carpet}/>
-        }
-        <Hovering session={session}/>
-        <Chalk session={session}/>
-      </Floor>
-      if @shown.is_won() { <Cat room={@shown.room}/> }
-      <Tacks game={@shown}/>
+      if session.is_looking_under {
+        <Weave game={@shown}>
+          <Hovering session={session}/>
+          <Chalk session={session}/>
+        </Weave>
+      } else {
+        <Floor game={@shown} unrolling={session.just_laid}>
+          // Next place can lay one carpet twice running, and it unrolls each time.
+          if session.just_laid is some(carpet) {
+            <Unroll key={@shown.layout[carpet]} game={@shown} carpet={carpet}/>
+          }
+          <Hovering session={session}/>
+          <Chalk session={session}/>
+        </Floor>
+        if @shown.is_won() { <Cat room={@shown.room}/> }
+        <Tacks game={@shown}/>
+      }
     </svg>
     <p class="sr-only" aria-live="polite">{describe_marks(session)}</p>
   </div>

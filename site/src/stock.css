@@ -48,12 +48,12 @@
 }
 
 .badge :global(svg) { width: 1em; height: 1em }
-.tacked { padding: 0.3em; background: #ffd673; color: #2a1810 }
-.tacked :global(svg) { width: 1.15em; height: 1.15em; rotate: -30deg; fill: currentColor }
-.nowhere { background: #c81e1e; box-shadow: 0 0 0 2px #fff; color: #fff }
+.badge.tacked { padding: 0.3em; background: #ffd673; color: #2a1810 }
+.tacked :global(svg) { width: 1.15em; height: 1.15em; rotate: -30deg }
+.nowhere { background: #c81e1e; box-shadow: 0 0 0 1.5px #fff; color: #fff }
 
 @media (width < 820px), (height < 560px) {
-  .badge { font-size: 0.68rem }
+  .badge { gap: 0.1em; padding: 0.1em 0.35em 0.1em 0.2em; font-size: 0.68rem }
 }
 
 @media (hover: none) {

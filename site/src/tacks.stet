@@ -18,9 +18,9 @@ pub fn tacked_square(game: Game, carpet: Int) -> Cell? {
 pub view Tacks(game: Game) {
   for index, square in game.room.plan.squares key index {
     here = game.pile(square.cell).filter(carpet => tacked_square(game, carpet) == square.cell)
-    gap = min(38, 62 / max(here.size - 1, 1))
+    gap = min(32, 56 / max(here.size - 1, 1))
     for at, carpet in here key carpet {
-      <g transform="translate({square.cell.x * unit + 36 + at * gap} {far_edge(game, square) + 48})">
+      <g transform="translate({square.cell.x * unit + 40 + at * gap} {far_edge(game, square) + 50})">
         <Tack carpet={carpet}/>
       </g>
     }
@@ -32,11 +32,14 @@ pub view Tack(carpet: Int) {
   dye = dye_of(carpet)
 
   <g class="tack dye-{dye.name}">
-    <path class="shank" d="M0 0l-15-17l8-6z"/>
-    <g transform="translate(-15 -27)">
-      <circle class="brass" r="19"/>
-      <circle class="enamel" r="14"/>
-      <path class="motif" d="M0 0{dye.motif}" transform="scale(0.46)"/>
+    <g transform="rotate(-35)">
+      <path class="shank" d="M0 0l-2.5-15h5z"/>
+      <path class="brass" d="M-14-13q0-8 8-10v-14h12v14q8 2 8 10z"/>
+      <g transform="translate(0 -41) scale(1 0.72)">
+        <circle class="brass" r="16"/>
+        <circle class="enamel" r="12.5"/>
+        <path class="motif" d="M0 0{dye.motif}" transform="scale(0.42)"/>
+      </g>
     </g>
   </g>
 }

@@ -59,7 +59,7 @@ test "Tack empties the hand and shows that it's waiting, until Escape or any too
   expect layers(tab) == "1 1 0 / 1 1 0" and said(tab) == question
   expect tab.attribute("Tack", "aria-pressed") == "true"
   expect tab.name_of(css(".tackable")) == "Crimson carpet"
-  ending = each("escape", "Next place", "Tack", "Undo", "Redo", "Clear", "Hint")
+  ending = each("escape", "Next place", "Tack", "Look under", "Undo", "Redo", "Clear", "Hint")
   if ending == "escape" { tab.press(ending) } else { tab.click(ending) }
   expect tab.attribute("Tack", "aria-pressed") == "false" and said(tab) != question
   tab.press("1")

@@ -1,6 +1,9 @@
-.toolbar { display: grid; grid-auto-flow: column; grid-auto-columns: 1fr; gap: 4px }
+/* Five tools go in the first row and four in the second, since nine abreast are too thin to hit. */
+.toolbar { display: grid; grid-template-columns: repeat(20, minmax(0, 1fr)); gap: 4px }
+button:nth-child(n + 6) { grid-column: span 5 }
 
 button {
+  grid-column: span 4;
   flex-direction: column;
   gap: 3px;
   height: auto;

@@ -18,6 +18,9 @@ pub view Toolbar(session: Session, on.act: Action) {
     <button aria-pressed={session.is_tacking} on.click={on.act(:tack)}>
       <Icon name={icons.pin}/>"Tack"
     </button>
+    <button aria-pressed={session.is_looking_under} on.click={on.act(:look_under)}>
+      <Icon name={icons.layers}/>"Look under"
+    </button>
     <button disabled={not session.history.can_undo()} on.click={on.act(:undo)}>
       <Icon name={icons.undo_2}/>"Undo"
     </button>
