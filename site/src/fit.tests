@@ -3,7 +3,7 @@ import json
 import test_tabs { BrowserTab, css, open_blank_tab, open_tab }
 import ./game { Game }
 import ./offers { Offer }
-import ./player { floor, wait_for }
+import ./player { floor, press_all, wait_for }
 import ./progress { Progress }
 import ./workshop { Order, Scale, Style }
 
@@ -22,6 +22,30 @@ test "the Library and the Ballroom fit a small phone" {
   tab = open_tab("/?room={each("library", "ballroom")}")
   tab.resize(360, 640)
   expect_fit(tab)
+}
+
+fn expect_easy_to_hit(tab: BrowserTab, button: Str) {
+  box = tab.bounding_box(css(button))
+  expect box.width >= 44.0 and box.height >= 44.0
+}
+
+test "a finger can hit each of the Ballroom's nine tools, with the floor see-through or not" {
+  set_time_limit(120s)
+  tab = open_blank_tab()
+  tab.resize(360, 640)
+  if each(false, true) { tab.add_touch_screen() }
+  tab.visit("/?room=ballroom")
+  expect tab.count(css(".toolbar button")) == 9
+  for _ in 0..2 {
+    expect_fit(tab)
+    for number in 1..=9 {
+      tool = ".toolbar button:nth-child({number})"
+      expect_easy_to_hit(tab, tool)
+      expect not tab.overflows_horizontally(css(tool))
+    }
+
+    tab.tap("Look under")
+  }
 }
 
 // Every room of the house, and an order of each kind.
@@ -45,7 +69,7 @@ fn save_won(tab: BrowserTab, offer: Offer) {
 
 // A touch screen has taller buttons, and the notice of a lost save takes a row.
 test "every room fits a small phone, whatever the seller says, and leaves the floor big enough" {
-  set_time_limit(4m)
+  set_time_limit(6m)
   (is_crowded, least_floor) = each((false, 220.0), (true, 160.0))
   tab = open_blank_tab()
   tab.resize(360, 640)
@@ -56,8 +80,9 @@ test "every room fits a small phone, whatever the seller says, and leaves the fl
     wait_for(tab, offer.name)
     expect tab.bounding_box(floor()).height >= least_floor
     expect_fit(tab)
-    for key in ["h", "1"] {
-      tab.press(key)
+    expect_easy_to_hit(tab, ".place:first-child")
+    for keys in ["h", "1", "n t 1 l h"] {
+      press_all(tab, keys)
       expect_fit(tab)
     }
 

@@ -50,9 +50,9 @@ h1 { margin: 0; font: 600 2rem / 1.2 var(--font-heading) }
   h1 { font-size: 1.3rem }
 }
 
-/* On a short phone the floor gives way, so that the tools stay on the screen. */
-@media (width < 820px) and (560px <= height < 700px) {
-  .play { --least-floor: 150px }
+/* On a short phone the gaps and the floor give way, so that the tools stay on the screen. */
+@media (width < 820px) and (560px <= height < 800px) {
+  .play { --least-floor: 150px; gap: 4px; padding-block: 4px 6px }
 }
 
 /* A phone that's held sideways has the room beside the stock again. */
@@ -63,7 +63,8 @@ h1 { margin: 0; font: 600 2rem / 1.2 var(--font-heading) }
       "floor heading" auto
       "floor seller" auto
       "floor stock" 1fr
-      "tally tools" auto
+      "tally stock" auto
+      "tools tools" auto
       / minmax(0, 1fr) minmax(0, 1fr);
     gap: 4px 16px;
   }

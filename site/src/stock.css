@@ -62,7 +62,7 @@
 
 .count-4, .count-7, .count-8 { --columns: 4 }
 
-@media (width >= 820px) and (height >= 860px) {
+@media (width >= 820px) and (height >= 880px) {
   .count-4 { --columns: 2; --place: 150px }
   .count-7, .count-8 { --columns: 3 }
 }
@@ -80,7 +80,7 @@
 /* Two rows at full size would leave a short phone too little floor. */
 @media (width < 820px) and (560px <= height < 700px) {
   .count-6 { --columns: 6 }
-  .count-7, .count-8 { --place: 8.5vh }
+  .count-7, .count-8 { --place: max(46px, 7.8vh) }
 }
 
 @media (width >= 600px) and (height < 560px) {

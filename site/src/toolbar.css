@@ -8,7 +8,8 @@ button {
   gap: 3px;
   height: auto;
   min-width: 0;
-  padding: 8px 0 6px;
+  min-height: 44px;
+  padding: 5px 0 4px;
   border: none;
   background: rgb(255 240 220 / 0.08);
   box-shadow: none;
@@ -19,6 +20,12 @@ button {
 
 @media (width < 1200px) {
   button { font-size: 0.7rem }
+}
+
+/* A phone that's held sideways has them all in one row, across the whole screen. */
+@media (width >= 600px) and (height < 560px) {
+  .toolbar { grid-template-columns: repeat(9, minmax(0, 1fr)) }
+  button, button:nth-child(n + 6) { grid-column: auto }
 }
 
 button:hover:enabled { background: rgb(255 240 220 / 0.16) }
