@@ -308,6 +308,16 @@ test "the help's picture matches its captions, and keys don't reach the game beh
   expect tab.count(css("dialog")) == 0 and tab.is_disabled("Turn")
 }
 
+test "the help explains the three tools, and lists their keys" {
+  tab = open_tab("/")
+  tab.click("How to play")
+  expect tab.texts(css(".helpers dt")) == ["Next place (N)", "Tack (T)", "Look under (L)"]
+  tab.click(css("summary"))
+  for label in ["Next place", "Tack or free a carpet", "Look under"] {
+    expect tab.has_text(css(".shortcuts"), label)
+  }
+}
+
 test "a right click on a door doesn't turn the carpet that's in the hand behind it" {
   tab = open_tab("/")
   tab.press("2")
@@ -332,7 +342,7 @@ test "nothing that's done in a dialog reaches the game behind it" {
     "click" => tab.double_click(css("dialog h2"))
     "right click" => tab.right_click(css("dialog h2"))
     "tap" => tab.tap(css("dialog h2"))
-    else => press_all(tab, "r left 3 backspace h ctrl+z")
+    else => press_all(tab, "r left 3 backspace h ctrl+z n t l")
   }
 
   tab.click("Close")

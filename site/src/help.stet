@@ -33,12 +33,30 @@ pub view Help(first: Room, on.close) {
       </div>
       <Legend first={first}/>
     </div>
+    <Tools/>
     <details>
       <summary>"Keys"</summary>
-      <p>"Press a carpet's number to pick it up."</p>
+      <p>"Press a carpet's number to pick it up, or after T to tack or free it."</p>
       <shortcuts.Sheet commands={keys}/>
     </details>
   </Dialog>
+}
+
+view Tools() {
+  <dl class="helpers">
+    <dt><Icon name={icons.locate}/>"Next place (N)"</dt>
+    <dd>
+      "The badge on a carpet in the stock counts its places: where it would fit now, in any turn, without a bump. A place needn't lead to a win. Next place lays the carpet in your hand in its next one, or else moves the latest loose carpet."
+    </dd>
+    <dt><Icon name={icons.pin}/>"Tack (T)"</dt>
+    <dd>
+      "Press Tack and then a carpet, on the floor or in the stock, to tack it down or to free it. A tacked carpet can't be picked up, Clear leaves it, and hints spare it unless the tacks can't all be right."
+    </dd>
+    <dt><Icon name={icons.layers}/>"Look under (L)"</dt>
+    <dd>
+      "Makes the floor see-through. Each carpet becomes a braid, with a knot on every square that it covers. A square's knots run from the bottom carpet, at the lower left, up to the top one."
+    </dd>
+  </dl>
 }
 
 // With every carpet pushed into the corner, the three columns are too thick, level and too thin.
