@@ -59,6 +59,9 @@ pub fn Pose.place(self, offset: Offset) -> Cell {
 
 pub type Carpet { pub readonly offsets: List<Offset> }
   claim @offsets.has(Offset { x: 0, y: 0 })
+  claim every later in 0..@offsets.size {
+    every earlier in 0..later { @offsets[earlier] != @offsets[later] }
+  }
 
 // Returns none unless the cells make one piece that's small enough for a room.
 pub fn Carpet.cut(cells: [Cell]) -> Carpet? {

@@ -3,6 +3,8 @@ import ./carpet { Carpet, Cell, Pose, Turn }
 import ./game { Game }
 import ./plan { depth_at }
 
+part proofs/places
+
 // `squares` has the row and column of each, in reading order, so that `<` sorts places as a
 // dictionary would. `pose` is one way to cover them.
 pub data Place { squares: List<(Int, Int)>, pose: Pose }
@@ -45,13 +47,58 @@ pub fn places(game: Game, carpet: Int, facing: Turn = :north) -> List<Place> {
     every earlier in 0..later { result[earlier].squares < result[later].squares }
   }
 
-  var found = List<Place>()
-  for pose in open_poses(game, carpet).sorted_by(it => it.turn != facing) {
-    squares = squares_of(game.room.plan.carpets[carpet], pose)
-    if not found.any(place => place.squares == squares) { found.push(Place { squares, pose }) }
+  poses = open_poses(game, carpet).sorted_by(pose => pose.turn != facing)
+  once_each(poses.map(pose => Place {
+    squares: squares_of(game.room.plan.carpets[carpet], pose),
+    pose,
+  }))
+}
+
+// Keeps the first with each set of squares, and sorts those.
+fn once_each(all: [Place]) -> List<Place> {
+  claim every place in result { all.has(place) }
+  claim every place in all {
+    any kept in result { kept.squares == place.squares }
   }
 
-  found.sorted_by(place => place.squares)
+  claim every later in 0..result.size {
+    every earlier in 0..later { result[earlier].squares < result[later].squares }
+  }
+
+  var found = List<Place>()
+  for at, place in all {
+    invariant every kept in found { all.has(kept) }
+    invariant every done in all[..at] {
+      any kept in found { kept.squares == done.squares }
+    }
+
+    invariant every later in 0..found.size {
+      every earlier in 0..later { found[earlier].squares != found[later].squares }
+    }
+
+    if not found.any(kept => kept.squares == place.squares) { found.push(place) }
+  }
+
+  spec unsorted = found
+  proof places_can_be_sorted(unsorted)
+  sorted = found.sorted_by(place => place.squares)
+  proof permutation_distinct(sorted, unsorted, place => place.squares)
+  prove unsorted.all_distinct(place => place.squares)
+  prove every later in 0..sorted.size {
+    every earlier in 0..later { sorted[earlier].squares != sorted[later].squares }
+  }
+
+  prove every later in 0..sorted.size {
+    every earlier in 0..later { not sorted[later].squares < sorted[earlier].squares }
+  }
+
+  prove every later in 0..sorted.size {
+    every earlier in 0..later { sorted[earlier].squares < sorted[later].squares }
+  } by {
+    dictionary_order_is_total(sorted[earlier].squares, sorted[later].squares)
+  }
+
+  sorted
 }
 
 fn open_poses(game: Game, carpet: Int) -> List<Pose> {
@@ -72,6 +119,11 @@ fn squares_of(shape: Carpet, pose: Pose) -> List<(Int, Int)> {
 
 // How many places each carpet has. One that's down has no count.
 pub fn counts(game: Game) -> List<Int?> {
+  claim result.size == game.layout.size
+  claim every carpet, entry in game.layout {
+    result[carpet] == if entry is none { places(game, carpet).size } else { none }
+  }
+
   List.filled_by(game.layout.size, carpet => if game.layout[carpet] is none {
     places(game, carpet).size
   } else {
@@ -86,17 +138,54 @@ pub data Next { pose: Pose, number: Int, count: Int }
 // has no other place.
 pub fn next_place(game: Game, carpet: Int, facing: Turn) -> Next? {
   require 0 <= carpet < game.layout.size
+  spec listed = places(game, carpet, facing: facing)
+  spec from = squares_under(game, carpet)
+  claim (result is none) == every place in listed { place.squares == from }
   claim if result is some(next) { is_open(game, carpet, next.pose) }
-
-  here = if game.layout[carpet] is some(pose) {
-    squares_of(game.room.plan.carpets[carpet], pose)
-  } else {
-    []
+  claim if result is some(next) {
+    next.count == listed.size and listed.get(next.number - 1)?.pose == next.pose
   }
 
+  claim if result is some(next) {
+    if any place in listed { from < place.squares } {
+      every index, place in listed { (from < place.squares) == (index + 1 >= next.number) }
+    } else {
+      next.number == 1
+    }
+  }
+
+  // So from any place it goes to the one after, and none is ever skipped.
+  claim every index, place in listed {
+    if place.squares == from and result is some(next) {
+      next.number == if index + 1 == listed.size { 1 } else { index + 2 }
+    }
+  }
+
+  here = squares_under(game, carpet)
   all = places(game, carpet, facing: facing)
   at = all.find_where(place => here < place.squares) else 0
   place = try all.get(at)
+  prove every index, later in all {
+    if here < place.squares and at < index { here < later.squares }
+  } by {
+    dictionary_order_is_transitive(here, place.squares, later.squares)
+  }
+
+  prove every other in all { not (here < other.squares and other.squares < here) } by {
+    dictionary_order_is_total(here, other.squares)
+  }
+
   if place.squares == here { return none }
   Next { pose: place.pose, number: at + 1, count: all.size }
+}
+
+// A carpet that's in stock has none, and so comes before every place.
+fn squares_under(game: Game, carpet: Int) -> List<(Int, Int)> {
+  require 0 <= carpet < game.layout.size
+  claim match game.layout[carpet] {
+    some(pose) => are_squares_of(result, game.room.plan.carpets[carpet], pose)
+    none => result.is_empty()
+  }
+
+  squares_of(game.room.plan.carpets[carpet], game.layout[carpet] else return [])
 }

@@ -2,10 +2,10 @@
 import extra/undo
 import ./aim { Aim, Point, grip_at, landing, middle }
 import ./carpet { Carpet, Cell, Offset, Pose, Turn, bounds }
-import ./game { Game, Laid, describes }
+import ./game { Game, Laid, describes, has_tacks }
 import ./hint { Hint, hint_for, is_true_of }
 import ./places { next_place }
-import ./plan { climbs_no_wall }
+import ./plan { climbs_no_wall, depth_at }
 
 // Undo goes back as far as the room's opening. Left to itself, a History keeps only 1000 steps.
 const never_forget: Size = 1 << 56
@@ -90,7 +90,9 @@ pub fn Session.landing(self) -> Pose? {
 // Picks a carpet up by its square that's nearest to `spot`, which is measured from its middle.
 pub fn Session.pick_up(edit self, carpet: Int, spot: Point = Point { x: 0.0, y: 0.0 }) {
   claim @is_holding(carpet) == not @game.tacks[carpet]
-  claim if @game.tacks[carpet] { @held == old @held and @news == :tacked_down(carpet) }
+  claim if @game.tacks[carpet] {
+    identical(@held, old @held) and @news == :tacked_down(carpet)
+  }
 
   if @game.tacks[carpet] {
     @news = :tacked_down(carpet)
@@ -172,6 +174,24 @@ pub fn Session.next_to_move(self) -> Int? {
 }
 
 pub fn Session.lay_in_next_place(edit self) {
+  claim if old @next_to_move() is some(carpet)
+      and old next_place(@game, carpet, @turn_of(carpet)) is some(next) {
+    @game.layout == (old @game.layout).with_item_at(carpet, next.pose)
+      and @news == :placed(carpet, next.number, next.count)
+  } else {
+    identical(self, Session { ..old self, news: @news })
+  }
+
+  // Whichever carpet it moves, that one isn't left on a bump.
+  claim every carpet, entry in @game.layout {
+    every square in @game.room.plan.squares {
+      if entry != old @game.layout[carpet]
+          and @game.room.plan.lies_on(@game.layout, carpet, square.cell) {
+        depth_at(@game.room.plan, @game.layout, square.cell) <= square.depth
+      }
+    }
+  }
+
   carpet = @next_to_move() else return
   next = next_place(@game, carpet, @turn_of(carpet)) else {
     @news = :nowhere_else(carpet)
@@ -204,7 +224,11 @@ pub fn Session.return_to_stock(edit self) {
   @move_on(@game.without(held.carpet))
 }
 
-pub fn Session.clear(edit self) { @move_on(@game.cleared()) }
+pub fn Session.clear(edit self) {
+  claim @game.layout == (old @game).cleared().layout and @game.tacks == old @game.tacks
+
+  @move_on(@game.cleared())
+}
 
 // Empties the hand and waits for a carpet, or else stops waiting.
 pub fn Session.toggle_tacking(edit self) {
@@ -215,6 +239,7 @@ pub fn Session.toggle_tacking(edit self) {
 
 pub fn Session.toggle_tack(edit self, carpet: Int) {
   claim @game.layout == old @game.layout and not @is_tacking
+  claim @game.tacks == (old @game.tacks).with_item_at(carpet, old @game.is_loose(carpet))
 
   var next = @game
   next.toggle_tack(carpet)
@@ -231,11 +256,13 @@ pub fn Session.toggle_looking_under(edit self) {
 }
 
 pub fn Session.undo(edit self) {
+  @held = none
   if @history.undo(edit @game) { @hint = none }
   @settle()
 }
 
 pub fn Session.redo(edit self) {
+  @held = none
   if @history.redo(edit @game) { @hint = none }
   @settle()
 }
@@ -250,10 +277,19 @@ pub fn Session.catch_up(edit self, saved: [Laid]) {
     }
   }
 
+  claim every other: Game {
+    if other.room == old @game.room
+        and describes(saved, other.layout)
+        and has_tacks(saved, other.tacks) {
+      @game.tacks == other.tacks
+    }
+  }
+
   if saved != @game.laid() { @move_on(Game.resume(@game.room, saved)) }
 }
 
 fn Session.move_on(edit self, take next: Game) {
+  @held = none
   if next.laid() != @game.laid() {
     @history.record(replace(edit @game, next))
     @hint = none
