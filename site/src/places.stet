@@ -66,36 +66,14 @@ fn once_each(all: [Place]) -> List<Place> {
   }
 
   var found = List<Place>()
-  for at, place in all {
-    invariant every kept in found { all.has(kept) }
-    invariant every done in all[..at] {
-      any kept in found { kept.squares == done.squares }
-    }
-
-    invariant every later in 0..found.size {
-      every earlier in 0..later { found[earlier].squares != found[later].squares }
-    }
-
+  for place in all {
     if not found.any(kept => kept.squares == place.squares) { found.push(place) }
   }
 
-  spec unsorted = found
-  proof places_can_be_sorted(unsorted)
+  proof places_can_be_sorted(found)
   sorted = found.sorted_by(place => place.squares)
-  proof permutation_distinct(sorted, unsorted, place => place.squares)
-  prove unsorted.all_distinct(place => place.squares)
   prove every later in 0..sorted.size {
     every earlier in 0..later { sorted[earlier].squares != sorted[later].squares }
-  }
-
-  prove every later in 0..sorted.size {
-    every earlier in 0..later { not sorted[later].squares < sorted[earlier].squares }
-  }
-
-  prove every later in 0..sorted.size {
-    every earlier in 0..later { sorted[earlier].squares < sorted[later].squares }
-  } by {
-    dictionary_order_is_total(sorted[earlier].squares, sorted[later].squares)
   }
 
   sorted

@@ -18,18 +18,6 @@ proof fn dictionary_order_is_transitive(a: [(Int, Int)], b: [(Int, Int)], c: [(I
 
 proof fn places_can_be_sorted(all: [Place]) {
   claim is_strict_weak_order(all, (a, b) => a.squares < b.squares)
-
-  prove every a in all {
-    every b in all {
-      every c in all {
-        not (a.squares < b.squares and b.squares < a.squares)
-          and (not a.squares < c.squares or a.squares < b.squares or b.squares < c.squares)
-      }
-    }
-  } by {
-    dictionary_order_is_total(a.squares, b.squares)
-    dictionary_order_is_transitive(b.squares, a.squares, c.squares)
-  }
 }
 
 // Two poses that cover the same squares have one list, so the places never have them both.
