@@ -7,7 +7,7 @@ import ./house
 import ./offers { Offer }
 import ./player { floor, press_all }
 import ./progress { Progress }
-import ./speech { describe }
+import ./speech { describe, describe_tacks }
 
 with test_tabs
 
@@ -18,6 +18,7 @@ type Step =
   | open(Door)
   | lay(Index)
   | put_back(Index)
+  | tack(Index)
   | elsewhere(door: Door, carpet: Index, choice: u8, is_heard: Bool)
 
 // Page tests are slow, and two steps are enough to lose a carpet.
@@ -38,6 +39,7 @@ fn save_elsewhere(tab: BrowserTab, offer: Offer, carpet: Int, choice: Int, is_he
   seen = game.laid()
   poses = game.room.plan.poses_for(game.room.plan.carpets[carpet])
   expect game.lay(carpet, poses[choice % poses.size])
+  if choice % 3 == 2 { game.toggle_tack(carpet) }
   progress.record(offer.id, seen, game)
   tab.store(:local, "carpets", json.encode(progress), is_heard: is_heard)
 }
@@ -75,6 +77,10 @@ test "a tab shows the floor that's saved, and changes only the carpet that's mov
         press_all(tab, "{carpet + 1} backspace")
         moved = carpet
       }
+      :tack(carpet) => {
+        press_all(tab, "t {carpet + 1}")
+        moved = carpet
+      }
       :elsewhere(door, carpet, choice, is_heard) => {
         save_elsewhere(tab, rooms[door], carpet, choice, is_heard)
         if not is_heard { is_behind = true }
@@ -98,6 +104,7 @@ test "a tab shows the floor that's saved, and changes only the carpet that's mov
 
     if not is_behind {
       expect tab.name_of(floor()) == describe(after.game(rooms[here]))
+      expect tab.texts(css(".stock [aria-live]")) == [describe_tacks(after.game(rooms[here]))]
     }
   }
 }
