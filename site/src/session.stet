@@ -45,6 +45,8 @@ pub type Session {
       if is_tacked { @game.layout.get(carpet) == (old @game.layout).get(carpet) }
     }
   }
+  // Every tool ends Tack's wait. Turn and Put back can't be pressed during it.
+  claim every pub method except [toggle_tacking, pick_up, pick_up_from, point, regrip, nudge, turn, put_down, return_to_stock, catch_up] { not @is_tacking }
   // Nothing else moves a carpet: not picking it up, turning it in the hand, looking under it or
   // asking for a hint.
   claim every method except [
@@ -179,7 +181,7 @@ pub fn Session.lay_in_next_place(edit self) {
     @game.layout == (old @game.layout).with_item_at(carpet, next.pose)
       and @news == :placed(carpet, next.number, next.count)
   } else {
-    identical(self, Session { ..old self, news: @news })
+    identical(self, Session { ..old self, news: @news, is_tacking: false })
   }
 
   // Whichever carpet it moves, that one isn't left on a bump.
@@ -192,6 +194,7 @@ pub fn Session.lay_in_next_place(edit self) {
     }
   }
 
+  @is_tacking = false
   carpet = @next_to_move() else return
   next = next_place(@game, carpet, @turn_of(carpet)) else {
     @news = :nowhere_else(carpet)

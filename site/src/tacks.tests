@@ -66,6 +66,13 @@ test "Tack empties the hand and shows that it's waiting, until Escape or any too
   expect tacked(tab) == "" and is_held(tab, "Crimson carpet")
 }
 
+test "Next place ends the wait even if it finds nowhere else" {
+  tab = open_tab("/")
+  press_all(tab, "1 n n 2 n n 3 n t n")
+  expect tab.attribute("Tack", "aria-pressed") == "false"
+    and said(tab).starts_with("Perfectly level")
+}
+
 test "a T that's held down goes on waiting" {
   tab = open_tab("/")
   tab.key_down("t")
