@@ -26,7 +26,8 @@ Three more tools help with the larger rooms:
 - **Next place** (N) lays the carpet in your hand, or else moves the latest loose one, to the next
   place where it fits without a bump. Each carpet that isn't down shows how many places it has.
 - **Tack** (T), and then a carpet's number or a press on it, tacks that carpet down or frees it.
-- **Look under** (L) makes the floor see-through, and shows the carpets on every square.
+- **Look under** (L) makes the floor see-through. Each carpet becomes a braid with a knot, in its
+  own motif, on every square that it covers. A square's knots climb to the right from the bottom up.
 
 ## The rules that it keeps
 
@@ -43,8 +44,8 @@ Three more tools help with the larger rooms:
 - Only Undo, Redo or another tab's move can shift a tacked carpet. Clear leaves it, and a press on
   the floor takes the topmost loose one. Tacking and freeing are moves, which change neither what
   lies on top nor whether the room is won. Old saves have no tacks.
-- While the tacked carpets alone can lead to a win, a hint never names one. Otherwise it says to free
-  the one that it would take up if only they were down.
+- While the tacked carpets alone can lead to a win, a hint never names one. Otherwise it says to
+  free the one that it would take up if only they were down.
 - Looking under isn't a move, and is off when a room opens.
 
 Where the brief is silent, these were decided:
@@ -72,7 +73,8 @@ Where the brief is silent, these were decided:
   carpet in the stock turns it and doesn't move the focus either. A carpet that's taken from the
   stock by Enter comes over the floor at once, where one that's clicked waits for the pointer.
 - A hint to take a carpet up names the latest loose one whose removal would save the game. If no one
-  of them would, it names the latest that isn't where the seller had it, and failing that the latest.
+  of them would, it names the latest of them that isn't where the seller had it, and failing that
+  the latest of them.
 - A carpet that's been picked up off the floor shows its count too. Next place goes on from where it
   lay, and not from where it hovers, and doesn't turn a carpet that already faces the right way.
 - Tack goes on waiting after a press on a bare square or a wall. Pressing Tack again ends the wait,
@@ -97,18 +99,29 @@ These hold for every input, whenever the call returns.
 - **No carpet in a game is ever on a wall,** even one from a damaged save. A move is refused just
   when it would climb one, and the carpet then stays in the hand. Laying one or putting it back
   shifts no other, and a floor from another tab is taken on as it was saved. Picking a carpet up,
-  turning it in the hand or asking for a hint changes nothing in the game (`game.stet`,
-  `session.stet`).
+  turning it in the hand, looking under or asking for a hint changes nothing in the game
+  (`game.stet`, `session.stet`).
+- **A carpet's count on a floor is exactly its places there,** with each set of squares once. Next
+  place takes the first after where the carpet lies, or else the first of all, so it skips none. It
+  never leaves that carpet on a bump, and moves nothing if there's no other place (`places.stet`,
+  `session.stet`). That the stock counts on the floor as it looks is only tested.
+- **Only Undo, Redo or another tab's move can shift a tacked carpet,** and the hand never holds
+  one. Tacking or freeing moves no carpet, so it can't change whether the room is won, and Clear
+  takes up just the loose ones (`game.stet`, `session.stet`). That a tack leaves the same carpet on
+  top is proved of the game, and only tested through saving and Undo.
 - **Turning or moving a carpet never stretches, folds or mirrors it,** and its four turns are a
   quarter apart (`carpet.stet`).
 - **When a hint says that there's no way to finish, there is none.** The carpet that it picks is on
-  the floor, and is the one that the rule above gives. A hint to lay a carpet can always be carried
-  on to a win. No hint stays once it has stopped being true (`hint.stet`, `session.stet`).
+  the floor, and is the one that the rule above gives. It says to free a carpet just when the tacked
+  ones alone can't lead to a win, and otherwise never names a tacked one. A hint to lay a carpet can
+  always be carried on to a win. No hint stays once it has stopped being true (`hint.stet`,
+  `session.stet`).
 - **Checking a room and finding a hint both come to an end,** though not within any stated time.
-- **Recording a game keeps where each carpet lies,** so that resuming it gives the same floor. But
-  if the saved floor isn't the one that the game was played from, the saved one stays. Recording
-  makes that room the latest, and touches no other room. Only `save` writes to the browser's
-  storage, and it records whichever room it's given (`game.stet`, `progress.stet`, `app.stet`).
+- **Recording a game keeps where each carpet lies and which are tacked,** so that resuming it gives
+  the same floor. But if the saved floor isn't the one that the game was played from, the saved one
+  stays. Recording makes that room the latest, and touches no other room. Only `save` writes to the
+  browser's storage, and it records whichever room it's given (`game.stet`, `progress.stet`,
+  `app.stet`).
 - **Only a win marks a room as solved,** and no later move takes the mark away (`progress.stet`).
   A save that has been edited by hand is believed, and one that can't be read has no marks.
 - **The list of unfinished orders has just those that are saved with a carpet down and no win,**
@@ -119,9 +132,9 @@ These hold for every input, whenever the call returns.
   tested.
 
 The claims and the code share the few lines that say which squares a carpet covers. So those have
-claims and tests of their own, and the check for a single layer is compared with a brute-force
-version that has its own geometry. The claims in `app.stet` rest on Stet's experimental model of a
-page.
+claims and tests of their own, and the check for a single layer and the places are each compared
+with a brute-force version that has its own geometry. The claims in `app.stet` rest on Stet's
+experimental model of a page.
 
 ## What's checked at run time
 
@@ -140,10 +153,12 @@ panics if it doesn't. The proof about a hint to lay a carpet relies on that chec
   A browser has no lock on its storage, so if two tabs save within a few milliseconds, one move may
   be lost.
 - That following the hints wins from a mess, and that the words and the chalk match the hint. The
-  chalk and its tint are compared with a model that paints the floor, in every room of the house.
-- Everything else that's drawn or said: the heights, shading, gauges, tally and the seller's words.
-- The mouse, touch, keys and focus. Which carpet a press picks up is compared with that model too,
-  and Enter is compared with a click on each button and link of a room's screen.
+  chalk and its tint are compared with a model that paints the ordinary floor, in every room of the
+  house.
+- Everything else that's drawn or said: the heights, shading, gauges, tally, counts, tacks, the
+  see-through floor and the seller's words.
+- The mouse, touch, keys and focus. Which carpet a press picks up or tacks is compared with that
+  model too, and Enter is compared with a click on each button and link of a room's screen.
 - Addresses and the history, and the notice of a save that can't be read.
 - Fitting on small screens. At 360 by 640, that's every room of the house and an order of each kind.
 - That the words for a screen reader all count rows and columns alike.
@@ -156,10 +171,10 @@ It's all in site/src.
 
 | Part | Files |
 |-|-|
-| The rules | `carpet`, `plan`, `search`, `room`, `game`, `hint` |
+| The rules | `carpet`, `plan`, `search`, `room`, `game`, `places`, `hint` |
 | The rooms | `house`, `sketch`, `workshop`, `offers` |
 | Playing | `session`, `aim`, `gesture`, `commands`, `speech`, `progress` |
-| Drawing | `shapes`, `relief`, `dye`, `rug`, `floor`, `hand`, `unroll`, `cat`, `viewport` |
+| Drawing | `shapes`, `relief`, `dye`, `rug`, `floor`, `weave`, `tacks`, `hand`, `unroll`, `cat`, `viewport` |
 | The screen | `app`, `play`, `stage`, `stock`, `toolbar`, `tally`, `seller`, `rooms`, `ordering`, `help` |
 
 It uses Stet's look, icons, dialog, shortcuts and extra/undo. It leaves extra/sortable, which puts
