@@ -46,7 +46,18 @@ pub type Session {
     }
   }
   // Every tool ends Tack's wait. Turn and Put back can't be pressed during it.
-  claim every pub method except [toggle_tacking, pick_up, pick_up_from, point, regrip, nudge, turn, put_down, return_to_stock, catch_up] { not @is_tacking }
+  claim every pub method except [
+    toggle_tacking,
+    pick_up,
+    pick_up_from,
+    point,
+    regrip,
+    nudge,
+    turn,
+    put_down,
+    return_to_stock,
+    catch_up,
+  ] { not @is_tacking }
   // Nothing else moves a carpet: not picking it up, turning it in the hand, looking under it or
   // asking for a hint.
   claim every method except [
