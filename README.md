@@ -47,6 +47,8 @@ Three more tools help with the larger rooms:
 - While the tacked carpets alone can lead to a win, a hint never names one. Otherwise it says to
   free the one that it would take up if only they were down.
 - Looking under isn't a move, and is off when a room opens.
+- Make a room and Another like it bring a room of the floor and size that was asked for, and never a
+  giveaway, in which some carpet has just one place on the bare floor.
 
 Where the brief is silent, these were decided:
 
@@ -62,6 +64,10 @@ Where the brief is silent, these were decided:
 - An order's address always gives the same room, so it can be shared. The bare address reopens the
   room that was left, and changes to that room's own without adding a step to the history. An
   address for a room that doesn't exist gives the first.
+- Ordering draws numbers by chance until one's room isn't a giveaway. No number's room has changed,
+  so a link or a save can still open a giveaway.
+- While a room is being chosen, the address is one such as `?room=three-small-new`, and the room's
+  own then takes its place in the history. So Back gives up the wait, and a reload goes on with it.
 - Rooms lists every order that has a carpet on its floor and has never been won, below Make a room.
   They go by floor and then by size, as the form has them, and then by number. Orders don't count
   toward the 20.
