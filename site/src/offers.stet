@@ -1,8 +1,10 @@
 // The rooms that the page offers. Each has been through `Room.check`, in the player's own browser.
+import ./game { Game }
 import ./house
+import ./places
 import ./room { Room }
 import ./sketch
-import ./workshop { Order }
+import ./workshop { Order, Scale, Style }
 
 // `id` is for the address and for saving. `place` says where the room comes in the game, and
 // `remark` is what the seller says about it.
@@ -55,3 +57,18 @@ pub fn fill(order: Order) -> Offer {
     if count % 20 == 0 { await sleep(1ms) }
   }
 }
+
+// Fills orders by chance until one isn't a giveaway. The workshop can't turn those down itself,
+// since that would change the rooms that links and saves already name.
+pub fn choose(style: Style, scale: Scale) -> Offer {
+  loop {
+    offer = await fill(Order { style, scale, number: 1 + Random.below(999_999) })
+    if not is_giveaway(offer.room) { return offer }
+
+    // An order that's filled quickly never rests, and there may be many of those in a row.
+    await sleep(1ms)
+  }
+}
+
+// Some carpet has just one place on the bare floor, so laying it takes no thought.
+fn is_giveaway(room: Room) -> Bool { places.counts(Game(room)).has(1) }

@@ -3,7 +3,6 @@
 import codec
 import sha256
 import ./helpers { drawing_of }
-import ./workshop { Scale, Style }
 
 const first_orders: Str = embed "golden/orders.txt"
 

@@ -17,7 +17,7 @@ test "a carpet isn't in its own way" {
 }
 
 // The model has its own geometry, and writes a place as a word with a letter for each square.
-fn plain_places(game: Game, carpet: Int) -> List<Text> {
+pub fn plain_places(game: Game, carpet: Int) -> List<Text> {
   var shape = game.room.plan.carpets[carpet].offsets.map(it => (Int(it.y), Int(it.x)))
   var short = Set<(Int, Int)>(), words = Set<Text>()
   for square in game.room.plan.squares {
