@@ -6,7 +6,7 @@ import storage
 import ./game { Game }
 import ./help { Help }
 import ./offers { Offer }
-import ./ordering { order_room }
+import ./ordering { Request, order_room }
 import ./play { Play }
 import ./progress { Progress }
 import ./rooms { Rooms }
@@ -24,13 +24,24 @@ var room_left_open = @saved.value.latest
 live wanted = router.query("room") else @room_left_open
 live position = @house.find_where(offer => offer.id == @wanted) else 0
 live order = Order.from_id(@wanted)
+live request = Request.from_id(router.query("room") else "")
 
 var made: Offer? = none
 
 task fill_order {
   restart on @order
 
-  if @order is some(order) { @made = await offers.fill(order) }
+  if @order is some(order) and @made?.id != order.id() { @made = await offers.fill(order) }
+}
+
+// The room's address takes the request's place, so that ordering is one step of the history.
+task answer_request {
+  restart on @request
+
+  asked = @request else return
+  chosen = await offers.choose(asked.style, asked.scale)
+  router.replace("?room={chosen.id}")
+  @made = chosen
 }
 
 // The bare address follows the save, so it's no good to reload, to go back to or to share.
@@ -40,10 +51,10 @@ task name_room {
   router.replace("?room={@order?.id() else @house[@position].id}")
 }
 
-// This is none while an order is being filled.
+// This is none while a room is being chosen, or an order filled.
 live offer: Offer? = match @order {
   some(order) => if @made?.id == order.id() { @made } else { none }
-  none => @house[@position]
+  none => if @request is none { @house[@position] } else { none }
 }
 
 // Opening a room saves over a text that can't be read, and the notice has to outlast that.
