@@ -1,10 +1,14 @@
 // The rooms that the page offers. Each has been through `Room.check`, in the player's own browser.
+import ./carpet { Carpet, Cell, Pose }
 import ./game { Game }
 import ./house
 import ./places
+import ./plan { Plan }
 import ./room { Room }
 import ./sketch
 import ./workshop { Order, Scale, Style }
+
+part proofs/offers
 
 // `id` is for the address and for saving. `place` says where the room comes in the game, and
 // `remark` is what the seller says about it.
@@ -32,13 +36,7 @@ pub fn check_house() -> List<Offer> {
 // This rests now and then, so that the page stays awake while it works.
 pub fn fill(order: Order) -> Offer {
   claim result.id == order.id()
-
-  // The room is the first that the workshop can make for this order, and depends on nothing else.
-  claim any count: Int {
-    count >= 0
-      and workshop.attempt(order, count) == result.room
-      and every earlier in 0..count { workshop.attempt(order, earlier) is none }
-  }
+  claim is_room_of(order, result.room)
 
   var count = 0
   loop {
@@ -61,6 +59,21 @@ pub fn fill(order: Order) -> Offer {
 // Fills orders by chance until one isn't a giveaway. The workshop can't turn those down itself,
 // since that would change the rooms that links and saves already name.
 pub fn choose(style: Style, scale: Scale) -> Offer {
+  claim every carpet in 0..result.room.plan.carpets.size {
+    places.places(Game(result.room), carpet).size >= 2
+  }
+
+  // So the player always has a real choice, however the places are counted.
+  claim every carpet in result.room.plan.carpets { can_lie_two_ways(result.room.plan, carpet) }
+
+  claim workshop.is_of_kind(result.room.plan, style, scale)
+  claim any order: Order {
+    order.style == style
+      and order.scale == scale
+      and result.id == order.id()
+      and is_room_of(order, result.room)
+  }
+
   loop {
     offer = await fill(Order { style, scale, number: 1 + Random.below(999_999) })
     if not is_giveaway(offer.room) { return offer }
@@ -70,5 +83,39 @@ pub fn choose(style: Style, scale: Scale) -> Offer {
   }
 }
 
-// Some carpet has just one place on the bare floor, so laying it takes no thought.
-fn is_giveaway(room: Room) -> Bool { places.counts(Game(room)).has(1) }
+// Some carpet has just one place on the bare floor, so laying it takes no thought. None can have
+// fewer, since the room has a solution.
+fn is_giveaway(room: Room) -> Bool {
+  claim result
+    == any carpet in 0..room.plan.carpets.size { places.places(Game(room), carpet).size < 2 }
+  claim if not result {
+    every carpet in room.plan.carpets { can_lie_two_ways(room.plan, carpet) }
+  }
+
+  bare = Game(room)
+  for carpet in 0..room.plan.carpets.size {
+    if places.places(bare, carpet).size < 2 { return true }
+    proof two_places_are_a_choice(bare, carpet)
+  }
+
+  false
+}
+
+// The room is the first that the workshop can make for this order, and depends on nothing else.
+spec fn is_room_of(order: Order, room: Room) -> Bool {
+  any count: Int {
+    count >= 0
+      and workshop.attempt(order, count) == room
+      and every earlier in 0..count { workshop.attempt(order, earlier) is none }
+  }
+}
+
+spec fn can_lie_two_ways(plan: Plan, carpet: Carpet) -> Bool {
+  any first: Pose {
+    any second: Pose {
+      plan.fits(carpet, first)
+        and plan.fits(carpet, second)
+        and any cell: Cell { carpet.covers(first, cell) != carpet.covers(second, cell) }
+    }
+  }
+}

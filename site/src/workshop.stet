@@ -5,6 +5,8 @@ import ./plan { Plan, Square }
 import ./room { Room, find_single_layer }
 import ./sketch { Sketch }
 
+part proofs/workshop
+
 pub table Style | label: Str     | depth: u8 {
   two           | "Two deep"     | 2
   three         | "Three deep"   | 3
@@ -54,8 +56,36 @@ table blueprint(style: Style, scale: Scale) -> Blueprint {
   :sunken | :large  => Blueprint { width: 5, height: 4, walled: 1, carpets: 8, sunken: 5 }
 }
 
+// The floor and the size that each kind of order promises. The numbers are written out again, so
+// that a slip in a blueprint can't change the claims along with the code.
+pub spec fn is_of_kind(plan: Plan, style: Style, scale: Scale) -> Bool {
+  (squares, sunken, carpets) = match (style, scale) {
+    (:two, :small) => (11, 0, 4)
+    (:two, :medium) => (16, 0, 6)
+    (:two, :large) => (22, 0, 8)
+    (:three, :small) => (10, 0, 5)
+    (:three, :medium) => (11, 0, 6)
+    (:three, :large) => (15, 0, 8)
+    (:sunken, :small) => (10, 3, 4)
+    (:sunken, :medium) => (14, 4, 6)
+    (:sunken, :large) => (19, 5, 8)
+  }
+
+  plan.carpets.size == carpets
+    and is_floor_of(plan.squares, squares, if style == :three { 3 } else { 2 }, sunken)
+}
+
+// There are `size` squares of this depth, except that `sunken` of them need one more layer.
+spec fn is_floor_of(squares: [Square], size: Int, depth: Int, sunken: Int) -> Bool {
+  squares.size == size
+    and squares.count(square => square.depth == depth + 1) == sunken
+    and every square in squares { square.depth == depth or square.depth == depth + 1 }
+}
+
 // One try at filling an order. Most come to nothing, so callers count up from 0 until one works.
 pub fn attempt(order: Order, count: Int) -> Room? {
+  claim if result is some(made) { is_of_kind(made.plan, order.style, order.scale) }
+
   var rng = random.stream(order.number, count)
   design = blueprint(order.style, order.scale)
   squares = try draw_floor(design, order.style.depth, edit rng)
@@ -70,10 +100,21 @@ pub fn attempt(order: Order, count: Int) -> Room? {
 }
 
 fn draw_floor(design: Blueprint, depth: u8, edit rng: Rng) -> List<Square>? {
+  proved require design.width > 0
+    and design.height > 0
+    and design.walled >= 0
+    and design.sunken >= 0
+  claim if result is some(squares) {
+    is_floor_of(squares, design.width * design.height - design.walled, depth, design.sunken)
+  }
+
   Blueprint { width, height, walled, sunken, .. } = design
   var cells = List.filled_by(width * height, at => Cell { x: at % width, y: at / width })
-  for _ in 0..walled {
+  for done in 0..walled {
+    invariant cells.size == width * height - done and cells.all_distinct(cell => cell)
+
     corner = try rng.choice(cells.filter(cell => neighbors_in(cells, cell) <= 2))
+    proof walling_takes_one(cells, corner)
     cells.retain(cell => cell != corner)
   }
 
@@ -81,7 +122,14 @@ fn draw_floor(design: Blueprint, depth: u8, edit rng: Rng) -> List<Square>? {
   var pit = List<Cell>()
   if sunken > 0 {
     pit.push(try rng.choice(cells.filter(cell => neighbors_in(cells, cell) == 4)))
-    while pit.size < sunken { pit.push(try rng.choice(fringe(pit, cells))) }
+    proof sinking_adds_one(cells, [], pit[0])
+    while pit.size < sunken {
+      invariant pit.size <= sunken and cells.count(cell => pit.has(cell)) == pit.size
+
+      next = try rng.choice(fringe(pit, cells))
+      proof sinking_adds_one(cells, pit, next)
+      pit.push(next)
+    }
   }
 
   cells.map(cell => Square { cell, depth: depth + u8(Int(pit.has(cell))) })
