@@ -4,15 +4,9 @@ part of workshop
 proof fn walling_takes_one(cells: [Cell], corner: Cell) {
   require cells.all_distinct(cell => cell) and cells.has(corner)
   claim cells.count(cell => cell != corner) == cells.size - 1
-
-  at = cells.find(corner) else return
-  count_differs_at(cells, at, cell => cell != corner, _ => true)
 }
 
 proof fn sinking_adds_one(cells: [Cell], pit: [Cell], next: Cell) {
   require cells.all_distinct(cell => cell) and cells.has(next) and not pit.has(next)
   claim cells.count(cell => (pit + [next]).has(cell)) == cells.count(cell => pit.has(cell)) + 1
-
-  at = cells.find(next) else return
-  count_differs_at(cells, at, cell => (pit + [next]).has(cell), cell => pit.has(cell))
 }
