@@ -136,6 +136,11 @@ These hold for every input, whenever the call returns.
 - **An order's room depends on nothing but the order:** it's the first that the workshop can make
   for it (`offers.stet`). That the workshop stays the same from one version to the next is only
   tested.
+- **The room that's chosen for Make a room or Another like it is no giveaway:** each carpet has at
+  least two places on the bare floor. It has the depth, the squares, the sunken squares and the
+  carpets of the kind that was asked for, and is the room that its address gives (`offers.stet`,
+  `workshop.stet`). That the two buttons ask for the right kind, and that the page shows that room
+  and no other on the way, is only tested.
 
 The claims and the code share the few lines that say which squares a carpet covers. So those have
 claims and tests of their own, and the check for a single layer and the places are each compared
@@ -149,7 +154,8 @@ panics if it doesn't. The proof about a hint to lay a carpet relies on that chec
 
 ## What's only tested
 
-- That all twenty rooms pass their check, and that orders get filled.
+- That all twenty rooms pass their check, that orders get filled, and that one which isn't a
+  giveaway turns up, from among many.
 - That shared links and old saves keep their meaning. site/src/golden has the rooms of nine orders
   and a save with every carpet of 29 rooms down, and `offers.tests` has fingerprints of 450 orders.
   If one of those tests fails, players would notice, so don't just bring the record up to date.
