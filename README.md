@@ -95,62 +95,60 @@ Where the brief is silent, these were decided:
 
 ## What's proved
 
-These hold for every input, whenever the call returns.
+The proofs cover the game's rules, for every input. They stop short of the screen and of the
+browser's storage. So it's only tested that a press or a key makes the right move, that the page
+shows the right answer, and that a save is written and read back.
 
-- **No room has a single layer,** and every room has a solution and is within the limits of 30, 9
-  and 7. A game can't be made from anything else. The search behind this misses no covering, and a
-  room is refused only if it breaks one of those conditions (`room.stet`, `search.stet`).
-- **A game counts as won exactly when it meets the rule above,** and the seller is pleased just when
-  it's won and no carpet is in the hand (`plan.stet`, `game.stet`, `speech.stet`).
-- **No carpet in a game is ever on a wall,** even one from a damaged save. A move is refused just
-  when it would climb one, and the carpet then stays in the hand. Laying one or putting it back
-  shifts no other, and a floor from another tab is taken on as it was saved. Picking a carpet up,
-  turning it in the hand, looking under or asking for a hint changes nothing in the game
-  (`game.stet`, `session.stet`).
-- **A carpet's count on a floor is exactly its places there,** with each set of squares once. Next
-  place takes the first after where the carpet lies, or else the first of all, so it skips none. It
-  never leaves that carpet on a bump, and moves nothing if there's no other place (`places.stet`,
-  `session.stet`). That the stock counts on the floor as it looks is only tested.
-- **Only Undo, Redo or another tab's move can shift a tacked carpet,** and the hand never holds
-  one. Tacking or freeing moves no carpet, so it can't change whether the room is won, and Clear
-  takes up just the loose ones (`game.stet`, `session.stet`). That a tack leaves the same carpet on
-  top is proved of the game, and only tested through saving and Undo.
+- **No room has a single layer:** no selection of its carpets covers each square once, however
+  they're turned. Flipped carpets don't count. Every room also has a solution, at most 30 squares
+  and 9 carpets, and is at most 7 squares across. No other room can be played, and the check turns
+  none down without cause (`room.stet`, `search.stet`).
+- **A game is won exactly when all its carpets are down and every square has its depth.** The seller
+  is pleased just when it's won and the hand is empty (`plan.stet`, `game.stet`, `speech.stet`).
+- **No carpet is ever laid on a wall,** even from a damaged save. A move is refused just when it
+  would climb one, and the carpet then stays in the hand (`game.stet`, `session.stet`).
+- **Laying a carpet or putting it back shifts no other.** Picking one up, turning it in the hand,
+  looking under and asking for a hint change nothing on the floor (`session.stet`).
 - **Turning or moving a carpet never stretches, folds or mirrors it,** and its four turns are a
   quarter apart (`carpet.stet`).
-- **When a hint says that there's no way to finish, there is none.** The carpet that it picks is on
-  the floor, and is the one that the rule above gives. It says to free a carpet just when the tacked
-  ones alone can't lead to a win, and otherwise never names a tacked one. A hint to lay a carpet can
-  always be carried on to a win. No hint stays once it has stopped being true (`hint.stet`,
-  `session.stet`).
+- **A carpet's count is exactly its number of places.** Next place goes through them in order and
+  skips none. It never leaves that carpet on a bump, and moves nothing if there's no other place
+  (`places.stet`, `session.stet`).
+- **While a carpet is tacked, only Undo, Redo or another tab's move can shift it,** and it can't be
+  picked up. Tacking or freeing moves no carpet, and Clear takes up just the loose ones
+  (`game.stet`, `session.stet`). That the tack itself stays in while the player lays other carpets
+  or puts them back is only tested.
+- **A hint is true for as long as it stands.** One that says to lay a carpet can be carried on to a
+  win. If one says that there's no way to finish, there is none, and the carpet that it blames is
+  the one that the rules above give. It says to free a carpet just when the tacked ones alone can't
+  lead to a win, and otherwise never names a tacked one (`hint.stet`, `session.stet`).
 - **Checking a room and finding a hint both come to an end,** though not within any stated time.
-- **Recording a game keeps where each carpet lies and which are tacked,** so that resuming it gives
-  the same floor. But if the saved floor isn't the one that the game was played from, the saved one
-  stays. Recording makes that room the latest, and touches no other room. Only `save` writes to the
-  browser's storage, and it records whichever room it's given (`game.stet`, `progress.stet`,
-  `app.stet`).
+- **A save keeps where each carpet lies and which are tacked,** and reopening the room or following
+  another tab gives those back. Saving one room changes no other's floor or mark, and keeps a newer
+  floor that the tab had missed (`game.stet`, `progress.stet`, `session.stet`). Which carpet is
+  then on top is only tested. So is that the page saves under the right room, and knows when it has
+  missed a floor.
 - **Only a win marks a room as solved,** and no later move takes the mark away (`progress.stet`).
   A save that has been edited by hand is believed, and one that can't be read has no marks.
-- **The list of unfinished orders has just those that are saved with a carpet down and no win,**
-  once each and in the order above (`progress.stet`). A damaged save's carpet counts even if it's
-  on a wall, until that order is opened. That Rooms draws this list is only tested.
-- **An order's room depends on nothing but the order:** it's the first that the workshop can make
-  for it (`offers.stet`). That the workshop stays the same from one version to the next is only
-  tested.
-- **The room that's chosen for Make a room or Another like it is no giveaway:** each carpet has at
-  least two places on the bare floor. It has the depth, the squares, the sunken squares and the
-  carpets of the kind that was asked for, and is the room that its address gives (`offers.stet`,
-  `workshop.stet`). That the two buttons ask for the right kind, and that the page shows that room
-  and no other on the way, is only tested.
+- **The unfinished orders are just those that are saved with a carpet down and no win,** once each
+  and in the order above (`progress.stet`). A damaged save's carpet counts even if it's on a wall,
+  until that order is opened.
+- **An order's floor, size and number always give the same room,** within one version of the page
+  (`offers.stet`). That a new version gives the same rooms is only tested.
+- **Make a room and Another like it never choose a giveaway:** each carpet has at least two places
+  on the bare floor. The room is as deep as its kind, has as many squares, sunken squares and
+  carpets, and is the one that its address gives (`offers.stet`, `workshop.stet`). That the buttons
+  ask for the right kind, that a room turns up, and that no other shows first are only tested.
 
-The claims and the code share the few lines that say which squares a carpet covers. So those have
-claims and tests of their own, and the check for a single layer and the places are each compared
-with a brute-force version that has its own geometry. The claims in `app.stet` rest on Stet's
-experimental model of a page.
+The proofs and the code share the few lines that say which squares a carpet covers. So those lines
+have claims and tests of their own. The check for a single layer and the places are also compared
+with brute-force versions that turn and move the carpets in their own way. The proofs in `app.stet`
+rest on Stet's experimental model of a page.
 
 ## What's checked at run time
 
-Whenever a hint's search finds a way to finish, the page checks that it uses every carpet, and
-panics if it doesn't. The proof about a hint to lay a carpet relies on that check.
+Whenever a hint finds a way to finish, the page checks that it uses every carpet. If it didn't, the
+page would report an error and give no hint. The proof about a hint to lay a carpet relies on that.
 
 ## What's only tested
 
