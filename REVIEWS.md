@@ -57,3 +57,70 @@ Each of these was seen, and none breaks a stated rule.
   eleven screen sizes from 320 by 568 to 1920 by 1080.
 
 Not tried: other browsers, a real phone or a screen reader.
+
+## 2027-01-09, of 956d121
+
+A second look at the same code, where the review above didn't go. It found two small bugs, both on
+a phone, and neither loses any work. The bug above hasn't been fixed.
+
+### Bug: on a small phone, a carpet's count hides one of its squares
+
+**Input.** With nothing saved, open `?room=gallery` at 360 by 640, and look at the indigo carpet in
+the stock.
+
+**Right answer.** It shows six squares, as an L that's three wide and four tall. The shapes are the
+puzzle, and README.md names this size of screen as one that every room fits.
+
+**What happened.** The count covers nine tenths of the last square, motif and all, so the carpet
+looks like one of five squares, three by three. Its true shape shows once it's turned or brought over
+the floor. Saffron in `?room=pit` and ivory in `?room=music` lose a square too, and so does some carpet
+in 24 of the 60 medium and large orders numbered 1 to 10. No room of the house opens like that at 375
+by 667 or at 360 by 700. With the browser's text at 150%, the counts cover about half of each carpet.
+
+### Bug: a finger that rests on a tacked carpet turns the one in the hand
+
+**Input.** With nothing saved, open `?room=pantry` at 390 by 844. Tap Crimson carpet, Next place,
+Tack, Crimson carpet and Indigo carpet, so that crimson is tacked and indigo is in the hand. Then rest
+a finger on crimson in the stock for a second.
+
+This needs a browser whose long press asks for the context menu. It was seen in Chromium's phone
+emulation, by `Emulation.setEmitTouchEventsForMouse` and `Input.emulateTouchFromMouseEvent`. A touch
+that's sent by `Input.dispatchTouchEvent` doesn't ask for the menu, and so doesn't show it.
+
+**Right answer.** The seller says "The crimson carpet is tacked down." and indigo stays as it was, as
+after a quick tap. README.md says "Trying to pick up a tacked carpet leaves the hand as it was."
+
+**What happened.** Indigo turns a quarter, and the seller goes back to his opening remark. A finger
+that rests on Put back, on Next place or on the seller's words also turns the carpet in the hand.
+One that rests on the floor, or on another carpet in the stock, rightly doesn't.
+
+### For the owner to decide
+
+Each of these was seen, and none breaks a stated rule.
+
+- **Should a tap that slips take a carpet off the floor?** How to play says to reach a buried carpet
+  by tapping its outline in the stock. In the Pantry, after 1 N 2 N, a press on crimson's outline that
+  slides 8 pixels puts crimson back, though the pointer never left that outline. Undo restores it.
+- **May a crash lose a win?** When Chromium was killed ten seconds after the Broom Cupboard was won,
+  the mark and the last two carpets were gone. Closing it in the usual way kept them.
+- **Should the letter keys work in other alphabets?** With a Russian layout's key events, N and H do
+  nothing, though Ctrl+Z works.
+
+### What was tried
+
+All of it was on the released site, in Chromium.
+
+- The painted pixels, gauges and knots of 140 random floors, in the twenty rooms and an order of each
+  kind, against the layers that a screen reader is told and the order in the save. All agreed.
+- 240 random steps by doors, orders, Back, Forward and reloads, with a move after each. Every room
+  kept its own floor, title and address.
+- Speed in the browser. Each of 468 orders came within 0.8 s, a quarter of them with the processor
+  slowed four times. So slowed, the longest of 120 hints took 0.2 s. With 2,000 unfinished orders
+  saved, a move took 0.07 s and Rooms opened in 0.2 s.
+- Both mouse buttons at once, two fingers, long presses, a pen, double clicks, and Back or a key in
+  the middle of a drag.
+- Going from room to room and ordering by the keyboard alone, Caps Lock and the number pad.
+- A script that's slow to load, and hosting in a folder, under `index.html` and with other parameters.
+- Forced colors, a light theme, large text, and how far the layout moves during play at fifteen sizes.
+
+Not tried: other browsers, a real phone or a screen reader.
