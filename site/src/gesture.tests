@@ -1,5 +1,11 @@
+import random { Rng }
+import ./carpet { Pose }
+import ./floor { frame }
+import ./game { Game }
 import ./helpers { game_of, painted, three_ring, well }
+import ./offers
 import ./relief { thickness }
+import ./room { Room }
 import ./shapes { unit }
 
 // Every square is three deep.
@@ -8,6 +14,17 @@ const nook = """
   333  ##.  ..#  ###  ..#  ##.
   .33  ...  ..#  .#.  .##  .##
   """
+
+// A pointer at a spot of the room's drawing, on a screen that has a pixel to each of its units.
+fn pointer_at(room: Room, x: F64, y: F64) -> Pointer {
+  outer = frame(room)
+  is_inside =
+    0.0 <= x - F64(outer.x) < F64(outer.width) and 0.0 <= y - F64(outer.y) < F64(outer.height)
+
+  // A Point is measured at the height of the finished top.
+  place = Point { x: x / F64(unit) - 0.5, y: (y + F64(room.depth() * thickness)) / F64(unit) - 0.5 }
+  Pointer { id: 1, x, y, over: if is_inside { place } else { none }, is_touch: false }
+}
 
 type Column = Int where -1 <= it <= 3
 
@@ -25,9 +42,7 @@ test "a press picks up the topmost loose carpet, or tacks the top one, of the sq
 
   for which in tacks { game.toggle_tack(Int(which) % game.layout.size) }
   for at, shown in painted(game, column, -unit, 5 * unit) {
-    // A Point is measured at the height of the finished top.
-    y = (F64(at - unit + game.room.depth() * thickness) + 0.5) / F64(unit) - 0.5
-    pointer = Pointer { id: 1, x: 0.0, y: 0.0, over: Point { x: F64(column), y }, is_touch: false }
+    pointer = pointer_at(game.room, F64(column * unit + unit / 2), F64(at - unit) + 0.5)
     pile = if shown is some(paint) { game.pile(paint.cell) } else { [] }
     var gesture = Gesture(), session = Session(game)
     gesture.press_floor(edit session, pointer)
@@ -41,4 +56,104 @@ test "a press picks up the topmost loose carpet, or tacks the top one, of the sq
 
     expect session.is_tacking == pile.is_empty() and session.held is none
   }
+}
+
+// Any of the carpets may be down, anywhere, so there are bumps of every height.
+fn messy(room: Room, edit rng: Rng) -> Session {
+  var game = Game(room)
+  for _ in 0..=rng.below(2 * room.plan.carpets.size) {
+    carpet = rng.below(room.plan.carpets.size)
+    expect game.lay(carpet, one_of(room.plan.poses_for(room.plan.carpets[carpet]), edit rng))
+  }
+
+  var session = Session(game)
+  if rng.below(3) == 0 { session.toggle_looking_under() }
+  session
+}
+
+fn one_of(poses: [Pose], edit rng: Rng) -> Pose { rng.choice(poses) else panic("nothing fits") }
+
+fn anywhere(room: Room, edit rng: Rng) -> Pointer {
+  outer = frame(room)
+  x = F64(outer.x) + rng.float() * F64(outer.width)
+  pointer_at(room, x, F64(outer.y) + rng.float() * F64(outer.height))
+}
+
+// Up to a quarter of a square in any direction, and far enough not to be a tap.
+fn slip(edit rng: Rng) -> (F64, F64) {
+  (length, angle) = (8.0 + 17.0 * rng.float().sqrt(), 6.3 * rng.float())
+  (length * angle.cos(), length * angle.sin())
+}
+
+type Carry = drag | click_and_click | tap_and_tap | tap_and_drag
+
+test "a carpet that's taken off the floor moves only as far as the pointer, wherever it's pressed" {
+  set_time_limit(120s)
+  var rng = random.new(1), carried = 0
+  for offer in offers.check_house() {
+    room = offer.room
+    for _ in 0..600 {
+      var session = messy(room, edit rng), gesture = Gesture(), start = anywhere(room, edit rng)
+      var expected = copy session.game.layout
+      gesture.press_floor(edit session, start)
+      carpet = session.held?.carpet else continue
+      from = copy expected[carpet] else panic("it wasn't down")
+      way = Carry.all[rng.below(Carry.all.size)]
+      fitting = room.plan.poses_for(session.carpet(carpet)).filter(it => it.turn == from.turn)
+      to = if way == :tap_and_tap or rng.below(2) == 0 { from } else { one_of(fitting, edit rng) }
+      if way != :drag { gesture.release(edit session, 1) }
+      if way == :tap_and_drag {
+        // It now hovers at the finished top, and the drag starts anywhere on it.
+        cell = rng.choice(session.game.cells_of(carpet)) else panic("an empty carpet")
+        y = F64(cell.y * unit - room.depth() * thickness) + rng.float() * F64(unit)
+        start = pointer_at(room, (F64(cell.x) + rng.float()) * F64(unit), y)
+        gesture.press_floor(edit session, start)
+      }
+
+      (right, down) = if way == :tap_and_tap { (0.0, 0.0) } else { slip(edit rng) }
+      x = start.x + F64(Int(to.x - from.x) * unit) + right
+      end = pointer_at(room, x, start.y + F64(Int(to.y - from.y) * unit) + down)
+      if way != :tap_and_tap { gesture.move(edit session, end) }
+      if way is :click_and_click | :tap_and_tap {
+        // Nobody can press the floor from outside it.
+        if end.over is none { continue }
+        gesture.press_floor(edit session, end)
+      }
+
+      gesture.release(edit session, 1)
+      expected[carpet] = to
+      expect session.game.layout == expected and session.held is none
+      carried += 1
+    }
+  }
+
+  expect carried > 4000
+}
+
+test "a click lays the carpet where it hovers, or else leaves it hovering on the wall" {
+  set_time_limit(120s)
+  var rng = random.new(2), refused = 0
+  for offer in offers.check_house() {
+    room = offer.room
+    for _ in 0..300 {
+      var session = messy(room, edit rng), gesture = Gesture()
+      gesture.press_floor(edit session, anywhere(room, edit rng))
+      gesture.release(edit session, 1)
+      carpet = session.held?.carpet else continue
+      for _ in 0..rng.below(4) { session.turn() }
+      end = anywhere(room, edit rng)
+      gesture.move(edit session, end)
+      hovering = session.landing() else panic("it isn't over the floor")
+      gesture.press_floor(edit session, end)
+      gesture.release(edit session, 1)
+      if room.plan.fits(session.carpet(carpet), hovering) {
+        expect session.game.layout[carpet] == hovering and session.held is none
+      } else {
+        expect session.landing() == hovering
+        refused += 1
+      }
+    }
+  }
+
+  expect refused > 300
 }
