@@ -46,6 +46,9 @@ Three more tools help with the larger rooms:
   lies on top nor whether the room is won. Old saves have no tacks.
 - While the tacked carpets alone can lead to a win, a hint never names one. Otherwise it says to
   free the one that it would take up if only they were down.
+- A carpet that's taken off the floor moves only as far as the pointer does, wherever on it the press
+  was. A drag of up to a quarter of a square, or a second tap on the same spot, lays it where it lay.
+  A drag by whole squares moves it by just those, if it fits there.
 - Looking under isn't a move, and is off when a room opens.
 - Make a room and Another like it bring a room of the floor and size that was asked for, and never a
   giveaway, in which some carpet has just one place on the bare floor.
@@ -54,6 +57,8 @@ Where the brief is silent, these were decided:
 
 - Carpets turn, but are never flipped over. So a flipped carpet doesn't count toward a single layer.
 - A bump can be laid, and is shown. A carpet that would climb a wall stays in the hand.
+- A dragged carpet is out of the room once the pointer is past the walls and the square that it
+  holds has left the floor. One that comes from the stock goes to the square under the pointer.
 - Over a sunken floor, a single layer still means one carpet on every square.
 - Every room is open from the start, and hints cost nothing.
 - The browser keeps each room as it was left, and a solved room stays marked. Undo goes back as far
@@ -168,7 +173,8 @@ page would report an error and give no hint. The proof about a hint to lay a car
 - Everything else that's drawn or said: the heights, shading, gauges, tally, counts, tacks, the
   see-through floor and the seller's words.
 - The mouse, touch, keys and focus. Which carpet a press picks up or tacks is compared with that
-  model too, and Enter is compared with a click on each button and link of a room's screen.
+  model too, and Enter is compared with a click on each button and link of a room's screen. How far
+  a carpet is carried is tried from thousands of spots, on messy floors in every room of the house.
 - Addresses and the history, and the notice of a save that can't be read.
 - Fitting on small screens. At 360 by 640, that's every room of the house and an order of each kind.
 - That the words for a screen reader all count rows and columns alike.

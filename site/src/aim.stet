@@ -5,11 +5,15 @@ import ./plan { Plan }
 // A place on the floor, measured in squares. The middle of Cell { x: 2, y: 0 } is at 2.0 and 0.0.
 pub data Point { x: F64, y: F64 }
 
+pub const origin = Point { x: 0.0, y: 0.0 }
+
 pub fn Point.of(cell: Cell) -> Point { Point { x: F64(cell.x), y: F64(cell.y) } }
 
 pub fn Point.cell(self) -> Cell {
   Cell { x: @x.round().to_int_clamped(-99, 99), y: @y.round().to_int_clamped(-99, 99) }
 }
+
+pub fn Point.minus(self, other: Point) -> Point { Point { x: @x - other.x, y: @y - other.y } }
 
 pub fn Point.distance(self, cell: Cell) -> F64 { (@x - F64(cell.x)).hypot(@y - F64(cell.y)) }
 

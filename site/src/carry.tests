@@ -1,6 +1,6 @@
 // How far a pointer carries a carpet that it has taken off the floor.
 import test_tabs { BrowserTab, css, open_tab }
-import ./player { floor, layers, press_all }
+import ./player { drag_in, floor, layers, press_all }
 
 with test_tabs
 
@@ -61,4 +61,14 @@ test "a short drag doesn't put a carpet back, even if the pointer crosses the wa
   expect layers(tab) == library
   drag(tab, 1.0, 141.0, -60.0, 0.0)
   expect layers(tab) == "0 0 0 0 / 0 0 0 0 / 0 0 0 0 / 0 0 0 0"
+}
+
+test "a drag from the stock holds a square by its middle, wherever the floor was pressed before" {
+  tab = open_tab("/?room=tower")
+  press_all(tab, "1 n")
+  tab.point_at(floor(), 250.0, 185.0)
+  tab.pointer_down()
+  tab.pointer_up()
+  drag_in(tab, "Crimson carpet", 2.0, 2.0)
+  expect layers(tab) == "wall 0 0 wall / 0 1 1 0 / 0 0 1 1 / wall 0 0 wall"
 }

@@ -1,17 +1,24 @@
 // Turns the presses of a mouse or a finger into moves. A carpet can be dragged, or it can be picked
 // up by one tap and put down by another.
-import ./aim { Point }
+import ./aim { Point, origin }
 import ./carpet { Cell }
 import ./relief { square_under }
 import ./session { Session }
 
-// `x` and `y` are in pixels. `over` is the place in the room that's under the pointer, if any is.
-pub data Pointer { id: Int, x: F64, y: F64, over: Point?, is_touch: Bool }
+// `x` and `y` are in pixels, and `place` is the same in the room's squares, even beyond its walls.
+pub data Pointer { id: Int, x: F64, y: F64, place: Point, is_over_room: Bool, is_touch: Bool }
 
 // What a press will do if it ends without having moved.
 type Tap = keep | turn | put_down
 
-type Press { start: Pointer, latest: Pointer, tap: Tap, is_drag: Bool = false }
+type Press {
+  start: Pointer,
+  tap: Tap,
+  is_in_stock: Bool = false,
+  is_drag: Bool = false,
+  // The pointer, while it has dragged the carpet out of the room.
+  outside: Pointer? = none,
+}
 
 // A finger wobbles by a few pixels even when it means to tap.
 const wobble = 7.0
@@ -23,10 +30,7 @@ pub fn Gesture.new() -> Gesture { Gesture {} }
 pub fn Gesture.is_touching(self) -> Bool { @press is some(press) and press.start.is_touch }
 
 // The pointer, while it's dragging something that isn't over the room.
-pub fn Gesture.carrying(self) -> Pointer? {
-  press = try @press
-  if press.is_drag and press.latest.over is none { press.latest } else { none }
-}
+pub fn Gesture.carrying(self) -> Pointer? { @press?.outside }
 
 pub fn Gesture.press_stock(
   edit self,
@@ -42,12 +46,13 @@ pub fn Gesture.press_stock(
 
   // A tacked carpet stays down, and this press mustn't go on to drag another that's in the hand.
   if not session.is_holding(carpet) { return }
-  @press = Press { start: pointer, latest: pointer, tap: if was_held { :turn } else { :keep } }
+  @press = Press { start: pointer, tap: if was_held { :turn } else { :keep }, is_in_stock: true }
 }
 
 pub fn Gesture.press_floor(edit self, edit session: Session, pointer: Pointer) {
   if @is_second_finger(pointer.id) { return session.turn() }
-  point = pointer.over else return
+  if not pointer.is_over_room { return }
+  point = pointer.place
   if session.is_tacking {
     cell = cell_under(session, point) else return
     return session.toggle_tack(session.game.pile(cell).last() else return)
@@ -56,16 +61,13 @@ pub fn Gesture.press_floor(edit self, edit session: Session, pointer: Pointer) {
   was_holding = session.held is not none
   if was_holding {
     session.regrip(point)
-    session.point(:near(point))
+    session.point(:near(session.aimed_from(point)))
   } else if cell_under(session, point) is some(cell) {
     session.pick_up_from(cell)
+    if session.held is not none { session.set_slack(point.minus(Point.of(cell))) }
   }
 
-  @press = Press {
-    start: pointer,
-    latest: pointer,
-    tap: if was_holding { :put_down } else { :keep },
-  }
+  @press = Press { start: pointer, tap: if was_holding { :put_down } else { :keep } }
 }
 
 fn cell_under(session: Session, point: Point) -> Cell? {
@@ -77,24 +79,30 @@ fn Gesture.is_second_finger(self, id: Int) -> Bool {
 }
 
 pub fn Gesture.move(edit self, edit session: Session, pointer: Pointer) {
-  if @is_second_finger(pointer.id) { return }
+  if session.held is none or @is_second_finger(pointer.id) { return }
   if edit @press is some(press) {
-    press.latest = pointer
     if (pointer.x - press.start.x).hypot(pointer.y - press.start.y) > wobble {
       press.is_drag = true
     }
 
     if not press.is_drag { return }
-    if pointer.over is none { session.point(:away) }
+    if press.is_in_stock { session.set_slack(origin) }
   }
 
-  if pointer.over is some(point) { session.point(:near(point)) }
+  // A pointer that holds a square by its edge can cross the wall before that square has moved.
+  aimed = session.aimed_from(pointer.place)
+  is_in_room = pointer.is_over_room or session.game.room.plan.is_floor(aimed.cell())
+  if is_in_room { session.point(:near(aimed)) }
+  if edit @press is some(press) {
+    press.outside = if is_in_room { none } else { pointer }
+    if not is_in_room { session.point(:away) }
+  }
 }
 
 pub fn Gesture.release(edit self, edit session: Session, id: Int) {
   if @is_second_finger(id) { return }
   press = @press.take() else return
-  if press.is_drag and press.latest.over is none {
+  if press.outside is not none {
     session.return_to_stock()
   } else if press.is_drag or press.tap == :put_down {
     _ = session.put_down()

@@ -23,7 +23,7 @@ fn pointer_at(room: Room, x: F64, y: F64) -> Pointer {
 
   // A Point is measured at the height of the finished top.
   place = Point { x: x / F64(unit) - 0.5, y: (y + F64(room.depth() * thickness)) / F64(unit) - 0.5 }
-  Pointer { id: 1, x, y, over: if is_inside { place } else { none }, is_touch: false }
+  Pointer { id: 1, x, y, place, is_over_room: is_inside, is_touch: false }
 }
 
 type Column = Int where -1 <= it <= 3
@@ -116,7 +116,7 @@ test "a carpet that's taken off the floor moves only as far as the pointer, wher
       if way != :tap_and_tap { gesture.move(edit session, end) }
       if way is :click_and_click | :tap_and_tap {
         // Nobody can press the floor from outside it.
-        if end.over is none { continue }
+        if not end.is_over_room { continue }
         gesture.press_floor(edit session, end)
       }
 

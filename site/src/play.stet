@@ -14,7 +14,7 @@ import ./stage { Stage, focus_floor }
 import ./stock { Stock }
 import ./tally { Tally }
 import ./toolbar { Toolbar }
-import ./viewport { place_under, square_pixels }
+import ./viewport { pointer_in, square_pixels }
 
 // `saved` is the room as the browser has it, which another tab may change. `bar` goes along the
 // top, and `onward` is shown after a win.
@@ -44,8 +44,7 @@ pub view Play(offer: Offer, saved: Game, bar: view(), onward: view(), on.change:
 
   fn pointer(event: PointerEvent) -> Pointer {
     @scale = square_pixels(offer.room)
-    over = place_under(offer.room, event)
-    Pointer { id: event.id, x: event.client_x, y: event.client_y, over, is_touch: event.touch }
+    pointer_in(offer.room, event)
   }
 
   fn press_floor(event: PointerEvent) {

@@ -1,6 +1,6 @@
 // A game in progress, with what's in the player's hand and what can be undone.
 import extra/undo
-import ./aim { Aim, Point, grip_at, landing, middle }
+import ./aim { Aim, Point, grip_at, landing, middle, origin }
 import ./carpet { Carpet, Cell, Offset, Pose, Turn, bounds }
 import ./game { Game, Laid, describes, has_tacks }
 import ./hint { Hint, hint_for, is_true_of }
@@ -11,7 +11,9 @@ import ./plan { climbs_no_wall, depth_at }
 const never_forget: Size = 1 << 56
 
 // A held carpet stays in the game until it's put down, so a move that's given up changes nothing.
-pub data Held { carpet: Int, grip: Offset, aim: Aim }
+// `slack` is how far the pointer is from the place that it aims at. One that takes a carpet off the
+// floor aims at the middle of the square that it pressed, and so moves it only as far as it goes.
+pub data Held { carpet: Int, grip: Offset, aim: Aim, slack: Point = origin }
 
 // What the seller has to say about the latest thing that the player tried.
 pub type News =
@@ -101,7 +103,7 @@ pub fn Session.landing(self) -> Pose? {
 }
 
 // Picks a carpet up by its square that's nearest to `spot`, which is measured from its middle.
-pub fn Session.pick_up(edit self, carpet: Int, spot: Point = Point { x: 0.0, y: 0.0 }) {
+pub fn Session.pick_up(edit self, carpet: Int, spot: Point = origin) {
   claim @is_holding(carpet) == not @game.tacks[carpet]
   claim if @game.tacks[carpet] {
     identical(@held, old @held) and @news == :tacked_down(carpet)
@@ -133,14 +135,33 @@ pub fn Session.point(edit self, aim: Aim) {
   if edit @held is some(held) { held.aim = aim }
 }
 
+pub fn Session.set_slack(edit self, slack: Point) {
+  require @held is not none
+
+  if edit @held is some(held) { held.slack = slack }
+}
+
+// Where a pointer that's at this place aims the held carpet.
+pub fn Session.aimed_from(self, place: Point) -> Point { place.minus(@held?.slack else origin) }
+
 // If the held carpet hovers over this place, it's now held by that square, and so doesn't jump.
 pub fn Session.regrip(edit self, point: Point) {
   held = @held else return
   pose = @landing() else return
   carpet = @carpet(held.carpet)
-  if carpet.covers(pose, point.cell()) {
-    @held = Held { ..held, grip: grip_at(carpet, pose, point) }
+  if not carpet.covers(pose, point.cell()) { return }
+  grip = grip_at(carpet, pose, point)
+  off_middle = point.minus(Point.of(pose.place(grip)))
+  slack = match held.aim {
+    _ if @game.layout[held.carpet] is none => origin
+
+    // On a wall, aiming at the square's middle could be enough to slide the carpet clear.
+    :near(aimed) if not @game.room.plan.fits(carpet, pose) =>
+      off_middle.minus(aimed.minus(Point.of(pose.place(held.grip))))
+    else => off_middle
   }
+
+  @held = Held { ..held, grip, slack }
 }
 
 // Moves the held carpet by whole squares. One that isn't over the floor yet comes to its middle.
