@@ -1,5 +1,5 @@
 // The counts of places in the stock.
-import test_tabs { css, open_tab }
+import test_tabs { css, open_blank_tab, open_tab }
 import ./player { counts, press_all }
 
 with test_tabs
@@ -28,4 +28,33 @@ test "a count of 0 stands out, and a screen reader is told the counts" {
   expect counts(tab) == "- - 0" and tab.name_of(css(".place:has(.nowhere)")) == "Saffron carpet"
   expect tab.attribute("Saffron carpet", "aria-description") == "4 squares, in stock, 0 places"
   expect tab.attribute("Indigo carpet", "aria-description") == "4 squares, on the floor"
+}
+
+test "on a small phone, no count covers a carpet in any of its turns" {
+  set_time_limit(120s)
+  room = each("gallery", "pit", "music", "ballroom")
+  tab = open_blank_tab()
+  tab.resize(360, 640)
+  tab.add_touch_screen()
+  tab.set_reduced_motion(true)
+  tab.visit("/?room={room}")
+  if room == "gallery" {
+    indigo = tab.bounding_box(css(".dye-indigo .cloth"))
+    expect (indigo.width * 4.0 - indigo.height * 3.0).abs() < 0.1
+    expect counts(tab) == "20 3 12 14 12 18"
+  }
+
+  for _ in 0..4 {
+    cloths = tab.bounding_boxes(css(".cloth"))
+    for count in tab.bounding_boxes(css(".places")) {
+      expect not cloths.any(cloth => count.overlaps(cloth))
+    }
+
+    for number in 1..=cloths.size { press_all(tab, "{number} r escape") }
+  }
+
+  buttons = tab.bounding_boxes(css(".place, .toolbar button"))
+  expect buttons.all(box => box.width >= 44.0 and box.height >= 44.0)
+  expect tab.bounding_box(css("html")).height <= 640.0
+  expect not tab.overflows_horizontally(css("html"))
 }
