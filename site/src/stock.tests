@@ -58,3 +58,22 @@ test "on a small phone, no count covers a carpet in any of its turns" {
   expect tab.bounding_box(css("html")).height <= 640.0
   expect not tab.overflows_horizontally(css("html"))
 }
+
+// Each `side` is what the room's longest carpet measured while the counts lay over the carpets.
+test "the counts keep their size, and cost the carpets no more than a tenth of theirs" {
+  set_time_limit(120s)
+  tab = open_blank_tab()
+  for (room, width, height, side, count_height) in [
+    ("pantry", 360, 640, 60.4, 14.0),
+    ("gallery", 360, 640, 41.8, 14.0),
+    ("ballroom", 360, 640, 40.9, 14.0),
+    ("ballroom", 390, 844, 71.3, 14.0),
+    ("gallery", 1280, 800, 104.1, 17.8),
+    ("ballroom", 1280, 800, 76.4, 17.8),
+  ] {
+    tab.resize(width, height)
+    tab.visit("/?room={room}")
+    expect tab.bounding_boxes(css(".cloth")).any(box => max(box.width, box.height) >= 0.9 * side)
+    expect tab.bounding_boxes(css(".places")).all(box => box.height >= count_height)
+  }
+}
