@@ -9,6 +9,7 @@ in Chromium.
     stet run --watch    # serves it, and prints the address
     stet prove          # proves the claims
     stet test           # runs the tests, some of which need Chromium
+    stet test --scripts # also runs those in test/, which need Python too
     stet release        # writes the site to site/dist, which works from any folder of a host
 
 ## How to play
@@ -49,6 +50,8 @@ Three more tools help with the larger rooms:
 - A carpet that's taken off the floor moves only as far as the pointer does, wherever on it the press
   was. A drag of up to a quarter of a square, or a second tap on the same spot, lays it where it lay.
   A drag by whole squares moves it by just those, if it fits there.
+- No count, tack or number in the stock covers any part of a carpet, whichever way it's turned, on a
+  screen of 360 by 640 or larger, and with the text at 150% too. With large text the page may scroll.
 - Looking under isn't a move, and is off when a room opens.
 - Make a room and Another like it bring a room of the floor and size that was asked for, and never a
   giveaway, in which some carpet has just one place on the bare floor.
@@ -177,6 +180,8 @@ page would report an error and give no hint. The proof about a hint to lay a car
   a carpet is carried is tried from thousands of spots, on messy floors in every room of the house.
 - Addresses and the history, and the notice of a save that can't be read.
 - Fitting on small screens. At 360 by 640, that's every room of the house and an order of each kind.
+- That nothing in the stock covers a carpet. That's measured in every room of the house and three
+  orders, on ten screens and at two sizes of text.
 - That the words for a screen reader all count rows and columns alike.
 
 The animations were only looked at, and the text for screen readers hasn't been tried with one.

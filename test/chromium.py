@@ -13,12 +13,14 @@ import time
 
 
 class Tab:
-    def __init__(self, process, address):
-        self.process, self.address = process, address
+    def __init__(self, process, address, is_phone):
+        self.process, self.address, self.is_phone = process, address, is_phone
         self.sent, self.unread, self.session = 0, b"", {}
         target = self.send("Target.createTarget", url="about:blank")
         self.session = self.send("Target.attachToTarget", flatten=True, **target)
         self.send("Page.enable")
+        if is_phone:
+            self.send("Emulation.setTouchEmulationEnabled", enabled=True)
         still = {"name": "prefers-reduced-motion", "value": "reduce"}
         self.send("Emulation.setEmulatedMedia", features=[still])
 
@@ -47,11 +49,13 @@ class Tab:
             assert time.monotonic() < deadline, f"never true: {script}"
             time.sleep(0.02)
 
-    def set_screen(self, width, height, is_phone, text_percent=100):
-        metrics = {"width": width, "height": height, "deviceScaleFactor": 1, "mobile": is_phone}
-        self.send("Emulation.setDeviceMetricsOverride", **metrics)
-        self.send("Emulation.setTouchEmulationEnabled", enabled=is_phone)
+    def set_screen(self, width, height, text_percent=100):
+        metrics = {"width": width, "height": height, "deviceScaleFactor": 1}
+        self.send("Emulation.setDeviceMetricsOverride", mobile=self.is_phone, **metrics)
         self.send("Page.setFontSizes", fontSizes={"standard": 16 * text_percent // 100})
+        text_size = self.evaluate("parseFloat(getComputedStyle(document.documentElement).fontSize)")
+        assert text_size == 16 * text_percent / 100
+        assert self.evaluate("matchMedia('(hover: none)').matches") == self.is_phone
 
     def open(self, room):
         """Opens a room with nothing saved."""
@@ -71,7 +75,7 @@ class QuietHandler(http.server.SimpleHTTPRequestHandler):
 
 
 @contextlib.contextmanager
-def open_tab():
+def open_tab(is_phone):
     program = os.environ.get("CHROME_PATH") or shutil.which("chromium") or sys.exit("no Chromium")
     handler = functools.partial(QuietHandler, directory=os.environ["SITE"])
     server = http.server.ThreadingHTTPServer(("127.0.0.1", 0), handler)
@@ -80,9 +84,12 @@ def open_tab():
         # Chromium takes its orders on descriptor 3, and answers on 4. It loads only this site.
         shell = ["sh", "-c", 'exec "$@" 3<&0 4>&1 </dev/null >/dev/null 2>&1', "sh"]
         flags = ["--headless", "--no-sandbox", "--remote-debugging-pipe", f"--user-data-dir={profile}"]
+
+        # A headless browser has no mouse unless it's told so.
+        flags.append("--blink-settings=primaryHoverType=2,primaryPointerType=4")
         pipes = {"stdin": subprocess.PIPE, "stdout": subprocess.PIPE}
         with subprocess.Popen(shell + [program] + flags, **pipes) as process:
             try:
-                yield Tab(process, f"http://127.0.0.1:{server.server_port}")
+                yield Tab(process, f"http://127.0.0.1:{server.server_port}", is_phone)
             finally:
                 process.terminate()

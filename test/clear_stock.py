@@ -12,7 +12,6 @@ ORDERS = [f"{style}-large-1" for style in ["two", "three", "sunken"]]
 # These are the tightest screens of each layout in stock.css, and two common ones.
 PHONES = [(360, 640), (360, 699), (360, 700), (390, 844), (640, 360)]
 WINDOWS = [(360, 640), (820, 640), (820, 720), (820, 880), (1280, 800)]
-SCREENS = [(*size, True) for size in PHONES] + [(*size, False) for size in WINDOWS]
 
 # A label is whatever a carpet's box draws besides the carpet, with any ring that's round it.
 FAULTS = """(() => {
@@ -42,19 +41,17 @@ FAULTS = """(() => {
 
 assert len(HOUSE) == 20
 faults = []
-with open_tab() as tab:
-    for room in HOUSE + ORDERS:
-        tab.open(room)
+for is_phone, screens in [(True, PHONES), (False, WINDOWS)]:
+    with open_tab(is_phone) as tab:
+        for room in HOUSE + ORDERS:
+            tab.open(room)
 
-        # One carpet is tacked, one shows both its outline and its count, and the rest are in stock.
-        tab.press_keys("1 n t 1 2 n 2")
-        tab.wait_until("document.querySelector('.place .tacked') != null")
-        for screen, text_percent in itertools.product(SCREENS, [100, 150]):
-            tab.set_screen(*screen, text_percent)
-            assert tab.evaluate("getComputedStyle(document.documentElement).fontSize") == (
-                "16px" if text_percent == 100 else "24px"
-            )
-            faults += [f"{room} {screen} {text_percent}%: {it}" for it in tab.evaluate(FAULTS)]
+            # One carpet is tacked, one shows its outline and its count, and the rest are in stock.
+            tab.press_keys("1 n t 1 2 n 2")
+            tab.wait_until("document.querySelector('.place .tacked') != null")
+            for screen, text_percent in itertools.product(screens, [100, 150]):
+                tab.set_screen(*screen, text_percent)
+                faults += [f"{room} {screen} {text_percent}%: {it}" for it in tab.evaluate(FAULTS)]
 
 if faults:
     sys.exit("\n".join(faults[:10] + [f"{len(faults)} faults in all"]))

@@ -91,3 +91,15 @@ test "every room fits a small phone, whatever the seller says, and leaves the fl
     expect_fit(tab)
   }
 }
+
+// At these sizes, two rows of the stock leave the least to spare.
+test "the counts make no room too tall for a short window, or for a phone that's held sideways" {
+  set_time_limit(120s)
+  tab = open_blank_tab()
+  tab.add_touch_screen()
+  tab.visit("/?room={each("gallery", "ballroom")}")
+  for (width, height) in [(820, 640), (1200, 640), (1366, 640), (1366, 720), (667, 375)] {
+    tab.resize(width, height)
+    expect tab.bounding_box(css("html")).height <= F64(height)
+  }
+}

@@ -55,6 +55,11 @@ h1 { margin: 0; font: 600 2rem / 1.2 var(--font-heading) }
   .play { --least-floor: 150px; gap: 4px; padding-block: 4px 6px }
 }
 
+/* So do the gaps in a short window. */
+@media (width >= 820px) and (560px <= height < 800px) {
+  .play { row-gap: 8px }
+}
+
 /* A phone that's held sideways has the room beside the stock again. */
 @media (width >= 600px) and (height < 560px) {
   .play {
@@ -66,6 +71,6 @@ h1 { margin: 0; font: 600 2rem / 1.2 var(--font-heading) }
       "tally stock" auto
       "tools tools" auto
       / minmax(0, 1fr) minmax(0, 1fr);
-    gap: 4px 16px;
+    gap: 2px 16px;
   }
 }

@@ -1,5 +1,6 @@
 // The seller's stock, with a place for each carpet. One that's on the floor leaves its outline.
 import icons { Icon }
+import page
 import ./aim { Point, middle }
 import ./carpet { bounds }
 import ./dye { dye_of }
@@ -8,10 +9,6 @@ import ./rug { Rug }
 import ./session { Session }
 import ./shapes { edges, unit }
 import ./speech { describe_tacks }
-
-// How much of its place the longest carpet fills. This margin is in the drawing and not in the
-// style sheet, so that a press can allow for it.
-const percent_filled = 82
 
 // `spot` is where the carpet was pressed, in squares from its middle.
 pub data Grab { carpet: Int, spot: Point, event: PointerEvent }
@@ -41,14 +38,14 @@ pub view Stock(session: Session, on.grab: Grab, on.choose: Int) {
 }
 
 view Place(session: Session, carpet: Int, count: Int?, span: Int, on.grab: Grab, on.choose) {
-  live side = span * unit * 100 / percent_filled
-
   fn grab(event: PointerEvent) {
-    x = (event.x / event.width - 0.5) * F64(@side) / F64(unit)
-    y = (event.y / event.height - 0.5) * F64(@side) / F64(unit)
+    drawing = page.rect(".place.dye-{dye_of(carpet).name} > svg") else panic("no carpet is drawn")
+    x = ((event.client_x - drawing.x) / drawing.width - 0.5) * F64(span)
+    y = ((event.client_y - drawing.y) / drawing.height - 0.5) * F64(span)
     on.grab(Grab { carpet, spot: Point { x, y }, event })
   }
 
+  side = span * unit
   dye = dye_of(carpet)
   is_down = session.game.layout[carpet] is not none
   cells = session.carpet(carpet).outline(:north)
@@ -79,7 +76,7 @@ view Place(session: Session, carpet: Int, count: Int?, span: Int, on.grab: Grab,
     on.mousedown.prevent={}
     on.click={if event.click_count == 0 { on.choose() }}
   >
-    <svg viewBox="{-@side / 2} {-@side / 2} {@side} {@side}" aria-hidden="true">
+    <svg viewBox="{-side / 2} {-side / 2} {side} {side}" aria-hidden="true">
       <g class="spin" style.rotate="{90 * session.quarters[carpet]}deg">
         <g transform="translate({-(center.x + 0.5) * F64(unit)} {-(center.y + 0.5) * F64(unit)})">
           <g class="cloth"><Rug carpet={carpet} cells={cells} whole={cells}/></g>
@@ -87,13 +84,15 @@ view Place(session: Session, carpet: Int, count: Int?, span: Int, on.grab: Grab,
         </g>
       </g>
     </svg>
-    <span class="digit" aria-hidden="true">"{carpet + 1}"</span>
-    if count is some(number) {
-      <span class="badge places" class.nowhere={number == 0} aria-hidden="true">
-        <Icon name={icons.locate}/>"{number}"
-      </span>
-    } else if is_tacked {
-      <span class="badge tacked" aria-hidden="true"><Icon name={icons.pin}/></span>
-    }
+    <span class="labels" aria-hidden="true">
+      <span class="digit">"{carpet + 1}"</span>
+      if count is some(number) {
+        <span class="badge places" class.nowhere={number == 0}>
+          <Icon name={icons.locate}/>"{number}"
+        </span>
+      } else if is_tacked {
+        <span class="badge tacked"><Icon name={icons.pin}/></span>
+      }
+    </span>
   </button>
 }
