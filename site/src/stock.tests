@@ -1,6 +1,6 @@
-// The counts of places in the stock.
-import test_tabs { css, open_blank_tab, open_tab }
-import ./player { counts, press_all }
+// The counts of places in the stock, and presses on its carpets.
+import test_tabs { BrowserTab, css, open_blank_tab, open_tab }
+import ./player { counts, is_held, layers, press_all }
 
 with test_tabs
 
@@ -76,4 +76,63 @@ test "the counts keep their size, and cost the carpets no more than a tenth of t
     expect tab.bounding_boxes(css(".cloth")).any(box => max(box.width, box.height) >= 0.9 * side)
     expect tab.bounding_boxes(css(".places")).all(box => box.height >= count_height)
   }
+}
+
+const two_down = "2 2 2 / 1 1 0 / 0 1 0"
+
+// Presses the middle of a carpet's box, slides 10 pixels to the right, and lets go.
+fn slip_on(tab: BrowserTab, carpet: Str, by_finger: Bool) {
+  box = tab.bounding_box(carpet)
+  (x, y) = (box.width / 2.0, box.height / 2.0)
+  slide(tab, carpet, [(x, y), (x + 10.0, y)], by_finger)
+}
+
+// The path is in pixels from the corner of the carpet's box.
+fn slide(tab: BrowserTab, carpet: Str, path: [(F64, F64)], by_finger: Bool) {
+  (start_x, start_y) = path[0]
+  if by_finger {
+    tab.finger_down(carpet, start_x, start_y)
+    for (x, y) in path[1..] { tab.finger_move(carpet, x, y) }
+    tab.finger_up()
+  } else {
+    tab.point_at(carpet, start_x, start_y)
+    tab.pointer_down()
+    for (x, y) in path[1..] { tab.point_at(carpet, x, y) }
+    tab.pointer_up()
+  }
+}
+
+fn turn_of(tab: BrowserTab, dye: Str) -> Text? {
+  tab.attribute(css(".place.dye-{dye} .spin"), "style")
+}
+
+test "a tap that slips on a carpet's outline picks it up, and a drag from there puts it back" {
+  tab = open_tab("/?room=pantry")
+  tab.resize(390, 844)
+  press_all(tab, "1 n 2 n")
+  expect layers(tab) == two_down
+  slip_on(tab, "Crimson carpet", each(true, false))
+  expect is_held(tab, "Crimson carpet")
+  expect tab.texts(css(".stage .sr-only"))
+    == ["Over row 1 column 1, row 1 column 2, row 1 column 3, row 2 column 2, row 3 column 2."]
+
+  tab.press("escape")
+  expect layers(tab) == two_down
+  tab.hover("Crimson carpet")
+  tab.pointer_down()
+  tab.hover(css("h1"))
+  tab.pointer_up()
+  expect layers(tab) == "1 1 1 / 1 0 0 / 0 0 0"
+}
+
+test "a tap that slips turns the carpet in the hand, and picks another up unturned" {
+  by_finger = each(true, false)
+  tab = open_tab("/?room=pantry")
+  tab.resize(390, 844)
+  tab.tap("Crimson carpet")
+  expect turn_of(tab, "crimson") == "rotate: 90deg;" and turn_of(tab, "indigo") == "rotate: 0deg;"
+  slip_on(tab, "Crimson carpet", by_finger)
+  expect is_held(tab, "Crimson carpet") and turn_of(tab, "crimson") == "rotate: 180deg;"
+  slip_on(tab, "Indigo carpet", by_finger)
+  expect is_held(tab, "Indigo carpet") and turn_of(tab, "indigo") == "rotate: 0deg;"
 }
