@@ -1,4 +1,5 @@
 // The counts of places in the stock, and presses on its carpets.
+import random
 import test_tabs { BrowserTab, css, open_blank_tab, open_tab }
 import ./player { counts, is_held, layers, press_all }
 
@@ -135,4 +136,41 @@ test "a tap that slips turns the carpet in the hand, and picks another up unturn
   expect is_held(tab, "Crimson carpet") and turn_of(tab, "crimson") == "rotate: 180deg;"
   slip_on(tab, "Indigo carpet", by_finger)
   expect is_held(tab, "Indigo carpet") and turn_of(tab, "indigo") == "rotate: 0deg;"
+}
+
+// The second tab is tapped, or dragged to the title, where the first is slid over.
+test "a press in the stock is a tap however it slides in its box, and a drag once it leaves" {
+  set_time_limit(120s)
+  by_finger = each(true, false)
+  (slid, plain) = (open_tab("/?room=tower"), open_tab("/?room=tower", browser: "plain"))
+  var rng = random.new(if by_finger { 1 } else { 2 })
+  for round in 0..16 {
+    (width, height) = if round % 2 == 0 { (360, 640) } else { (1280, 800) }
+    keys = ["1 n 2 n", "1 n 1 r", "2 n 1", "1 backspace 1"][round / 2 % 4]
+    for tab in [slid, plain] {
+      tab.resize(width, height)
+      press_all(tab, "escape {keys}")
+    }
+
+    box = slid.bounding_box("Crimson carpet")
+    (right, bottom) = (box.width - 1.0, box.height - 1.0)
+    var path: List<(F64, F64)> = [
+      (6.0 + rng.float() * (right - 12.0), 6.0 + rng.float() * (bottom - 12.0)),
+    ]
+    path.extend([(1.0, 1.0), (right, bottom), (rng.float() * right, rng.float() * bottom)])
+    if round < 8 {
+      plain.click("Crimson carpet")
+    } else {
+      beyond = [(-3.0, 20.0), (right + 4.0, 20.0), (20.0, -3.0), (20.0, bottom + 4.0)]
+      path.insert(3, beyond[round % 4])
+      plain.hover("Crimson carpet")
+      plain.pointer_down()
+      plain.hover(css("h1"))
+      plain.pointer_up()
+    }
+
+    slide(slid, "Crimson carpet", path, by_finger)
+    expect slid.screen() == plain.screen() and layers(slid) == layers(plain)
+    expect turn_of(slid, "crimson") == turn_of(plain, "crimson")
+  }
 }
