@@ -50,6 +50,8 @@ Three more tools help with the larger rooms:
 - A carpet that's taken off the floor moves only as far as the pointer does, wherever on it the press
   was. A drag of up to a quarter of a square, or a second tap on the same spot, lays it where it lay.
   A drag by whole squares moves it by just those, if it fits there.
+- A press on a carpet in the stock that never leaves that carpet's own box is a tap, however far it
+  slides, by finger or by mouse. One that leaves the box is a drag.
 - No count, tack or number in the stock covers any part of a carpet, whichever way it's turned, on a
   screen of 360 by 640 or larger, and with the text at 150% too. With large text the page may scroll.
 - Looking under isn't a move, and is off when a room opens.
@@ -60,6 +62,8 @@ Where the brief is silent, these were decided:
 
 - Carpets turn, but are never flipped over. So a flipped carpet doesn't count toward a single layer.
 - A bump can be laid, and is shown. A carpet that would climb a wall stays in the hand.
+- A press that moves 7 pixels or less is always a tap, even if it crosses the edge of a box in the
+  stock. On the floor it leaves the carpet in the hand, hovering where it lay.
 - A dragged carpet is out of the room once the pointer is past the walls and the square that it
   holds has left the floor. One that comes from the stock goes to the square under the pointer.
 - Over a sunken floor, a single layer still means one carpet on every square.

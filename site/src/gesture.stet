@@ -1,5 +1,6 @@
 // Turns the presses of a mouse or a finger into moves. A carpet can be dragged, or it can be picked
 // up by one tap and put down by another.
+import page { Rect }
 import ./aim { Point, origin }
 import ./carpet { Cell }
 import ./relief { square_under }
@@ -8,13 +9,14 @@ import ./session { Session }
 // `x` and `y` are in pixels, and `place` is the same in the room's squares, even beyond its walls.
 pub data Pointer { id: Int, x: F64, y: F64, place: Point, is_over_room: Bool, is_touch: Bool }
 
-// What a press will do if it ends without having moved.
+// What a press will do if it ends without having become a drag.
 type Tap = keep | turn | put_down
 
 type Press {
   start: Pointer,
   tap: Tap,
-  is_in_stock: Bool = false,
+  // The carpet's box in the stock, if that's what was pressed.
+  box: Rect? = none,
   is_drag: Bool = false,
   // The pointer, while it has dragged the carpet out of the room.
   outside: Pointer? = none,
@@ -22,6 +24,13 @@ type Press {
 
 // A finger wobbles by a few pixels even when it means to tap.
 const wobble = 7.0
+
+// In the stock, a press may also slide anywhere in its own box.
+fn Press.is_tap_at(self, pointer: Pointer) -> Bool {
+  if (pointer.x - @start.x).hypot(pointer.y - @start.y) <= wobble { return true }
+  box = @box else return false
+  0.0 <= pointer.x - box.x <= box.width and 0.0 <= pointer.y - box.y <= box.height
+}
 
 pub type Gesture { press: Press? = none }
 
@@ -38,6 +47,7 @@ pub fn Gesture.press_stock(
   pointer: Pointer,
   carpet: Int,
   spot: Point,
+  box: Rect,
 ) {
   if @is_second_finger(pointer.id) { return session.turn() }
   if session.is_tacking { return session.toggle_tack(carpet) }
@@ -46,7 +56,7 @@ pub fn Gesture.press_stock(
 
   // A tacked carpet stays down, and this press mustn't go on to drag another that's in the hand.
   if not session.is_holding(carpet) { return }
-  @press = Press { start: pointer, tap: if was_held { :turn } else { :keep }, is_in_stock: true }
+  @press = Press { start: pointer, tap: if was_held { :turn } else { :keep }, box }
 }
 
 pub fn Gesture.press_floor(edit self, edit session: Session, pointer: Pointer) {
@@ -81,12 +91,9 @@ fn Gesture.is_second_finger(self, id: Int) -> Bool {
 pub fn Gesture.move(edit self, edit session: Session, pointer: Pointer) {
   if session.held is none or @is_second_finger(pointer.id) { return }
   if edit @press is some(press) {
-    if (pointer.x - press.start.x).hypot(pointer.y - press.start.y) > wobble {
-      press.is_drag = true
-    }
-
+    if not press.is_tap_at(pointer) { press.is_drag = true }
     if not press.is_drag { return }
-    if press.is_in_stock { session.set_slack(origin) }
+    if press.box is not none { session.set_slack(origin) }
   }
 
   // A pointer that holds a square by its edge can cross the wall before that square has moved.

@@ -60,7 +60,7 @@ pub view Play(offer: Offer, saved: Game, bar: view(), onward: view(), on.change:
     if grab.event.button != 0 { return }
     at = pointer(grab.event)
     if would_pick_up(grab.carpet) { focus_floor() }
-    @gesture.press_stock(edit @session, at, grab.carpet, grab.spot)
+    @gesture.press_stock(edit @session, at, grab.carpet, grab.spot, grab.box)
   }
 
   // Choosing the carpet that's in the hand is like Turn, and so keeps the focus, as tacking does.

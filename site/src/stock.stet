@@ -1,6 +1,6 @@
 // The seller's stock, with a place for each carpet. One that's on the floor leaves its outline.
 import icons { Icon }
-import page
+import page { Rect }
 import ./aim { Point, middle }
 import ./carpet { bounds }
 import ./dye { dye_of }
@@ -10,8 +10,8 @@ import ./session { Session }
 import ./shapes { edges, unit }
 import ./speech { describe_tacks }
 
-// `spot` is where the carpet was pressed, in squares from its middle.
-pub data Grab { carpet: Int, spot: Point, event: PointerEvent }
+// `spot` is where the carpet was pressed, in squares from its middle. `box` is its place's.
+pub data Grab { carpet: Int, spot: Point, box: Rect, event: PointerEvent }
 
 // `on.choose` is for a carpet that was picked by the keyboard or a screen reader.
 pub view Stock(session: Session, on.grab: Grab, on.choose: Int) {
@@ -42,7 +42,9 @@ view Place(session: Session, carpet: Int, count: Int?, span: Int, on.grab: Grab,
     drawing = page.rect(".place.dye-{dye_of(carpet).name} > svg") else panic("no carpet is drawn")
     x = ((event.client_x - drawing.x) / drawing.width - 0.5) * F64(span)
     y = ((event.client_y - drawing.y) / drawing.height - 0.5) * F64(span)
-    on.grab(Grab { carpet, spot: Point { x, y }, event })
+    (left, top) = (event.client_x - event.x, event.client_y - event.y)
+    box = Rect { x: left, y: top, width: event.width, height: event.height }
+    on.grab(Grab { carpet, spot: Point { x, y }, box, event })
   }
 
   side = span * unit

@@ -174,3 +174,10 @@ test "a press in the stock is a tap however it slides in its box, and a drag onc
     expect turn_of(slid, "crimson") == turn_of(plain, "crimson")
   }
 }
+
+test "a tap that wobbles over the edge of its box is still a tap" {
+  tab = open_tab("/?room=pantry")
+  press_all(tab, "1 n 2 n")
+  slide(tab, "Crimson carpet", [(2.0, 30.0), (-2.0, 30.0)], true)
+  expect is_held(tab, "Crimson carpet")
+}
