@@ -1,0 +1,73 @@
+#!/usr/bin/env -S python3 -B
+"""A finger that rests on the screen has the browser ask for its menu, but is never a right-click."""
+from chromium import open_tab
+
+CRIMSON, INDIGO, WORDS = ".place.dye-crimson", ".place.dye-indigo", ".bubble p"
+NEXT_PLACE, TACK = ".toolbar button:nth-child(3)", ".toolbar button:nth-child(4)"
+
+LISTEN = """window.heard = {};
+for (const type of ['pointerup', 'click', 'contextmenu']) {
+  addEventListener(type, event => heard[type] = event, true);
+}"""
+
+
+def start(tab, keys=""):
+    tab.open("pantry")
+    tab.evaluate(LISTEN)
+    tab.press_keys(keys)
+
+
+def middle(tab, part):
+    box = tab.evaluate(f"document.querySelector('{part}').getBoundingClientRect().toJSON()")
+    return {"x": round(box["x"] + box["width"] / 2), "y": round(box["y"] + box["height"] / 2)}
+
+
+# A touch that's sent by Input.dispatchTouchEvent never asks for the menu.
+def touch(tab, part, rests=False):
+    at = {**middle(tab, part), "button": "left", "clickCount": 1}
+    tab.evaluate("heard = {}")
+    tab.send("Emulation.setEmitTouchEventsForMouse", enabled=True, configuration="mobile")
+    tab.send("Input.emulateTouchFromMouseEvent", type="mousePressed", **at)
+    if rests:
+        tab.wait_until("'contextmenu' in heard")
+    tab.send("Input.emulateTouchFromMouseEvent", type="mouseReleased", **at)
+    tab.wait_until("'pointerup' in heard" if rests else "'click' in heard")
+
+
+def right_click(tab, part):
+    at = {**middle(tab, part), "button": "right", "clickCount": 1}
+    tab.send("Emulation.setEmitTouchEventsForMouse", enabled=False)
+    tab.send("Input.dispatchMouseEvent", type="mousePressed", **at)
+    tab.send("Input.dispatchMouseEvent", type="mouseReleased", **at)
+
+
+def said(tab):
+    return tab.evaluate(f"document.querySelector('{WORDS}').textContent")
+
+
+def hand(tab):
+    return tab.evaluate("""[...document.querySelectorAll('.place[aria-pressed=true]')]
+      .map(place => place.ariaLabel + ' ' + place.querySelector('.spin').style.rotate).join()""")
+
+
+def expect_equal(found, wanted, when):
+    assert found == wanted, f"{when}: found {found!r}, and wanted {wanted!r}"
+
+
+def rest_on_a_tacked_carpet(tab):
+    start(tab)
+    for part in [CRIMSON, NEXT_PLACE, TACK, CRIMSON, INDIGO]:
+        touch(tab, part)
+    expect_equal(hand(tab), "Indigo carpet 0deg", "at first")
+    touch(tab, CRIMSON, rests=True)
+    expect_equal(hand(tab), "Indigo carpet 0deg", "after resting on crimson")
+    expect_equal(said(tab), "The crimson carpet is tacked down.", "after resting on crimson")
+    touch(tab, WORDS, rests=True)
+    expect_equal(hand(tab), "Indigo carpet 0deg", "after resting on the seller's words")
+    right_click(tab, WORDS)
+    expect_equal(hand(tab), "Indigo carpet 90deg", "after a right-click")
+
+
+with open_tab(is_phone=True) as phone:
+    phone.set_screen(390, 844)
+    rest_on_a_tacked_carpet(phone)
