@@ -68,6 +68,53 @@ def rest_on_a_tacked_carpet(tab):
     expect_equal(hand(tab), "Indigo carpet 90deg", "after a right-click")
 
 
+def game(tab):
+    """All that a touch could change."""
+    return hand(tab), said(tab), tab.evaluate("""[
+      document.querySelector('#floor').ariaLabel,
+      ...[...document.querySelectorAll('.play [aria-live]')].map(it => it.textContent),
+    ]""")
+
+
+# In the Pantry, these keys leave crimson tacked and alone on the fifth square.
+TACKED = "1 n t 1 2 n"
+SQUARES = [f"#floor .square:nth-child({number})" for number in [1, 5]]
+
+
+def rest_on_the_game(tab):
+    """The browser's menu would cancel the press, so it has to be kept away too."""
+    for keys in [TACKED, f"{TACKED} 3 ArrowLeft", f"{TACKED} t"]:
+        for part in SQUARES + [CRIMSON, INDIGO, ".place.dye-saffron"]:
+            start(tab, keys)
+            touch(tab, part)
+            tapped = game(tab)
+            start(tab, keys)
+            touch(tab, part, rests=True)
+            when = f"after {keys} and a rest on {part}"
+            expect_equal(game(tab), tapped, when)
+            assert tab.evaluate("heard.contextmenu.defaultPrevented"), f"{when}: a menu opened"
+
+
+def rest_anywhere_else(tab):
+    start(tab, f"{TACKED} 3")
+    before = game(tab)
+    tools = [f".toolbar button:nth-child({number})" for number in range(1, 10)]
+    for part in tools + [".name", "h1", WORDS, ".portrait", ".tally"]:
+        touch(tab, part, rests=True)
+        expect_equal(game(tab), before, f"after a rest on {part}")
+
+
+def rest_on_a_link(tab):
+    tab.open("cupboard")
+    tab.evaluate(LISTEN)
+    tab.press_keys("1 n n 2 n n 3 n")
+    touch(tab, "a.onward", rests=True)
+    assert not tab.evaluate("heard.contextmenu.defaultPrevented"), "Next room has lost its menu"
+
+
 with open_tab(is_phone=True) as phone:
     phone.set_screen(390, 844)
+    rest_on_the_game(phone)
+    rest_anywhere_else(phone)
     rest_on_a_tacked_carpet(phone)
+    rest_on_a_link(phone)
