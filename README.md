@@ -52,6 +52,8 @@ Three more tools help with the larger rooms:
   A drag by whole squares moves it by just those, if it fits there.
 - A press on a carpet in the stock that never leaves that carpet's own box is a tap, however far it
   slides, by finger or by mouse. One that leaves the box is a drag.
+- A resting finger is never a right-click. On the floor or in the stock it does what a tap does, and
+  on a tool it does that or nothing. A mouse's right-click and a second finger turn the carpet.
 - No count, tack or number in the stock covers any part of a carpet, whichever way it's turned, on a
   screen of 360 by 640 or larger, and with the text at 150% too. With large text the page may scroll.
 - Looking under isn't a move, and is off when a room opens.
@@ -182,6 +184,7 @@ page would report an error and give no hint. The proof about a hint to lay a car
 - The mouse, touch, keys and focus. Which carpet a press picks up or tacks is compared with that
   model too, and Enter is compared with a click on each button and link of a room's screen. How far
   a carpet is carried is tried from thousands of spots, on messy floors in every room of the house.
+  A resting finger is compared with a tap, in Chromium's imitation of a phone.
 - Addresses and the history, and the notice of a save that can't be read.
 - Fitting on small screens. At 360 by 640, that's every room of the house and an order of each kind.
 - That nothing in the stock covers a carpet. That's measured in every room of the house and three

@@ -63,6 +63,9 @@ class Tab:
         self.send("Page.navigate", url=f"{self.address}/?room={room}")
         self.wait_until("document.querySelector('.place') != null")
 
+        # Chromium drops a touch that comes before it has painted anything.
+        self.wait_until("performance.getEntriesByName('first-contentful-paint').length > 0")
+
     def press_keys(self, keys):
         for key in keys.split():
             self.send("Input.dispatchKeyEvent", type="keyDown", key=key)

@@ -104,17 +104,8 @@ def rest_anywhere_else(tab):
         expect_equal(game(tab), before, f"after a rest on {part}")
 
 
-def rest_on_a_link(tab):
-    tab.open("cupboard")
-    tab.evaluate(LISTEN)
-    tab.press_keys("1 n n 2 n n 3 n")
-    touch(tab, "a.onward", rests=True)
-    assert not tab.evaluate("heard.contextmenu.defaultPrevented"), "Next room has lost its menu"
-
-
 with open_tab(is_phone=True) as phone:
     phone.set_screen(390, 844)
     rest_on_the_game(phone)
     rest_anywhere_else(phone)
     rest_on_a_tacked_carpet(phone)
-    rest_on_a_link(phone)

@@ -79,11 +79,12 @@ pub view Play(offer: Offer, saved: Game, bar: view(), onward: view(), on.change:
     @gesture.move(edit @session, at)
   }
 
-  // A finger that rests on the screen asks for the menu too, and doesn't mean to turn anything.
+  // A finger that rests on the screen asks for the menu too, and doesn't mean to turn anything. Not
+  // every browser says that it was a finger.
   fn right_click(event: PointerEvent) {
     if @session.held is none { return }
     event.prevent_default()
-    if not @gesture.is_touching() { @session.turn() }
+    if not (event.touch or @gesture.is_touching()) { @session.turn() }
   }
 
   fn act(action: Action) {
