@@ -1,6 +1,6 @@
-// What the player is told of a save that can't be read.
-import test_tabs { BrowserTab, css, open_blank_tab, open_tab, role, wait }
-import ./player { floor, gauges, open_with, press_all, wait_for }
+// What the player is told of a save that can't be read, or can't be written.
+import test_tabs { BoundingBox, BrowserTab, css, open_blank_tab, open_tab, role, wait }
+import ./player { floor, gauges, layers, open_with, press_all, wait_for }
 
 with test_tabs
 
@@ -84,4 +84,34 @@ test "the notice covers none of the game" {
       expect not notice.overlaps(tab.bounding_box(part))
     }
   }
+}
+
+const unsaved = "Your changes couldn't be saved on this device."
+
+fn times_told_unsaved(tab: BrowserTab) -> Int {
+  tab.texts(role(:alert)).count(text => text.contains(unsaved))
+}
+
+fn expect_game_uncovered(tab: BrowserTab, notice: BoundingBox) {
+  for part in [floor(), css(".stock"), css(".toolbar"), css(".top"), css("h1"), css(".bubble")] {
+    expect not notice.overlaps(tab.bounding_box(part))
+  }
+}
+
+test "the notice of a failed save covers nothing on a small phone, and stays away once dismissed" {
+  tab = open_blank_tab()
+  tab.resize(360, 640)
+  tab.add_touch_screen()
+  tab.set_storage_full(true)
+  tab.visit("/?room=ballroom")
+  expect times_told_unsaved(tab) == 1
+  expect_game_uncovered(tab, tab.bounding_box(css("[role=alert]", showing: unsaved)))
+  expect tab.bounding_box(css("html")).height <= 640.0
+  tab.tap("Crimson carpet")
+  tab.tap("Next place")
+  first_place = "wall 1 1 1 wall / 0 1 1 0 0 / 0 1 0 0 0 / 0 0 0 0 0 / wall 0 0 0 wall"
+  expect layers(tab) == first_place and times_told_unsaved(tab) == 1
+  tab.tap("Dismiss")
+  tab.tap("Next place")
+  expect layers(tab) != first_place and times_told_unsaved(tab) == 0
 }
