@@ -75,17 +75,6 @@ test "the player is told of a save that goes bad while the page is open" {
   expect is_told(tab) and tab.stored(:local, "carpets.unread") == "nonsense"
 }
 
-test "the notice covers none of the game" {
-  tab = open_with("nonsense")
-  for (width, height) in [(1280, 800), (360, 640), (844, 390)] {
-    tab.resize(width, height)
-    notice = tab.bounding_box(css(".lost-save"))
-    for part in [floor(), css(".stock"), css(".toolbar"), css(".top")] {
-      expect not notice.overlaps(tab.bounding_box(part))
-    }
-  }
-}
-
 const unsaved = "Your changes couldn't be saved on this device."
 
 fn times_told_unsaved(tab: BrowserTab) -> Int {
@@ -114,4 +103,46 @@ test "the notice of a failed save covers nothing on a small phone, and stays awa
   tab.tap("Dismiss")
   tab.tap("Next place")
   expect layers(tab) != first_place and times_told_unsaved(tab) == 0
+}
+
+test "no notice covers the game or another notice, whatever has gone wrong with the save" {
+  set_time_limit(120s)
+  (is_unreadable, is_full) = each((true, false), (false, true), (true, true))
+  tab = open_blank_tab()
+  if is_unreadable { tab.store(:local, "carpets", "nonsense") }
+  tab.set_storage_full(is_full)
+  tab.visit("/?room={each("cupboard", "ballroom")}")
+  expect is_told(tab) == is_unreadable and times_told_unsaved(tab) == Int(is_full)
+  for (width, height) in [(1280, 800), (360, 640), (844, 390)] {
+    tab.resize(width, height)
+    notices = tab.bounding_boxes(css(":has(> [role=alert]):not(body), body > [role=alert]"))
+    expect notices.size == Int(is_unreadable) + Int(is_full)
+    for notice in notices {
+      expect_game_uncovered(tab, notice)
+      expect notices.count(other => other.overlaps(notice)) == 1
+    }
+  }
+}
+
+test "the notice of a failed save stays until it's dismissed, and then away until a reload" {
+  tab = open_tab("/")
+  expect times_told_unsaved(tab) == 0
+  for (is_full, keys) in [(true, "1 n"), (false, "2 n")] {
+    tab.set_storage_full(is_full)
+    press_all(tab, keys)
+    wait(10m)
+    expect times_told_unsaved(tab) == 1
+  }
+
+  tab.click("Rooms")
+  tab.click("The Pantry")
+  expect times_told_unsaved(tab) == 1
+  tab.click("Dismiss")
+  tab.set_storage_full(true)
+  press_all(tab, "1 n")
+  tab.click("Rooms")
+  tab.click("The Porch")
+  expect times_told_unsaved(tab) == 0
+  tab.reload()
+  expect times_told_unsaved(tab) == 1
 }
