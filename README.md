@@ -87,6 +87,9 @@ Where the brief is silent, these were decided:
   toward the 20.
 - If the save can't be read, the page starts afresh, keeps the old text under "carpets.unread", and
   says so until that's dismissed. The notice neither covers the floor nor blocks play.
+- If a save fails, the page says so in the same way, until that's dismissed, even if a later save
+  works. It then doesn't say so again before a reload. If both notices are due, both show, and the
+  page may scroll.
 - Enter presses whichever button or link has the focus, and otherwise lays the carpet in the hand.
   Picking a carpet up puts the focus on the floor, and so does moving or turning it by a key. The
   page never scrolls to do that. Pressing Turn leaves the focus on Turn, and pressing the held
@@ -185,7 +188,7 @@ page would report an error and give no hint. The proof about a hint to lay a car
   model too, and Enter is compared with a click on each button and link of a room's screen. How far
   a carpet is carried is tried from thousands of spots, on messy floors in every room of the house.
   A resting finger is compared with a tap, in Chromium's imitation of a phone.
-- Addresses and the history, and the notice of a save that can't be read.
+- Addresses and the history, and the notices of a save that can't be read or written.
 - Fitting on small screens. At 360 by 640, that's every room of the house and an order of each kind.
 - That nothing in the stock covers a carpet. That's measured in every room of the house and three
   orders, on ten screens and at two sizes of text.
@@ -207,6 +210,6 @@ It's all in site/src.
 
 It uses Stet's look, icons, dialog, shortcuts and extra/undo. It leaves extra/sortable, which puts
 rows in order and can't drop overlapping shapes on a grid. It leaves toasts because they float
-over the page, where on a phone the notice of a lost save would cover the floor or the tools. It
-leaves menus because two plain selects are enough for an order, and extra/data_table because the
+over the page, where on a phone a notice would cover the floor or the tools, and storage's own
+notice of a failed save for the same reason. It leaves menus because two plain selects are enough for an order, and extra/data_table because the
 unfinished orders are plain links in a fixed order.

@@ -17,7 +17,7 @@ const config = site.Config { base: "./" }
 claim never uses Storage.set except [save]
 
 var house = offers.check_house()
-live saved = storage.slot("carpets", Progress())
+live saved = storage.slot("carpets", Progress(), shows_notice: false)
 
 // This is read just once, so that playing in another tab doesn't change the room in this one.
 var room_left_open = @saved.value.latest
@@ -66,6 +66,10 @@ task notice_lost_save {
   @has_lost_save = true
 }
 
+// These last until a reload, so that a dismissed notice doesn't come back at every move.
+var has_failed_to_save = false
+var is_failure_dismissed = false
+
 var is_choosing = false
 var is_helping = false
 
@@ -82,6 +86,7 @@ fn save(id: Text, game: Game) {
   }
 
   @saved.change(it => it.record(id, seen, game))
+  if @saved.has_failed { @has_failed_to_save = true }
 }
 
 view Page() {
@@ -95,7 +100,7 @@ view Page() {
     >
       view bar() {
         <Bar/>
-        <LostSave/>
+        <Notices/>
       }
       view onward() { <Onward/> }
     </Play>
@@ -104,7 +109,7 @@ view Page() {
     <Dialogs current={offer.id}/>
   } else {
     <main class="waiting dark">
-      <LostSave/>
+      <Notices/>
       <p role="status">"Cutting carpets, and checking for a single layer…"</p>
     </main>
   }
@@ -129,12 +134,23 @@ view Bar() {
   </header>
 }
 
-view LostSave() {
-  if not @has_lost_save { return }
+view Notices() {
+  if @has_lost_save {
+    <Notice class="lost-save" on.dismiss={@has_lost_save = false}>
+      "Your saved rooms couldn't be read, so you're starting afresh."
+    </Notice>
+  }
+  if @has_failed_to_save and not @is_failure_dismissed {
+    <Notice on.dismiss={@is_failure_dismissed = true}>
+      "Your changes couldn't be saved on this device."
+    </Notice>
+  }
+}
 
-  <div class="lost-save">
-    <p role="alert">"Your saved rooms couldn't be read, so you're starting afresh."</p>
-    <button class="ghost icon" aria-label="Dismiss" on.click={@has_lost_save = false}>
+view Notice(children: view(), on.dismiss, ...div) {
+  <div class="notice" ...>
+    <p role="alert">children()</p>
+    <button class="ghost icon" aria-label="Dismiss" on.click={on.dismiss()}>
       <Icon name={icons.x}/>
     </button>
   </div>

@@ -63,7 +63,7 @@ test "a reload tells the player again if the bad save couldn't be replaced" {
   tab.visit("/")
   tab.click(css(".lost-save button"))
   press_all(tab, "3 enter")
-  expect not is_told(tab)
+  expect not is_told(tab) and times_told_unsaved(tab) == 1
   tab.reload()
   expect is_told(tab)
 }
@@ -115,7 +115,7 @@ test "no notice covers the game or another notice, whatever has gone wrong with 
   expect is_told(tab) == is_unreadable and times_told_unsaved(tab) == Int(is_full)
   for (width, height) in [(1280, 800), (360, 640), (844, 390)] {
     tab.resize(width, height)
-    notices = tab.bounding_boxes(css(":has(> [role=alert]):not(body), body > [role=alert]"))
+    notices = tab.bounding_boxes(css(":has(> [role=alert])"))
     expect notices.size == Int(is_unreadable) + Int(is_full)
     for notice in notices {
       expect_game_uncovered(tab, notice)
