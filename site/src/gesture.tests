@@ -26,6 +26,9 @@ fn pointer_at(room: Room, x: F64, y: F64) -> Pointer {
   Pointer { id: 1, x, y, place, is_over_room: is_inside, is_touch: false }
 }
 
+// The same pointer, once the drawing has been moved down the screen.
+fn Pointer.shifted(self, down: F64) -> Pointer { Pointer { ..self, y: @y + down } }
+
 type Column = Int where -1 <= it <= 3
 
 test "a press picks up the topmost loose carpet, or tacks the top one, of the square that's drawn under it" (
@@ -156,4 +159,41 @@ test "a click lays the carpet where it hovers, or else leaves it hovering on the
   }
 
   expect refused > 300
+}
+
+test "a floor that shifts as a carpet is picked up doesn't count as a move of the pointer" {
+  set_time_limit(120s)
+  var rng = random.new(3), carried = 0
+  for offer in offers.check_house() {
+    room = offer.room
+    for _ in 0..200 {
+      var session = messy(room, edit rng), gesture = Gesture()
+      var expected = copy session.game.layout
+      start = anywhere(room, edit rng)
+      gesture.press_floor(edit session, start)
+      carpet = session.held?.carpet else continue
+      from = copy expected[carpet] else panic("it wasn't down")
+      shift = 400.0 * rng.float() - 200.0
+      if rng.below(2) == 0 {
+        fitting = room.plan.poses_for(session.carpet(carpet)).filter(it => it.turn == from.turn)
+        (to, (right, down)) = (one_of(fitting, edit rng), slip(edit rng))
+        x = start.x + F64(Int(to.x - from.x) * unit) + right
+        y = start.y + F64(Int(to.y - from.y) * unit) + down
+        gesture.move(edit session, pointer_at(room, x, y - shift).shifted(shift))
+        expected[carpet] = to
+      } else {
+        again = pointer_at(room, start.x, start.y - shift).shifted(shift)
+        if not again.is_over_room { continue }
+        gesture.release(edit session, 1)
+        gesture.move(edit session, again)
+        gesture.press_floor(edit session, again)
+      }
+
+      gesture.release(edit session, 1)
+      expect session.game.layout == expected and session.held is none
+      carried += 1
+    }
+  }
+
+  expect carried > 1000
 }
