@@ -49,7 +49,8 @@ Three more tools help with the larger rooms:
   free the one that it would take up if only they were down.
 - A carpet that's taken off the floor moves only as far as the pointer does, wherever on it the press
   was. A drag of up to a quarter of a square, or a second tap on the same spot, lays it where it lay.
-  A drag by whole squares moves it by just those, if it fits there.
+  A drag by whole squares moves it by just those, if it fits there. That holds even where picking it
+  up shifts the floor on the screen, as it can with large text.
 - A press on a carpet in the stock that never leaves that carpet's own box is a tap, however far it
   slides, by finger or by mouse. One that leaves the box is a drag.
 - A resting finger is never a right-click. On the floor or in the stock it does what a tap does, and

@@ -7,7 +7,16 @@ import ./relief { square_under }
 import ./session { Session }
 
 // `x` and `y` are in pixels, and `place` is the same in the room's squares, even beyond its walls.
-pub data Pointer { id: Int, x: F64, y: F64, place: Point, is_over_room: Bool, is_touch: Bool }
+// `scale` is how many pixels wide a square is.
+pub data Pointer {
+  id: Int,
+  x: F64,
+  y: F64,
+  place: Point,
+  scale: F64,
+  is_over_room: Bool,
+  is_touch: Bool,
+}
 
 // What a press will do if it ends without having become a drag.
 type Tap = keep | turn | put_down
@@ -25,14 +34,20 @@ type Press {
 // A finger wobbles by a few pixels even when it means to tap.
 const wobble = 7.0
 
+fn Pointer.is_near(self, other: Pointer) -> Bool { (@x - other.x).hypot(@y - other.y) <= wobble }
+
 // In the stock, a press may also slide anywhere in its own box.
 fn Press.is_tap_at(self, pointer: Pointer) -> Bool {
-  if (pointer.x - @start.x).hypot(pointer.y - @start.y) <= wobble { return true }
+  if pointer.is_near(@start) { return true }
   box = @box else return false
   0.0 <= pointer.x - box.x <= box.width and 0.0 <= pointer.y - box.y <= box.height
 }
 
-pub type Gesture { press: Press? = none }
+pub type Gesture {
+  press: Press? = none,
+  // Where the held carpet was taken off the floor, until the pointer has let go and left that spot.
+  lift: Pointer? = none,
+}
 
 pub fn Gesture.new() -> Gesture { Gesture {} }
 
@@ -57,27 +72,42 @@ pub fn Gesture.press_stock(
   // A tacked carpet stays down, and this press mustn't go on to drag another that's in the hand.
   if not session.is_holding(carpet) { return }
   @press = Press { start: pointer, tap: if was_held { :turn } else { :keep }, box }
+  @lift = none
 }
 
 pub fn Gesture.press_floor(edit self, edit session: Session, pointer: Pointer) {
   if @is_second_finger(pointer.id) { return session.turn() }
   if not pointer.is_over_room { return }
-  point = pointer.place
+  was_holding = session.held is not none
+  point = if was_holding { @steady_place(pointer) } else { pointer.place }
   if session.is_tacking {
     cell = cell_under(session, point) else return
     return session.toggle_tack(session.game.pile(cell).last() else return)
   }
 
-  was_holding = session.held is not none
   if was_holding {
     session.regrip(point)
     session.point(:near(session.aimed_from(point)))
   } else if cell_under(session, point) is some(cell) {
     session.pick_up_from(cell)
-    if session.held is not none { session.set_slack(point.minus(Point.of(cell))) }
+    if session.held is not none {
+      session.set_slack(point.minus(Point.of(cell)))
+      @lift = pointer
+    }
   }
 
   @press = Press { start: pointer, tap: if was_holding { :put_down } else { :keep } }
+}
+
+// Picking a carpet up changes the words around the floor, which can shift it under the pointer. So
+// from a lift, the pointer's place goes by how far it has moved on the screen.
+fn Gesture.steady_place(edit self, pointer: Pointer) -> Point {
+  if @press is none and @lift is some(lift) and not pointer.is_near(lift) { @lift = none }
+  from = @lift else return pointer.place
+  Point {
+    x: from.place.x + (pointer.x - from.x) / pointer.scale,
+    y: from.place.y + (pointer.y - from.y) / pointer.scale,
+  }
 }
 
 fn cell_under(session: Session, point: Point) -> Cell? {
@@ -97,7 +127,7 @@ pub fn Gesture.move(edit self, edit session: Session, pointer: Pointer) {
   }
 
   // A pointer that holds a square by its edge can cross the wall before that square has moved.
-  aimed = session.aimed_from(pointer.place)
+  aimed = session.aimed_from(@steady_place(pointer))
   is_in_room = pointer.is_over_room or session.game.room.plan.is_floor(aimed.cell())
   if is_in_room { session.point(:near(aimed)) }
   if edit @press is some(press) {
@@ -116,13 +146,15 @@ pub fn Gesture.release(edit self, edit session: Session, id: Int) {
   } else if press.tap == :turn {
     session.turn()
   }
+
+  if session.held is none { @lift = none }
 }
 
 // The browser has taken a pointer away. It also does that to a finger that scrolls the page, which
 // is no reason to drop anything.
 pub fn Gesture.cancel(edit self, edit session: Session, id: Int) {
   if @press?.start.id != id { return }
-  @press = none
+  self = Gesture()
   session.settle()
 }
 

@@ -23,7 +23,7 @@ fn pointer_at(room: Room, x: F64, y: F64) -> Pointer {
 
   // A Point is measured at the height of the finished top.
   place = Point { x: x / F64(unit) - 0.5, y: (y + F64(room.depth() * thickness)) / F64(unit) - 0.5 }
-  Pointer { id: 1, x, y, place, is_over_room: is_inside, is_touch: false }
+  Pointer { id: 1, x, y, place, scale: F64(unit), is_over_room: is_inside, is_touch: false }
 }
 
 // The same pointer, once the drawing has been moved down the screen.

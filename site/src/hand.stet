@@ -42,13 +42,13 @@ pub view Hovering(session: Session) {
   </g>
 }
 
-// The carpet under a pointer that's outside the room. `scale` is the room's pixels to a square, and
-// the carpet is drawn at half that so as not to hide the stock.
-pub view Carried(session: Session, pointer: Pointer, scale: F64) {
+// The carpet under a pointer that's outside the room. It's drawn at half the room's scale, so as
+// not to hide the stock.
+pub view Carried(session: Session, pointer: Pointer) {
   held = session.held else return
 
   <svg class="carried" aria-hidden="true" style.translate="{pointer.x}px {pointer.y}px">
-    <g transform="scale({scale / F64(2 * unit)})"><Gripped session={session} held={held}/></g>
+    <g transform="scale({pointer.scale / F64(2 * unit)})"><Gripped session={session} held={held}/></g>
   </svg>
 }
 

@@ -14,7 +14,7 @@ import ./stage { Stage, focus_floor }
 import ./stock { Stock }
 import ./tally { Tally }
 import ./toolbar { Toolbar }
-import ./viewport { pointer_in, square_pixels }
+import ./viewport { pointer_in }
 
 // `saved` is the room as the browser has it, which another tab may change. `bar` goes along the
 // top, and `onward` is shown after a win.
@@ -22,7 +22,6 @@ pub view Play(offer: Offer, saved: Game, bar: view(), onward: view(), on.change:
   var session = Session(saved)
   var gesture = Gesture()
   var listener = shortcuts.Listener()
-  var scale = 0.0          // How many pixels wide a square was when the pointer last moved.
   var is_pointing = false  // Whether the latest press was a pointer's, and not a key's.
   live shown = @session.shown()
 
@@ -42,10 +41,7 @@ pub view Play(offer: Offer, saved: Game, bar: view(), onward: view(), on.change:
     if @session.game.laid() != saved.laid() { on.change(@session.game) }
   }
 
-  fn pointer(event: PointerEvent) -> Pointer {
-    @scale = square_pixels(offer.room)
-    pointer_in(offer.room, event)
-  }
+  fn pointer(event: PointerEvent) -> Pointer { pointer_in(offer.room, event) }
 
   fn press_floor(event: PointerEvent) {
     @is_pointing = true
@@ -129,7 +125,7 @@ pub view Play(offer: Offer, saved: Game, bar: view(), onward: view(), on.change:
     </div>
     <div class="tools"><Toolbar session={@session} on.act={act(value)}/></div>
     if @gesture.carrying() is some(at) {
-      <Carried session={@session} pointer={at} scale={@scale}/>
+      <Carried session={@session} pointer={at}/>
     }
   </main>
 }

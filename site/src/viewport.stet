@@ -34,9 +34,8 @@ pub fn pointer_in(room: Room, event: PointerEvent) -> Pointer {
     x: event.client_x,
     y: event.client_y,
     place,
+    scale: port.scale * F64(unit),
     is_over_room: 0.0 <= x < port.width and 0.0 <= y < port.height,
     is_touch: event.touch,
   }
 }
-
-pub fn square_pixels(room: Room) -> F64 { viewport(room).scale * F64(unit) }
