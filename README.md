@@ -111,6 +111,18 @@ Where the brief is silent, these were decided:
 - Every room fits a screen of 360 by 640 without scrolling, and there each tool and each carpet in
   the stock is at least 44 pixels each way.
 
+## Its limits
+
+- One entry that can't be read costs the whole save: every room's floor and mark. The old text is
+  kept, but the page can't bring it back.
+- Undo doesn't outlast a reload or a change of room, so a Clear is then final.
+- A browser has no lock on its storage. If two tabs save within a few milliseconds, one move may be
+  lost without a word, even if they're in different rooms.
+- A browser that crashes or is killed can lose its last minute or so of saves, even a win. Closing
+  it in the usual way loses nothing.
+- The letter keys need a Latin layout. With a Russian one, N and H do nothing, though Ctrl+Z works.
+- A link or a save can still open a giveaway, such as `?room=three-small-1`.
+
 ## What's proved
 
 The proofs cover the game's rules, for every input. They stop short of the screen and of the
@@ -178,8 +190,6 @@ page would report an error and give no hint. The proof about a hint to lay a car
 - That the page saves after each move, that the saved text reads back, and which carpet is then on
   top. Saving, and Undo and Redo, are each compared with a plain model.
 - That a tab follows the others' moves, and names the right floor as the one that it played from.
-  A browser has no lock on its storage, so if two tabs save within a few milliseconds, one move may
-  be lost.
 - That following the hints wins from a mess, and that the words and the chalk match the hint. The
   chalk and its tint are compared with a model that paints the ordinary floor, in every room of the
   house.
@@ -199,7 +209,8 @@ The animations were only looked at, and the text for screen readers hasn't been 
 
 ## The code
 
-It's all in site/src.
+It's all in site/src, apart from the scripts in test/. Those drive the built site in Chromium, with
+the large text and long presses that a page test can't give it.
 
 | Part | Files |
 |-|-|
@@ -212,5 +223,5 @@ It's all in site/src.
 It uses Stet's look, icons, dialog, shortcuts and extra/undo. It leaves extra/sortable, which puts
 rows in order and can't drop overlapping shapes on a grid. It leaves toasts because they float
 over the page, where on a phone a notice would cover the floor or the tools, and storage's own
-notice of a failed save for the same reason. It leaves menus because two plain selects are enough for an order, and extra/data_table because the
-unfinished orders are plain links in a fixed order.
+notice of a failed save for the same reason. It leaves menus because two plain selects are enough for
+an order, and extra/data_table because the unfinished orders are plain links in a fixed order.
