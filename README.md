@@ -47,16 +47,17 @@ Three more tools help with the larger rooms:
   lies on top nor whether the room is won. Old saves have no tacks.
 - While the tacked carpets alone can lead to a win, a hint never names one. Otherwise it says to
   free the one that it would take up if only they were down.
-- A carpet that's taken off the floor moves only as far as the pointer does, wherever on it the press
-  was. A drag of up to a quarter of a square, or a second tap on the same spot, lays it where it lay.
-  A drag by whole squares moves it by just those, if it fits there. That holds even where picking it
-  up shifts the floor on the screen, as it can with large text.
+- A carpet that's taken off the floor moves only as far as the pointer does, wherever on it the
+  press was. A drag of up to a quarter of a square, or a second tap on the same spot, lays it where
+  it lay. A drag by whole squares moves it by just those, if it fits there. That holds even where
+  picking it up shifts the floor on the screen, as it can with large text.
 - A press on a carpet in the stock that never leaves that carpet's own box is a tap, however far it
   slides, by finger or by mouse. One that leaves the box is a drag.
 - A resting finger is never a right-click. On the floor or in the stock it does what a tap does, and
   on a tool it does that or nothing. A mouse's right-click and a second finger turn the carpet.
 - No count, tack or number in the stock covers any part of a carpet, whichever way it's turned, on a
-  screen of 360 by 640 or larger, and with the text at 150% too. With large text the page may scroll.
+  screen of 360 by 640 or larger, and with the text at 150% too. With large text the page may
+  scroll.
 - Looking under isn't a move, and is off when a room opens.
 - Make a room and Another like it bring a room of the floor and size that was asked for, and never a
   giveaway, in which some carpet has just one place on the bare floor.
@@ -221,7 +222,7 @@ the large text and long presses that a page test can't give it.
 | The screen | `app`, `play`, `stage`, `stock`, `toolbar`, `tally`, `seller`, `rooms`, `ordering`, `help` |
 
 It uses Stet's look, icons, dialog, shortcuts and extra/undo. It leaves extra/sortable, which puts
-rows in order and can't drop overlapping shapes on a grid. It leaves toasts because they float
-over the page, where on a phone a notice would cover the floor or the tools, and storage's own
-notice of a failed save for the same reason. It leaves menus because two plain selects are enough for
-an order, and extra/data_table because the unfinished orders are plain links in a fixed order.
+rows in order and can't drop overlapping shapes on a grid. It leaves toasts because they float over
+the page, where on a phone a notice would cover the floor or the tools, and storage's own notice of
+a failed save for the same reason. It leaves menus because two plain selects are enough for an
+order, and extra/data_table because the unfinished orders are plain links in a fixed order.

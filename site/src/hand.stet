@@ -48,7 +48,9 @@ pub view Carried(session: Session, pointer: Pointer) {
   held = session.held else return
 
   <svg class="carried" aria-hidden="true" style.translate="{pointer.x}px {pointer.y}px">
-    <g transform="scale({pointer.scale / F64(2 * unit)})"><Gripped session={session} held={held}/></g>
+    <g transform="scale({pointer.scale / F64(2 * unit)})">
+      <Gripped session={session} held={held}/>
+    </g>
   </svg>
 }
 
