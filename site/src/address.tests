@@ -1,7 +1,7 @@
 // Which room an address, a reload and Back lead to.
 import random
-import test_tabs { css, open_blank_tab, open_tab }
-import ./player { cupboard_keys, press_all, wait_for }
+import test_tabs { css, open_tab }
+import ./player { cupboard_keys, open_with, press_all, wait_for }
 
 with test_tabs
 
@@ -23,9 +23,7 @@ test "Back after a reload returns to the room that was won at the bare address" 
 }
 
 test "the bare address becomes the first room's if the save names one that doesn't exist" {
-  tab = open_blank_tab()
-  tab.store(:local, "carpets", `{"latest":"dungeon"}`)
-  tab.visit("/")
+  tab = open_with(`{"latest":"dungeon"}`)
   expect tab.texts(css("h1")) == ["The Broom Cupboard"] and tab.address() == "/?room=cupboard"
 }
 

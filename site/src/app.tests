@@ -1,7 +1,9 @@
-import json
 import test_tabs { BrowserTab, becomes_true, css, open_blank_tab, open_tab }
+import ./helpers { old_save, solved }
 import ./house { entries }
-import ./player { cupboard_keys, floor, follow_hints, gauges, press_all, tally, wait_for }
+import ./player {
+  cupboard_keys, floor, follow_hints, gauges, open_with, press_all, save_with, tally, wait_for,
+}
 import ./shapes { filled }
 import ./speech { describe }
 import ./workshop { Scale, Style }
@@ -39,16 +41,8 @@ test "every room is open from the start, behind the door that has its name" {
 }
 
 test "Next room leads through the whole house in order" {
-  var progress = Progress()
-  for checked in offers.check_house() {
-    var won = Game(checked.room)
-    for carpet, pose in checked.room.solution { expect won.lay(carpet, pose else panic("unlaid")) }
-    progress.record(checked.id, [], won)
-  }
-
-  tab = open_blank_tab()
-  tab.store(:local, "carpets", json.encode(progress))
-  tab.visit("/?room=cupboard")
+  wins = offers.check_house().map(checked => (checked.id, solved(checked.room)))
+  tab = open_with(save_with(wins), address: "/?room=cupboard")
   for entry in entries[1..] {
     tab.click("Next room")
     expect tab.texts(css("h1")) == [entry.name]
@@ -235,12 +229,8 @@ test "two tabs keep their own rooms, and neither loses the other's win" {
   expect second.texts(css(".top small")) == ["1/20"] and first.texts(css(".top small")) == ["1/20"]
 }
 
-const old_save: Str = embed "golden/save.json"
-
 test "a save from an earlier visit is found, with its room, its carpets and its marks" {
-  tab = open_blank_tab()
-  tab.store(:local, "carpets", old_save)
-  tab.visit("/")
+  tab = open_with(old_save)
   expect tab.texts(css("h1")) == ["The Pantry"]
   expect gauges(tab) == "1/2 1/2 2/2 2/2 +1 +1 1/2 2/2 +1"
   tab.click("Rooms")
@@ -248,10 +238,8 @@ test "a save from an earlier visit is found, with its room, its carpets and its 
 }
 
 test "an unknown room, or a damaged save, gives the first room" {
-  tab = open_blank_tab()
   off_the_floor = `{"visits":{"cupboard":{"laid":[{"carpet":0,"pose":{"turn":"north","x":2,"y":0}},{"carpet":7,"pose":{"turn":"north","x":0,"y":0}}]}}}`
-  tab.store(:local, "carpets", each("nonsense", off_the_floor))
-  tab.visit("/?room=dungeon")
+  tab = open_with(each("nonsense", off_the_floor), address: "/?room=dungeon")
   expect gauges(tab) == "0/2 0/2 0/2 0/2 0/2 0/2"
 }
 

@@ -1,12 +1,11 @@
 // Where a hint's chalk and tint are drawn.
-import json
 import random { Rng }
 import test_tabs { BrowserTab, css, open_tab }
 import ./carpet { Cell, max_span }
 import ./game { Game }
-import ./helpers { painted }
+import ./helpers { lay_as_seller, lay_at_random, painted }
 import ./offers
-import ./progress { Progress }
+import ./player { store_game }
 import ./session { Session }
 import ./shapes { unit }
 
@@ -104,18 +103,15 @@ fn expect_chalk_on_squares(tab: BrowserTab, session: Session) {
 }
 
 // Some of the carpets lie where the seller had them, and `strays` more are dropped anywhere.
-fn heaped(bare: Game, strays: Int, edit rng: Rng) -> Game {
+fn partly_solved(bare: Game, strays: Int, edit rng: Rng) -> Game {
   var game = bare
-  plan = bare.room.plan
-  for carpet in 1..plan.carpets.size {
-    if rng.below(2) == 0 {
-      expect game.lay(carpet, bare.room.solution[carpet] else panic("unlaid"))
-    }
+  for carpet in 1..bare.layout.size {
+    if rng.below(2) == 0 { lay_as_seller(edit game, carpet) }
   }
 
   for _ in 0..strays {
-    carpet = 1 + rng.below(plan.carpets.size - 1)
-    expect game.lay(carpet, rng.choice(plan.poses_for(plan.carpets[carpet])) else panic("no fit"))
+    carpet = 1 + rng.below(bare.layout.size - 1)
+    lay_at_random(edit game, carpet, edit rng)
   }
 
   game
@@ -129,9 +125,8 @@ test "the tint is on just what shows of the hinted squares, and the chalk goes r
   tab = open_tab("/?room={id}")
   var rng = random.new(at)
   for strays in [0, 0, 1, 2, 9] {
-    var progress = Progress(), session = Session(heaped(bare, strays, edit rng))
-    progress.record(id, [], session.game)
-    tab.store(:local, "carpets", json.encode(progress))
+    var session = Session(partly_solved(bare, strays, edit rng))
+    store_game(tab, id, session.game)
     tab.press("h")
     session.ask_for_hint()
     expect_chalk_on_squares(tab, session)

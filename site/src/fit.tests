@@ -1,10 +1,8 @@
 // Whether a room fits a small phone.
-import json
 import test_tabs { BrowserTab, css, open_blank_tab, open_tab }
-import ./game { Game }
+import ./helpers { solved }
 import ./offers { Offer }
-import ./player { floor, press_all, wait_for }
-import ./progress { Progress }
+import ./player { floor, press_all, store_game, wait_for }
 import ./workshop { Order, Scale, Style }
 
 with test_tabs
@@ -60,13 +58,6 @@ fn all_offers() -> List<Offer> {
   all
 }
 
-fn save_won(tab: BrowserTab, offer: Offer) {
-  var game = Game(offer.room), progress = Progress()
-  for carpet, pose in offer.room.solution { expect game.lay(carpet, pose else panic("unlaid")) }
-  progress.record(offer.id, [], game)
-  tab.store(:local, "carpets", json.encode(progress))
-}
-
 // A touch screen has taller buttons, and the notice of a lost save takes a row.
 test "every room fits a small phone, whatever the seller says, and leaves the floor big enough" {
   set_time_limit(6m)
@@ -86,7 +77,7 @@ test "every room fits a small phone, whatever the seller says, and leaves the fl
       expect_fit(tab)
     }
 
-    save_won(tab, offer)
+    store_game(tab, offer.id, solved(offer.room))
     expect tab.count(css(".onward")) == 1
     expect_fit(tab)
   }

@@ -1,12 +1,11 @@
 // Where the focus goes, and what Enter then does.
 import test_tabs { BrowserTab, css, open_tab, wait }
-import ./player { click_floor, cupboard_keys, floor, gauges, is_held, press_all }
+import ./player {
+  bare, click_floor, cupboard_keys, ell_along_top, floor, gauges, is_held, press_all,
+  square_on_right,
+}
 
 with test_tabs
-
-const bare = "0/2 0/2 0/2 0/2 0/2 0/2"
-const square_on_right = "0/2 1/2 1/2 0/2 1/2 1/2"
-const ell_along_top = "1/2 1/2 1/2 1/2 0/2 0/2"
 
 test "Enter on Put back puts the carpet back" {
   tab = open_tab("/")

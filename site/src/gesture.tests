@@ -2,7 +2,7 @@ import random { Rng }
 import ./carpet { Pose }
 import ./floor { frame }
 import ./game { Game }
-import ./helpers { game_of, painted, three_ring, well }
+import ./helpers { game_of, heap, lay_at_random, painted, three_ring, well }
 import ./offers
 import ./relief { thickness }
 import ./room { Room }
@@ -36,13 +36,7 @@ test "a press picks up the topmost loose carpet, or tacks the top one, of the sq
   tacks: List<u8>,
   column: Column,
 ) {
-  var game = game_of(each(three_ring, well, nook))
-  for (which, choice) in moves {
-    carpet = Int(which) % game.layout.size
-    poses = game.room.plan.poses_for(game.room.plan.carpets[carpet])
-    expect game.lay(carpet, poses[Int(choice) % poses.size])
-  }
-
+  var game = heap(game_of(each(three_ring, well, nook)), moves)
   for which in tacks { game.toggle_tack(Int(which) % game.layout.size) }
   for at, shown in painted(game, column, -unit, 5 * unit) {
     pointer = pointer_at(game.room, F64(column * unit + unit / 2), F64(at - unit) + 0.5)
@@ -66,7 +60,7 @@ fn messy(room: Room, edit rng: Rng) -> Session {
   var game = Game(room)
   for _ in 0..=rng.below(2 * room.plan.carpets.size) {
     carpet = rng.below(room.plan.carpets.size)
-    expect game.lay(carpet, one_of(room.plan.poses_for(room.plan.carpets[carpet]), edit rng))
+    lay_at_random(edit game, carpet, edit rng)
   }
 
   var session = Session(game)

@@ -1,5 +1,5 @@
 import random
-import ./helpers { game_of, pose, three_ring }
+import ./helpers { game_of, lay_at_random, lay_drawn, pose, three_ring }
 import ./house
 
 test "a solution that isn't the seller's is helped along" {
@@ -41,10 +41,10 @@ test "following the hints wins any room, from any mess" {
   var rng = random.new(3)
   for entry in house.entries {
     var messy = game_of(entry.drawing)
-    for index, carpet in copy messy.room.plan.carpets {
-      somewhere = rng.choice(messy.room.plan.poses_for(carpet)) else panic("it fits nowhere")
-      if rng.chance(0.7) { expect messy.lay(index, somewhere) }
-      if has_tacks and rng.chance(0.4) { messy.toggle_tack(index) }
+    for carpet in 0..messy.layout.size {
+      lay_at_random(edit messy, carpet, edit rng)
+      if not rng.chance(0.7) { messy.lift(carpet) }
+      if has_tacks and rng.chance(0.4) { messy.toggle_tack(carpet) }
     }
 
     for _ in 0..(if has_tacks { 3 } else { 2 }) * messy.layout.size {
@@ -76,8 +76,7 @@ test "tacks that can't be right get the hint that they would alone, and others a
   var game = game_of(house.entries[door].drawing)
   for (which, choice, is_tacked) in moves {
     carpet = Int(which) % game.layout.size
-    poses = game.room.plan.poses_for(game.room.plan.carpets[carpet])
-    expect game.lay(carpet, poses[Int(choice) % poses.size])
+    lay_drawn(edit game, carpet, choice)
     if is_tacked { game.toggle_tack(carpet) }
   }
 

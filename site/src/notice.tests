@@ -1,11 +1,9 @@
 // What the player is told of a save that can't be read, or can't be written.
 import test_tabs { BoundingBox, BrowserTab, css, open_blank_tab, open_tab, role, wait }
-import ./player { floor, gauges, layers, open_with, press_all, wait_for }
+import ./helpers { old_save }
+import ./player { ell_along_top, floor, gauges, layers, open_with, press_all, wait_for }
 
 with test_tabs
-
-const ell_along_top = "1/2 1/2 1/2 1/2 0/2 0/2"
-const old_save: Str = embed "golden/save.json"
 
 fn is_told(tab: BrowserTab) -> Bool {
   tab.texts(role(:alert)).has("Your saved rooms couldn't be read, so you're starting afresh.")

@@ -1,4 +1,4 @@
-import ./helpers { game_of, pose, three_ring }
+import ./helpers { game_of, heap, pose, three_ring }
 import ./house
 import ./session { Session }
 
@@ -47,20 +47,8 @@ type Door = Int where 0 <= it < 20
 // Checking a room is slow, so that's done once.
 const bare_rooms: List<Game> = house.entries.map(entry => game_of(entry.drawing))
 
-// Any carpets anywhere, bumps and all.
-fn heap(door: Door, moves: [(u8, u8)]) -> Game {
-  var game = bare_rooms[door]
-  for (which, choice) in moves {
-    carpet = Int(which) % game.layout.size
-    poses = game.room.plan.poses_for(game.room.plan.carpets[carpet])
-    expect game.lay(carpet, poses[Int(choice) % poses.size])
-  }
-
-  game
-}
-
 test "the places are those of a plain model, in its order" (door: Door, moves: List<(u8, u8)>) {
-  game = heap(door, moves)
+  game = heap(bare_rooms[door], moves)
   for carpet, count in counts(game) {
     words = plain_places(game, carpet)
     expect places(game, carpet).map(place => word_for(place.squares)) == words
@@ -77,7 +65,7 @@ test "Next place goes round every place in turn, from wherever the carpet lies" 
   moves: List<(u8, u8)>,
   which: u8,
 ) {
-  game = heap(door, moves)
+  game = heap(bare_rooms[door], moves)
   carpet = Int(which) % game.layout.size
   (words, start) = (plain_places(game, carpet), word_of(game, carpet))
   var session = Session(game)

@@ -1,14 +1,10 @@
 import test_tabs { css, open_tab }
 import ./player {
-  click_floor, cupboard_keys, drag_in, floor, follow_hints, gauges, is_held, point, press_all, said,
-  tally, wait_for,
+  bare, click_floor, cupboard_keys, drag_in, floor, follow_hints, gauges, is_held, point, press_all,
+  said, square_on_left, square_on_right, tally, wait_for,
 }
 
 with test_tabs
-
-const bare = "0/2 0/2 0/2 0/2 0/2 0/2"
-const square_on_right = "0/2 1/2 1/2 0/2 1/2 1/2"
-const square_on_left = "1/2 1/2 0/2 1/2 1/2 0/2"
 
 test "a carpet is dragged in, across and out again" {
   tab = open_tab("/")

@@ -1,12 +1,27 @@
 // What the page tests use to play, and to read the floor back.
+import json
 import test_tabs { BrowserTab, becomes_true, css, open_blank_tab }
 import ./dye { dye_of }
+import ./game { Game }
+import ./progress { Progress }
 
 pub fn open_with(save: Str, address: Str = "/") -> BrowserTab {
   tab = open_blank_tab()
   tab.store(:local, "carpets", save)
   tab.visit(address)
   tab
+}
+
+// The text of a save that has just these games, each under its room's id.
+pub fn save_with(games: [(Text, Game)]) -> Text {
+  var progress = Progress()
+  for (id, game) in games { progress.record(id, [], game) }
+  json.encode(progress)
+}
+
+// Replaces the save with one of just this game, as another tab might.
+pub fn store_game(tab: BrowserTab, id: Text, game: Game) {
+  tab.store(:local, "carpets", save_with([(id, game)]))
 }
 
 pub fn floor() -> Text { css("#floor") }
@@ -28,6 +43,12 @@ pub fn gauges(tab: BrowserTab) -> Text {
 
   readings.join(" ")
 }
+
+// The Broom Cupboard's gauges, with no carpet down or just one.
+pub const bare = "0/2 0/2 0/2 0/2 0/2 0/2"
+pub const square_on_left = "1/2 1/2 0/2 1/2 1/2 0/2"
+pub const square_on_right = "0/2 1/2 1/2 0/2 1/2 1/2"
+pub const ell_along_top = "1/2 1/2 1/2 1/2 0/2 0/2"
 
 // The layers row by row as a screen reader has them, such as "1 1 0 / wall 1 0".
 pub fn layers(tab: BrowserTab) -> Text {

@@ -1,6 +1,6 @@
 import json
 import ./carpet { Pose }
-import ./helpers { drawing_of, game_of, well }
+import ./helpers { drawing_of, fitting_pose, game_of, old_save, well }
 import ./workshop { Order }
 
 // A house room, and two orders whose ids start alike.
@@ -20,10 +20,7 @@ fn offer_at(door: Door, game: Game) -> Offer {
 
 fn moves_for(move: Move, game: Game) -> List<(Int, Pose?)> {
   match move {
-    :lay(carpet, choice) => {
-      poses = game.room.plan.poses_for(game.room.plan.carpets[carpet])
-      [(carpet, poses[Int(choice) % poses.size])]
-    }
+    :lay(carpet, choice) => [(carpet, fitting_pose(game, carpet, choice))]
     :lift(carpet) => [(carpet, none)]
     :tack(_) => []
     :solve => List.filled_by(4, carpet => (carpet, game.room.solution[carpet]))
@@ -68,10 +65,9 @@ test "every room comes back from the saved text as it was left" (steps: List<(Do
 }
 
 // A save names a room by its id, a carpet by its number and a pose by the carpet's first square, so
-// any change to those alters what players have saved. This one has every carpet down, in each room
-// of the house and in an order of each kind. If it stops reading back, undo the change or give the
-// changed room a new id. Add to these records for a new room, and leave the rest as they are.
-const old_save: Str = embed "golden/save.json"
+// any change to those alters what players have saved. If `old_save` stops reading back, undo the
+// change or give the changed room a new id. Add to these records for a new room, and leave the rest
+// as they are.
 const old_floors: Str = embed "golden/save.txt"
 
 test "a save from an earlier visit still puts each carpet on the same squares" {

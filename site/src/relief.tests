@@ -1,4 +1,4 @@
-import ./helpers { game_of, pose, three_ring, well }
+import ./helpers { game_of, pose, solved, three_ring, well }
 
 test "a carpet drapes over the one below it" {
   var ring = game_of(three_ring)
@@ -9,12 +9,9 @@ test "a carpet drapes over the one below it" {
 }
 
 test "a sunken floor starts lower, and ends level" {
-  var sunken = game_of(well)
-  expect patches(sunken).map(it => (it.height, it.cells.size)) == [(-1, 1), (0, 8)]
-  for carpet, entry in copy sunken.room.solution {
-    expect sunken.lay(carpet, entry else panic("unlaid"))
-  }
-
+  bare = game_of(well)
+  expect patches(bare).map(it => (it.height, it.cells.size)) == [(-1, 1), (0, 8)]
+  sunken = solved(bare.room)
   expect sunken.room.plan.squares.all(square => top_height(sunken, square) == 2)
   expect patches(sunken).filter(it => it.height == 2).sum(it => it.cells.size) == 9
 }

@@ -1,6 +1,7 @@
 // The list of unfinished orders.
 import json
 import test_tabs { BrowserTab, css, open_tab, wait }
+import ./helpers { old_save }
 import ./offers
 import ./player { floor, follow_hints, gauges, open_with, press_all, tally, wait_for }
 import ./speech { describe }
@@ -71,8 +72,6 @@ test "there's no list until an order has a carpet down, which another tab may la
   press_all(other, "1 enter")
   expect tab.texts(css(".orders")) == [three_small_5]
 }
-
-const old_save: Str = embed "golden/save.json"
 
 test "the orders in an old save are listed in the form's order, and each opens as it was left" {
   set_time_limit(120s)

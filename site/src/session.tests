@@ -1,5 +1,5 @@
 import ./game { Laid }
-import ./helpers { game_of, pose, three_ring }
+import ./helpers { game_of, hold_over, pose, three_ring }
 
 fn ring() -> Session { Session(game_of(three_ring)) }
 
@@ -80,16 +80,6 @@ test "Undo goes back to the room's opening, however long the game has been" {
 type Index = Int where 0 <= it < 3
 type Step = lay(Index, u8) | put_back(Index) | fiddle(Index) | tack(Index) | clear | undo | redo
 
-// Carries a carpet to one of the poses that fit.
-fn carry(edit session: Session, carpet: Int, choice: Int) -> Pose {
-  poses = session.game.room.plan.poses_for(session.carpet(carpet))
-  pose = poses[choice % poses.size]
-  session.pick_up(carpet)
-  while session.turn_of(carpet) != pose.turn { session.turn() }
-  session.point(:on(pose.place(session.held?.grip else panic("it wasn't picked up"))))
-  pose
-}
-
 // The model is a list of every floor so far, with a finger on the one that's showing.
 test "Undo and Redo walk along the floors that there have been" (steps: List<Step>) {
   var resumed = game_of(three_ring)
@@ -115,7 +105,7 @@ test "Undo and Redo walk along the floors that there have been" (steps: List<Ste
       }
       :lay(carpet, choice) => {
         next.retain(laid => laid.carpet != carpet)
-        next.push(Laid { carpet, pose: carry(edit session, carpet, choice) })
+        next.push(Laid { carpet, pose: hold_over(edit session, carpet, choice) })
         expect session.put_down()
       }
       :put_back(carpet) => {
@@ -125,7 +115,7 @@ test "Undo and Redo walk along the floors that there have been" (steps: List<Ste
       }
       :fiddle(carpet) => {
         session.ask_for_hint()
-        _ = carry(edit session, carpet, 1)
+        _ = hold_over(edit session, carpet, 1)
       }
       :clear => {
         next.retain(laid => laid.is_tacked)

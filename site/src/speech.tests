@@ -1,4 +1,4 @@
-import ./helpers { game_of, well }
+import ./helpers { game_of, hold_over, well }
 
 type Margin = Int where 0 <= it <= 4
 type Index = Int where 0 <= it < 4
@@ -28,11 +28,7 @@ test "a carpet that's said to be over some squares is laid on just those" (
   choice: u8,
 ) {
   var session = Session(game_of(walled_in(well, left, top)))
-  poses = session.game.room.plan.poses_for(session.carpet(carpet))
-  pose = poses[Int(choice) % poses.size]
-  session.pick_up(carpet)
-  while session.turn_of(carpet) != pose.turn { session.turn() }
-  session.point(:on(pose.place(session.held?.grip else panic("it wasn't picked up"))))
+  _ = hold_over(edit session, carpet, choice)
   marks = describe_marks(session)
   expect session.put_down()
   expect marks == "Over {covered_in(describe(session.game))}."

@@ -2,7 +2,7 @@
 import json
 import test_tabs { BrowserTab, css, open_tab }
 import ./game { Game }
-import ./helpers { game_of }
+import ./helpers { game_of, lay_drawn }
 import ./house
 import ./offers { Offer }
 import ./player { floor, press_all }
@@ -37,8 +37,7 @@ fn save_elsewhere(tab: BrowserTab, offer: Offer, carpet: Int, choice: Int, is_he
   var progress = progress_in(tab)
   var game = progress.game(offer)
   seen = game.laid()
-  poses = game.room.plan.poses_for(game.room.plan.carpets[carpet])
-  expect game.lay(carpet, poses[choice % poses.size])
+  lay_drawn(edit game, carpet, choice)
   if choice % 3 == 2 { game.toggle_tack(carpet) }
   progress.record(offer.id, seen, game)
   tab.store(:local, "carpets", json.encode(progress), is_heard: is_heard)
