@@ -68,8 +68,6 @@ fn messy(room: Room, edit rng: Rng) -> Session {
   session
 }
 
-fn one_of(poses: [Pose], edit rng: Rng) -> Pose { rng.choice(poses) else panic("nothing fits") }
-
 fn anywhere(room: Room, edit rng: Rng) -> Pointer {
   outer = frame(room)
   x = F64(outer.x) + rng.float() * F64(outer.width)
@@ -82,7 +80,55 @@ fn slip(edit rng: Rng) -> (F64, F64) {
   (length * angle.cos(), length * angle.sin())
 }
 
-type Carry = drag | click_and_click | tap_and_tap | tap_and_drag
+// A carpet that was lying at `from` in `layout`, and has been picked up by a press at `start`.
+data Trial {
+  session: Session,
+  gesture: Gesture,
+  layout: List<Pose?>,
+  carpet: Int,
+  from: Pose,
+  start: Pointer,
+}
+
+// Presses a messy floor anywhere. This is none if that picks nothing up.
+fn pick_any_up(room: Room, edit rng: Rng) -> Trial? {
+  var session = messy(room, edit rng), gesture = Gesture()
+  (layout, start) = (copy session.game.layout, anywhere(room, edit rng))
+  gesture.press_floor(edit session, start)
+  carpet = try session.held?.carpet
+  from = layout[carpet] else panic("it wasn't down")
+  Trial { session, gesture, layout, carpet, from, start }
+}
+
+fn Trial.press(edit self, pointer: Pointer) { @gesture.press_floor(edit @session, pointer) }
+
+fn Trial.move(edit self, pointer: Pointer) { @gesture.move(edit @session, pointer) }
+
+fn Trial.release(edit self) { @gesture.release(edit @session, 1) }
+
+// Any pose that the carpet could be carried to without turning it.
+fn Trial.destination(self, edit rng: Rng) -> Pose {
+  poses = @session.game.room.plan.poses_for(@session.carpet(@carpet))
+  rng.choice(poses.filter(pose => pose.turn == @from.turn)) else panic("nothing fits")
+}
+
+// The pointer once it has gone as far as the carpet has to, and then slipped a little. Meanwhile
+// the drawing may have been shifted down the screen.
+fn Trial.end(self, to: Pose, slipped: (F64, F64), shift: F64 = 0.0) -> Pointer {
+  x = @start.x + F64(Int(to.x - @from.x) * unit) + slipped.0
+  y = @start.y + F64(Int(to.y - @from.y) * unit) + slipped.1
+  pointer_at(@session.game.room, x, y - shift).shifted(shift)
+}
+
+fn Trial.expect_laid_at(self, to: Pose) {
+  var expected = @layout
+  expected[@carpet] = to
+  expect @session.game.layout == expected and @session.held is none
+}
+
+const no_slip = (0.0, 0.0)
+
+type Way = drag | click_and_click | tap_and_tap | tap_and_drag
 
 test "a carpet that's taken off the floor moves only as far as the pointer, wherever it's pressed" {
   set_time_limit(120s)
@@ -90,41 +136,63 @@ test "a carpet that's taken off the floor moves only as far as the pointer, wher
   for offer in offers.check_house() {
     room = offer.room
     for _ in 0..600 {
-      var session = messy(room, edit rng), gesture = Gesture(), start = anywhere(room, edit rng)
-      var expected = copy session.game.layout
-      gesture.press_floor(edit session, start)
-      carpet = session.held?.carpet else continue
-      from = copy expected[carpet] else panic("it wasn't down")
-      way = Carry.all[rng.below(Carry.all.size)]
-      fitting = room.plan.poses_for(session.carpet(carpet)).filter(it => it.turn == from.turn)
-      to = if way == :tap_and_tap or rng.below(2) == 0 { from } else { one_of(fitting, edit rng) }
-      if way != :drag { gesture.release(edit session, 1) }
+      var trial = pick_any_up(room, edit rng) else continue
+      way = Way.all[rng.below(Way.all.size)]
+      stays = way == :tap_and_tap or rng.below(2) == 0
+      to = if stays { trial.from } else { trial.destination(edit rng) }
+      if way != :drag { trial.release() }
       if way == :tap_and_drag {
         // It now hovers at the finished top, and the drag starts anywhere on it.
-        cell = rng.choice(session.game.cells_of(carpet)) else panic("an empty carpet")
+        cell = rng.choice(trial.session.game.cells_of(trial.carpet)) else panic("an empty carpet")
         y = F64(cell.y * unit - room.depth() * thickness) + rng.float() * F64(unit)
-        start = pointer_at(room, (F64(cell.x) + rng.float()) * F64(unit), y)
-        gesture.press_floor(edit session, start)
+        again = pointer_at(room, (F64(cell.x) + rng.float()) * F64(unit), y)
+        trial.press(again)
+        trial.start = again
       }
 
-      (right, down) = if way == :tap_and_tap { (0.0, 0.0) } else { slip(edit rng) }
-      x = start.x + F64(Int(to.x - from.x) * unit) + right
-      end = pointer_at(room, x, start.y + F64(Int(to.y - from.y) * unit) + down)
-      if way != :tap_and_tap { gesture.move(edit session, end) }
+      end = trial.end(to, if way == :tap_and_tap { no_slip } else { slip(edit rng) })
+      if way != :tap_and_tap { trial.move(end) }
       if way is :click_and_click | :tap_and_tap {
         // Nobody can press the floor from outside it.
         if not end.is_over_room { continue }
-        gesture.press_floor(edit session, end)
+        trial.press(end)
       }
 
-      gesture.release(edit session, 1)
-      expected[carpet] = to
-      expect session.game.layout == expected and session.held is none
+      trial.release()
+      trial.expect_laid_at(to)
       carried += 1
     }
   }
 
   expect carried > 4000
+}
+
+test "a floor that shifts as a carpet is picked up doesn't count as a move of the pointer" {
+  set_time_limit(120s)
+  var rng = random.new(3), carried = 0
+  for offer in offers.check_house() {
+    for _ in 0..200 {
+      var trial = pick_any_up(offer.room, edit rng) else continue
+      shift = 400.0 * rng.float() - 200.0
+      is_drag = rng.below(2) == 0
+      to = if is_drag { trial.destination(edit rng) } else { trial.from }
+      end = trial.end(to, if is_drag { slip(edit rng) } else { no_slip }, shift: shift)
+      if is_drag {
+        trial.move(end)
+      } else {
+        if not end.is_over_room { continue }
+        trial.release()
+        trial.move(end)
+        trial.press(end)
+      }
+
+      trial.release()
+      trial.expect_laid_at(to)
+      carried += 1
+    }
+  }
+
+  expect carried > 1000
 }
 
 test "a click lays the carpet where it hovers, or else leaves it hovering on the wall" {
@@ -133,61 +201,22 @@ test "a click lays the carpet where it hovers, or else leaves it hovering on the
   for offer in offers.check_house() {
     room = offer.room
     for _ in 0..300 {
-      var session = messy(room, edit rng), gesture = Gesture()
-      gesture.press_floor(edit session, anywhere(room, edit rng))
-      gesture.release(edit session, 1)
-      carpet = session.held?.carpet else continue
-      for _ in 0..rng.below(4) { session.turn() }
+      var trial = pick_any_up(room, edit rng) else continue
+      trial.release()
+      for _ in 0..rng.below(4) { trial.session.turn() }
       end = anywhere(room, edit rng)
-      gesture.move(edit session, end)
-      hovering = session.landing() else panic("it isn't over the floor")
-      gesture.press_floor(edit session, end)
-      gesture.release(edit session, 1)
-      if room.plan.fits(session.carpet(carpet), hovering) {
-        expect session.game.layout[carpet] == hovering and session.held is none
+      trial.move(end)
+      hovering = trial.session.landing() else panic("it isn't over the floor")
+      trial.press(end)
+      trial.release()
+      if room.plan.fits(trial.session.carpet(trial.carpet), hovering) {
+        trial.expect_laid_at(hovering)
       } else {
-        expect session.landing() == hovering
+        expect trial.session.landing() == hovering
         refused += 1
       }
     }
   }
 
   expect refused > 300
-}
-
-test "a floor that shifts as a carpet is picked up doesn't count as a move of the pointer" {
-  set_time_limit(120s)
-  var rng = random.new(3), carried = 0
-  for offer in offers.check_house() {
-    room = offer.room
-    for _ in 0..200 {
-      var session = messy(room, edit rng), gesture = Gesture()
-      var expected = copy session.game.layout
-      start = anywhere(room, edit rng)
-      gesture.press_floor(edit session, start)
-      carpet = session.held?.carpet else continue
-      from = copy expected[carpet] else panic("it wasn't down")
-      shift = 400.0 * rng.float() - 200.0
-      if rng.below(2) == 0 {
-        fitting = room.plan.poses_for(session.carpet(carpet)).filter(it => it.turn == from.turn)
-        (to, (right, down)) = (one_of(fitting, edit rng), slip(edit rng))
-        x = start.x + F64(Int(to.x - from.x) * unit) + right
-        y = start.y + F64(Int(to.y - from.y) * unit) + down
-        gesture.move(edit session, pointer_at(room, x, y - shift).shifted(shift))
-        expected[carpet] = to
-      } else {
-        again = pointer_at(room, start.x, start.y - shift).shifted(shift)
-        if not again.is_over_room { continue }
-        gesture.release(edit session, 1)
-        gesture.move(edit session, again)
-        gesture.press_floor(edit session, again)
-      }
-
-      gesture.release(edit session, 1)
-      expect session.game.layout == expected and session.held is none
-      carried += 1
-    }
-  }
-
-  expect carried > 1000
 }

@@ -1,7 +1,7 @@
 import test_tabs { css, open_tab }
 import ./player {
-  bare, click_floor, cupboard_keys, drag_in, floor, follow_hints, gauges, is_held, point, press_all,
-  said, square_on_left, square_on_right, tally, wait_for,
+  Spot, bare, click_floor, cupboard_keys, drag, floor, follow_hints, gauges, is_held, middle_of,
+  on_floor, on_square, point, press_all, said, square_on_left, square_on_right, tally, wait_for,
 }
 
 with test_tabs
@@ -9,13 +9,10 @@ with test_tabs
 test "a carpet is dragged in, across and out again" {
   tab = open_tab("/")
   expect gauges(tab) == bare
-  drag_in(tab, "Crimson carpet", 2.0, 0.5)
+  drag(tab, [middle_of(tab, "Crimson carpet"), on_square(2.0, 0.5)])
   expect gauges(tab) == square_on_right and not is_held(tab, "Crimson carpet")
 
-  point(tab, 2.0, 0.0)
-  tab.pointer_down()
-  point(tab, 1.0, 0.0)
-  tab.pointer_up()
+  drag(tab, [on_square(2.0, 0.0), on_square(1.0, 0.0)])
   expect gauges(tab) == square_on_left
 
   tab.pointer_down()
@@ -49,8 +46,8 @@ test "a right click turns the carpet in the hand" {
 
 test "a click takes the top carpet, and the stock reaches one that's buried" {
   tab = open_tab("/")
-  drag_in(tab, "Crimson carpet", 2.0, 0.5)
-  drag_in(tab, "Saffron carpet", 1.0, 0.5)
+  drag(tab, [middle_of(tab, "Crimson carpet"), on_square(2.0, 0.5)])
+  drag(tab, [middle_of(tab, "Saffron carpet"), on_square(1.0, 0.5)])
   expect gauges(tab) == "1/2 2/2 2/2 1/2 1/2 1/2"
   click_floor(tab, 2.0, 0.0)
   expect is_held(tab, "Saffron carpet") and gauges(tab) == square_on_right
@@ -60,7 +57,7 @@ test "a click takes the top carpet, and the stock reaches one that's buried" {
 
 test "a drag that's interrupted leaves the carpet where it lay" {
   tab = open_tab("/")
-  drag_in(tab, "Crimson carpet", 2.0, 0.5)
+  drag(tab, [middle_of(tab, "Crimson carpet"), on_square(2.0, 0.5)])
   tab.finger_down(floor(), 250.0, 30.0)
   tab.finger_move(floor(), 150.0, 30.0)
   expect gauges(tab) == bare
@@ -70,7 +67,7 @@ test "a drag that's interrupted leaves the carpet where it lay" {
 
 test "a second finger turns the carpet that the first is dragging" {
   tab = open_tab("/")
-  drag_in(tab, "Saffron carpet", 1.0, 0.5)
+  drag(tab, [middle_of(tab, "Saffron carpet"), on_square(1.0, 0.5)])
   tab.finger_down(floor(), 150.0, 30.0)
   tab.finger_move(floor(), 150.0, 130.0)
   for _ in 0..2 {
@@ -106,7 +103,7 @@ test "a room can be played by the keyboard alone" {
 test "the tools do what they say, and only when they can" {
   tab = open_tab("/")
   expect ["Turn", "Put back", "Undo", "Redo", "Clear"].all(tool => tab.is_disabled(tool))
-  drag_in(tab, "Crimson carpet", 2.0, 0.5)
+  drag(tab, [middle_of(tab, "Crimson carpet"), on_square(2.0, 0.5)])
   tab.click("Indigo carpet")
   tab.click("Turn")
   click_floor(tab, 1.0, 0.5)
@@ -128,7 +125,7 @@ test "Escape gives up a drag, and letting go then lays nothing" {
   tab = open_tab("/")
   tab.hover("Crimson carpet")
   tab.pointer_down()
-  point(tab, 2.0, 0.5)
+  point(tab, on_square(2.0, 0.5))
   tab.press("escape")
   tab.pointer_up()
   expect gauges(tab) == bare and not is_held(tab, "Crimson carpet")
@@ -248,18 +245,14 @@ test "scrolling the page with a finger doesn't drop the carpet in the hand" {
   tab.finger_down(css("h1"), 20.0, 10.0)
   tab.cancel_touch()
   expect is_held(tab, "Crimson carpet")
-  tab.finger_down(floor(), 250.0, 80.0)
-  tab.finger_up()
+  drag(tab, [on_floor(250.0, 80.0)], by_finger: true)
   expect gauges(tab) == square_on_right
 }
 
 test "a carpet that's tapped up off the floor goes back down where it hovers" {
   tab = open_tab("/")
   press_all(tab, "1 right enter")
-  for x in [250.0, 120.0] {
-    tab.finger_down(floor(), x, 30.0)
-    tab.finger_up()
-  }
+  for x in [250.0, 120.0] { drag(tab, [on_floor(x, 30.0)], by_finger: true) }
 
   expect gauges(tab) == square_on_right
 }
@@ -267,10 +260,8 @@ test "a carpet that's tapped up off the floor goes back down where it hovers" {
 test "a carpet is held by the square that was pressed" {
   tab = open_tab("/")
   side = tab.bounding_box("Crimson carpet").width
-  tab.point_at("Crimson carpet", side * 0.65, side * 0.35)
-  tab.pointer_down()
-  point(tab, 1.0, 0.0)
-  tab.pointer_up()
+  corner = Spot { target: "Crimson carpet", x: side * 0.65, y: side * 0.35 }
+  drag(tab, [corner, on_square(1.0, 0.0)])
   expect gauges(tab) == square_on_left
 }
 
@@ -280,9 +271,7 @@ test "a press on a carpet's near edge picks it up, though it lies below the fini
   expect gauges(tab) == "1/3 1/3 0/3 1/3 1/3 0/3 0/3 0/3"
 
   // One layer is drawn 9 units up, so the carpet's top reaches down to 191.
-  tab.point_at(floor(), 150.0, 185.0)
-  tab.pointer_down()
-  tab.pointer_up()
+  drag(tab, [on_floor(150.0, 185.0)])
   expect is_held(tab, "Crimson carpet")
 }
 
@@ -293,6 +282,6 @@ test "a carpet in the stock is held by the square that was pressed, even close t
   (place, cloth) = (tab.bounding_box("Plum carpet"), tab.bounding_box(css(".dye-plum .cloth")))
   tab.point_at("Plum carpet", cloth.x - place.x + cloth.width * along, place.height / 2.0)
   tab.pointer_down()
-  point(tab, F64(square), 0.0)
+  point(tab, on_square(F64(square), 0.0))
   expect tab.attribute(css(".slide"), "style") == "translate: {square * 100 + 50}px 50px;"
 }

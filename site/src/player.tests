@@ -60,23 +60,37 @@ pub fn layers(tab: BrowserTab) -> Text {
   rows.join(" / ")
 }
 
-// Moves the mouse to a place in the room, where whole numbers are the middles of squares.
-pub fn point(tab: BrowserTab, x: F64, y: F64) {
-  tab.point_at(floor(), x * 100.0 + 50.0, y * 100.0 + 32.0)
+// Somewhere to point. On the floor `x` and `y` are in the drawing's units, of which a square has
+// 100. Elsewhere they're in pixels from the target's corner.
+pub data Spot { target: Text, x: F64, y: F64 }
+
+pub fn on_floor(x: F64, y: F64) -> Spot { Spot { target: floor(), x, y } }
+
+// Whole numbers are the middles of squares.
+pub fn on_square(x: F64, y: F64) -> Spot { on_floor(x * 100.0 + 50.0, y * 100.0 + 32.0) }
+
+pub fn middle_of(tab: BrowserTab, target: Str) -> Spot {
+  box = tab.bounding_box(target)
+  Spot { target, x: box.width / 2.0, y: box.height / 2.0 }
 }
 
-pub fn click_floor(tab: BrowserTab, x: F64, y: F64) {
-  point(tab, x, y)
-  tab.pointer_down()
-  tab.pointer_up()
+pub fn point(tab: BrowserTab, spot: Spot) { tab.point_at(spot.target, spot.x, spot.y) }
+
+// Presses the first spot, moves through the rest, and lets go.
+pub fn drag(tab: BrowserTab, path: [Spot], by_finger: Bool = false) {
+  if by_finger {
+    tab.finger_down(path[0].target, path[0].x, path[0].y)
+    for spot in path[1..] { tab.finger_move(spot.target, spot.x, spot.y) }
+    tab.finger_up()
+  } else {
+    point(tab, path[0])
+    tab.pointer_down()
+    for spot in path[1..] { point(tab, spot) }
+    tab.pointer_up()
+  }
 }
 
-pub fn drag_in(tab: BrowserTab, carpet: Str, x: F64, y: F64) {
-  tab.hover(carpet)
-  tab.pointer_down()
-  point(tab, x, y)
-  tab.pointer_up()
-}
+pub fn click_floor(tab: BrowserTab, x: F64, y: F64) { drag(tab, [on_square(x, y)]) }
 
 pub fn is_held(tab: BrowserTab, carpet: Str) -> Bool {
   tab.attribute(carpet, "aria-pressed") == "true"

@@ -1,7 +1,7 @@
 // The counts of places in the stock, and presses on its carpets.
 import random
 import test_tabs { BrowserTab, css, open_blank_tab, open_tab }
-import ./player { counts, is_held, layers, press_all }
+import ./player { Spot, counts, drag, is_held, layers, middle_of, press_all }
 
 with test_tabs
 
@@ -83,25 +83,11 @@ const two_down = "2 2 2 / 1 1 0 / 0 1 0"
 
 // Presses the middle of a carpet's box, slides 10 pixels to the right, and lets go.
 fn slip_on(tab: BrowserTab, carpet: Str, by_finger: Bool) {
-  box = tab.bounding_box(carpet)
-  (x, y) = (box.width / 2.0, box.height / 2.0)
-  slide(tab, carpet, [(x, y), (x + 10.0, y)], by_finger)
+  start = middle_of(tab, carpet)
+  drag(tab, [start, Spot { ..start, x: start.x + 10.0 }], by_finger: by_finger)
 }
 
-// The path is in pixels from the corner of the carpet's box.
-fn slide(tab: BrowserTab, carpet: Str, path: [(F64, F64)], by_finger: Bool) {
-  (start_x, start_y) = path[0]
-  if by_finger {
-    tab.finger_down(carpet, start_x, start_y)
-    for (x, y) in path[1..] { tab.finger_move(carpet, x, y) }
-    tab.finger_up()
-  } else {
-    tab.point_at(carpet, start_x, start_y)
-    tab.pointer_down()
-    for (x, y) in path[1..] { tab.point_at(carpet, x, y) }
-    tab.pointer_up()
-  }
-}
+fn on_crimson(x: F64, y: F64) -> Spot { Spot { target: "Crimson carpet", x, y } }
 
 fn turn_of(tab: BrowserTab, dye: Str) -> Text? {
   tab.attribute(css(".place.dye-{dye} .spin"), "style")
@@ -119,10 +105,7 @@ test "a tap that slips on a carpet's outline picks it up, and a drag from there 
 
   tab.press("escape")
   expect layers(tab) == two_down
-  tab.hover("Crimson carpet")
-  tab.pointer_down()
-  tab.hover(css("h1"))
-  tab.pointer_up()
+  drag(tab, [middle_of(tab, "Crimson carpet"), middle_of(tab, css("h1"))])
   expect layers(tab) == "1 1 1 / 1 0 0 / 0 0 0"
 }
 
@@ -163,13 +146,10 @@ test "a press in the stock is a tap however it slides in its box, and a drag onc
     } else {
       beyond = [(-3.0, 20.0), (right + 4.0, 20.0), (20.0, -3.0), (20.0, bottom + 4.0)]
       path.insert(3, beyond[round % 4])
-      plain.hover("Crimson carpet")
-      plain.pointer_down()
-      plain.hover(css("h1"))
-      plain.pointer_up()
+      drag(plain, [middle_of(plain, "Crimson carpet"), middle_of(plain, css("h1"))])
     }
 
-    slide(slid, "Crimson carpet", path, by_finger)
+    drag(slid, path.map(((x, y)) => on_crimson(x, y)), by_finger: by_finger)
     expect slid.screen() == plain.screen() and layers(slid) == layers(plain)
     expect turn_of(slid, "crimson") == turn_of(plain, "crimson")
   }
@@ -178,6 +158,6 @@ test "a press in the stock is a tap however it slides in its box, and a drag onc
 test "a tap that wobbles over the edge of its box is still a tap" {
   tab = open_tab("/?room=pantry")
   press_all(tab, "1 n 2 n")
-  slide(tab, "Crimson carpet", [(2.0, 30.0), (-2.0, 30.0)], true)
+  drag(tab, [on_crimson(2.0, 30.0), on_crimson(-2.0, 30.0)], by_finger: true)
   expect is_held(tab, "Crimson carpet")
 }

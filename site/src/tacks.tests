@@ -1,5 +1,8 @@
 import test_tabs { css, open_tab }
-import ./player { click_floor, counts, floor, is_held, layers, point, press_all, said, tacked }
+import ./player {
+  click_floor, counts, drag, floor, is_held, layers, middle_of, on_floor, on_square, press_all,
+  said, tacked,
+}
 
 with test_tabs
 
@@ -91,10 +94,7 @@ test "a carpet is tacked and freed by any kind of press, which picks nothing up"
       "click" => tab.click("Crimson carpet")
       "tap" => tab.tap("Crimson carpet")
       "enter" => tab.press_in("Crimson carpet", "enter")
-      else => {
-        tab.finger_down(floor(), 50.0, 30.0)
-        tab.finger_up()
-      }
+      else => drag(tab, [on_floor(50.0, 30.0)], by_finger: true)
     }
 
     expect tacked(tab) == expected and tab.is_disabled("Turn")
@@ -104,17 +104,11 @@ test "a carpet is tacked and freed by any kind of press, which picks nothing up"
 test "a tacked carpet can't be dragged, and trying leaves the hand as it was" {
   tab = open_tab("/")
   press_all(tab, "1 n t 1")
-  point(tab, 0.0, 0.0)
-  tab.pointer_down()
-  tab.hover("Saffron carpet")
-  tab.pointer_up()
+  drag(tab, [on_square(0.0, 0.0), middle_of(tab, "Saffron carpet")])
   expect layers(tab) == "1 1 0 / 1 1 0" and said(tab) == "The crimson carpet is tacked down."
 
   press_all(tab, "2 n 2")
-  tab.hover("Crimson carpet")
-  tab.pointer_down()
-  tab.hover("Saffron carpet")
-  tab.pointer_up()
+  drag(tab, [middle_of(tab, "Crimson carpet"), middle_of(tab, "Saffron carpet")])
   expect is_held(tab, "Indigo carpet") and said(tab) == "The crimson carpet is tacked down."
   tab.press("escape")
   expect counts(tab).starts_with("- -")

@@ -2,7 +2,7 @@ import test_tabs { BrowserTab, css, open_tab }
 import ./dye { Dye }
 import ./helpers { game_of }
 import ./house
-import ./player { floor, is_held, layers, press_all, tacked }
+import ./player { drag, floor, is_held, layers, on_floor, press_all, tacked }
 
 with test_tabs
 
@@ -77,9 +77,7 @@ test "the chalk and a press go by the see-through floor, which is flat" {
     == "M200 82h100v100h-100zM200 -18h100v100h-100zM100 -18h100v100h-100zM0 -18h100v100h-100z"
 
   // On the ordinary floor this is the wall behind the carpet, which is only one layer up.
-  tab.point_at(floor(), 50.0, -15.0)
-  tab.pointer_down()
-  tab.pointer_up()
+  drag(tab, [on_floor(50.0, -15.0)])
   expect is_held(tab, "Crimson carpet")
 }
 
