@@ -208,6 +208,17 @@ which works from any folder of a host. Stet's pages are experimental.
 | Drawing | `shapes`, `relief`, `dye`, `rug`, `floor`, `weave`, `tacks`, `hand`, `unroll`, `cat`, `viewport` |
 | The screen | `app`, `play`, `stage`, `stock`, `toolbar`, `tally`, `seller`, `rooms`, `ordering`, `help` |
 
+A module's tests are beside it, so `game.tests` tests `game.stet`. The tests that open the page go by
+subject. They share the steps in `player.tests`, and all tests share the floors in `helpers.tests`.
+
+| Subject | Tests |
+|-|-|
+| Playing | `play` (tools and winning), `next_place`, `tacks`, `chalk` (hints), `speech` |
+| Input | `carry` (the pointer), `stock` (its presses and counts), `focus` (the keys), `dialogs` |
+| Getting about | `rooms`, `ordering`, `address`, `help` |
+| Saves | `saving`, `tabs`, `notice` |
+| Looks | `stage`, `weave` (looking under), `fit` (every size of screen) |
+
 The page uses Stet's look, icons, dialog, shortcuts and extra/undo. It leaves extra/sortable, which
 can't drop overlapping shapes on a grid. It leaves toasts and storage's own notice, which would
 cover a phone's floor or tools. It leaves menus because two selects are enough for an order, and

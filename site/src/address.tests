@@ -1,6 +1,6 @@
 // Which room an address, a reload and Back lead to.
 import random
-import test_tabs { css, open_tab }
+import test_tabs { becomes_true, css, open_tab }
 import ./player { cupboard_keys, open_with, press_all, wait_for }
 
 with test_tabs
@@ -25,6 +25,35 @@ test "Back after a reload returns to the room that was won at the bare address" 
 test "the bare address becomes the first room's if the save names one that doesn't exist" {
   tab = open_with(`{"latest":"dungeon"}`)
   expect tab.texts(css("h1")) == ["The Broom Cupboard"] and tab.address() == "/?room=cupboard"
+}
+
+test "an address that names no room gives the first, and not the one that was left" {
+  tab = open_tab("/?room=pantry")
+  tab.visit("/?room={each("dungeon", "", "two-small-0", "two-small-1000000")}")
+  expect tab.texts(css("h1")) == ["The Broom Cupboard"]
+}
+
+test "an order that's reopened has its own address, since the seller says to share that" {
+  tab = open_tab("/?room=three-small-5")
+  wait_for(tab, "Order No. 5")
+  tab.visit("/")
+  wait_for(tab, "Order No. 5")
+  expect tab.address() == "/?room=three-small-5"
+  wait_for(open_tab(tab.address(), browser: "friend"), "Order No. 5")
+}
+
+test "Back from an order returns to the room that the bare address opened, even after a reload" {
+  tab = open_tab("/")
+  tab.click("Rooms")
+  tab.click("Make a room")
+  expect becomes_true(5s, () => tab.is_visible("Made to measure · Exactly 2 deep"))
+  address = tab.address()
+  tab.reload()
+  tab.back()
+  expect tab.texts(css("h1")) == ["The Broom Cupboard"] and tab.address() == "/?room=cupboard"
+  tab.forward()
+  expect becomes_true(5s, () => tab.is_visible("Made to measure · Exactly 2 deep"))
+  expect tab.address() == address
 }
 
 table Door | id: Str         | title: Str {

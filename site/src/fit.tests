@@ -83,6 +83,15 @@ test "every room fits a small phone, whatever the seller says, and leaves the fl
   }
 }
 
+test "the largest room fits a laptop and a phone without scrolling" {
+  tab = open_tab("/?room=ballroom")
+  for (width, height) in [(1366, 660), (1360, 800), (1600, 900), (360, 720), (844, 390)] {
+    tab.resize(width, height)
+    expect not tab.overflows_horizontally(css("html"))
+    expect tab.bounding_box(css("main")).height <= F64(height)
+  }
+}
+
 // At these sizes, two rows of the stock leave the least to spare.
 test "the counts make no room too tall for a short window, or for a phone that's held sideways" {
   set_time_limit(120s)

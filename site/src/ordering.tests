@@ -1,12 +1,14 @@
-// Which rooms Make a room and Another like it bring.
+// Rooms that are made to order, and which ones Make a room and Another like it bring.
 import json { Json }
 import test_tabs { BrowserTab, becomes_true, css, open_tab, wait }
 import ./game { Game }
 import ./helpers { drawing_of }
 import ./offers
 import ./places { plain_places }
-import ./player { counts, follow_hints, press_all, wait_for }
+import ./player { counts, floor, follow_hints, press_all, wait_for }
 import ./progress { Visit }
+import ./shapes { filled }
+import ./speech { describe }
 import ./workshop { Order }
 
 // The squares, the sunken ones among them and the carpets, as each kind has always had them.
@@ -52,6 +54,73 @@ test "the kind with the most giveaways still has many rooms, and two places are 
 expect Request.from_id(
   each("", "new", "two-small", "two-small-3", "two-huge-new", "two-small-new-1")
 ) is none
+
+test "a room is made to order, and its address gives a friend the same one" with test_tabs {
+  tab = open_tab("/")
+  tab.click("Rooms")
+  tab.type("Floor", "Three deep")
+  tab.type("Size", "Small")
+  tab.click("Make a room")
+  expect becomes_true(5s, () => tab.is_visible("Made to measure · Exactly 3 deep"))
+  expect tab.count(css(".place")) == 5 and tab.count(css("dialog")) == 0
+
+  friend = open_tab(tab.address(), browser: "friend")
+  expect becomes_true(5s, () => friend.is_visible("Made to measure · Exactly 3 deep"))
+  for number in 1..=5 {
+    shape = css(".place:nth-child({number}) .rug > :first-child")
+    expect friend.attribute(shape, "d") == tab.attribute(shape, "d")
+  }
+
+  tab.back()
+  expect tab.texts(css("h1")) == ["The Broom Cupboard"]
+}
+
+// The records in offers.tests are checked on native code, and the page runs as JavaScript.
+test "the page makes the same room from an address as the records have" with test_tabs {
+  asked = Order { style: each(Style.all), scale: each(Scale.all), number: 1 }
+  recorded = (await offers.fill(asked)).room
+  tab = open_tab("/?room={asked.id()}")
+  wait_for(tab, "Order No. 1")
+  expect tab.name_of(floor()) == describe(Game(recorded))
+  for index, carpet in recorded.plan.carpets {
+    shape = css(".place:nth-child({index + 1}) .rug > :first-child")
+    expect tab.attribute(shape, "d") == filled(carpet.outline(:north))
+  }
+}
+
+test "winning an order leads to another, and isn't counted among the house's rooms" with test_tabs {
+  tab = open_tab("/?room=three-small-5")
+  expect becomes_true(5s, () => tab.is_visible("Order No. 5"))
+  follow_hints(tab)
+  expect tab.texts(css(".top small")) == ["0/20"]
+  tab.click("Another like it")
+  expect becomes_true(5s, () => tab.is_visible("Clear") and tab.is_disabled("Clear"))
+  expect tab.address().contains("three-small-") and not tab.is_visible("Order No. 5")
+}
+
+test "another like it has the same floor and size" with test_tabs {
+  tab = open_tab("/?room=sunken-medium-1")
+  wait_for(tab, "Order No. 1")
+  follow_hints(tab)
+  tab.click("Another like it")
+  expect tab.address().starts_with("/?room=sunken-medium-")
+}
+
+test "one order is never shown at another's address while that's being filled" with test_tabs {
+  // This order takes many tries, so the page has to wait for it.
+  tab = open_tab("/?room=three-small-5")
+  wait_for(tab, "Order No. 5")
+  tab.click("Rooms")
+  tab.click("Make a room")
+  expect becomes_true(5s, () => tab.is_visible("Made to measure · Exactly 2 deep"))
+  always(
+    () => not (tab.address() == "/?room=three-small-5" and tab.count(css(".place")) == 6),
+    () => {
+      tab.back()
+      wait_for(tab, "Order No. 5")
+    },
+  )
+}
 
 fn press_make(tab: BrowserTab, style: Style, scale: Scale) {
   tab.click("Rooms")

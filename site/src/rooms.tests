@@ -1,13 +1,82 @@
-// The list of unfinished orders.
+// Going from room to room, by Next room and by the Rooms dialog with its unfinished orders.
 import json
 import test_tabs { BrowserTab, css, open_tab, wait }
-import ./helpers { old_save }
+import ./helpers { old_save, solved }
+import ./house { entries }
 import ./offers
-import ./player { floor, follow_hints, gauges, open_with, press_all, tally, wait_for }
+import ./player {
+  cupboard_keys, floor, follow_hints, gauges, open_with, press_all, save_with, tally, wait_for,
+}
 import ./speech { describe }
 import ./workshop { Order, Scale, Style }
 
 with test_tabs
+
+test "a win leads to the next room, and is remembered even once the floor is cleared" {
+  tab = open_tab("/")
+  expect not tab.is_visible("Next room") and tab.texts(css(".top small")) == ["0/20"]
+  press_all(tab, cupboard_keys)
+  tab.click("Next room")
+  expect tab.texts(css("h1")) == ["The Pantry"] and tab.is_disabled("Undo")
+  tab.back()
+  expect tab.is_visible("Next room")
+  tab.click("Clear")
+  tab.reload()
+  expect tab.texts(css(".top small")) == ["1/20"] and tally(tab)[1] == "0 of 3 carpets down"
+  tab.click("Rooms")
+  expect tab.is_visible("The Broom Cupboard, solved") and tab.count(css(".solved")) == 1
+}
+
+test "Next room leads through the whole house in order" {
+  wins = offers.check_house().map(checked => (checked.id, solved(checked.room)))
+  tab = open_with(save_with(wins), address: "/?room=cupboard")
+  for entry in entries[1..] {
+    tab.click("Next room")
+    expect tab.texts(css("h1")) == [entry.name]
+  }
+
+  expect tab.is_visible("More rooms") and tab.texts(css(".top small")) == ["20/20"]
+}
+
+test "the last room is won with a level top, and leads back to the list" {
+  tab = open_tab("/?room=ballroom")
+  follow_hints(tab)
+  expect gauges(tab)
+    == "2/2 2/2 2/2 2/2 2/2 3/3 2/2 2/2 2/2 3/3 3/3 3/3 2/2 2/2 2/2 3/3 2/2 2/2 2/2 2/2 2/2"
+  tab.click("More rooms")
+  expect tab.is_visible("The Ballroom, solved")
+}
+
+test "every room is open from the start, behind the door that has its name" {
+  tab = open_tab("/")
+  for entry in entries.reversed() {
+    tab.click("Rooms")
+    tab.click(entry.name)
+    expect tab.texts(css("h1")) == [entry.name]
+  }
+}
+
+test "later rooms ask for three layers, or for a level top over a sunken floor" {
+  tab = open_tab("/")
+  tab.click("Rooms")
+  expect tab.count(css(".doors a")) == 20
+  tab.click("The Reading Nook")
+  expect tab.texts(css("hgroup p")) == ["Room 11 · Exactly 3 deep"]
+    and tab.count(css("dialog")) == 0
+  expect gauges(tab) == "0/3 0/3 0/3 0/3 0/3 0/3 0/3 0/3"
+  tab.visit("/?room=stairs")
+  expect tab.texts(css("hgroup p")) == ["Room 18 · A level top, 2 to 4 deep"]
+  expect gauges(tab) == "0/2 0/2 0/3 0/4 0/2 0/2 0/3 0/4 0/2 0/2 0/3"
+}
+
+test "a thumbnail shows the top carpet on each square" {
+  tab = open_tab("/")
+  press_all(tab, "1 right enter 3 enter")
+  tab.click("Rooms")
+  expect tab.count(css("[aria-current] .dye-saffron")) == 4
+  expect tab.count(css("[aria-current] .dye-crimson")) == 2
+  expect tab.count(css("[aria-label='The Old Well'] .sunken")) == 1
+}
 
 const two_small_3 = "Order No. 3 · Two deep · Small"
 const two_small_12 = "Order No. 12 · Two deep · Small"
