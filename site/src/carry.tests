@@ -1,8 +1,123 @@
-// How far a pointer carries a carpet that it has taken off the floor.
+// Carrying a carpet by a mouse or a finger. gesture.tests tries that from thousands of spots.
 import test_tabs { BrowserTab, css, open_tab }
-import ./player { drag, layers, middle_of, on_floor, on_square, press_all }
+import ./player {
+  bare, click_floor, drag, floor, gauges, is_held, layers, middle_of, on_floor, on_square, point,
+  press_all, square_on_left, square_on_right,
+}
 
 with test_tabs
+
+test "a carpet is dragged in, across and out again" {
+  tab = open_tab("/")
+  expect gauges(tab) == bare
+  drag(tab, [middle_of(tab, "Crimson carpet"), on_square(2.0, 0.5)])
+  expect gauges(tab) == square_on_right and not is_held(tab, "Crimson carpet")
+
+  drag(tab, [on_square(2.0, 0.0), on_square(1.0, 0.0)])
+  expect gauges(tab) == square_on_left
+
+  tab.pointer_down()
+  tab.hover("Saffron carpet")
+  expect tab.count(css(".carried")) == 1
+  tab.pointer_up()
+  expect gauges(tab) == bare and tab.count(css(".carried")) == 0
+}
+
+test "a carpet is picked up by one click, turned by the next, and laid by a third" {
+  tab = open_tab("/")
+  tab.click("Indigo carpet")
+  expect is_held(tab, "Indigo carpet")
+
+  // It starts out upright, and so is too long for the room.
+  click_floor(tab, 1.0, 0.5)
+  expect gauges(tab) == bare and is_held(tab, "Indigo carpet")
+  tab.click("Indigo carpet")
+  click_floor(tab, 1.0, 0.5)
+  expect gauges(tab) == "1/2 1/2 1/2 0/2 0/2 1/2"
+}
+
+test "a click takes the top carpet, and the stock reaches one that's buried" {
+  tab = open_tab("/")
+  drag(tab, [middle_of(tab, "Crimson carpet"), on_square(2.0, 0.5)])
+  drag(tab, [middle_of(tab, "Saffron carpet"), on_square(1.0, 0.5)])
+  expect gauges(tab) == "1/2 2/2 2/2 1/2 1/2 1/2"
+  click_floor(tab, 2.0, 0.0)
+  expect is_held(tab, "Saffron carpet") and gauges(tab) == square_on_right
+  tab.click("Crimson carpet")
+  expect is_held(tab, "Crimson carpet") and gauges(tab) == "1/2 1/2 1/2 1/2 0/2 0/2"
+}
+
+test "a press on a carpet's near edge picks it up, though it lies below the finished top" {
+  tab = open_tab("/?room=nook")
+  press_all(tab, "1 up left enter")
+  expect gauges(tab) == "1/3 1/3 0/3 1/3 1/3 0/3 0/3 0/3"
+
+  // One layer is drawn 9 units up, so the carpet's top reaches down to 191.
+  drag(tab, [on_floor(150.0, 185.0)])
+  expect is_held(tab, "Crimson carpet")
+}
+
+test "a right click turns the carpet in the hand" {
+  tab = open_tab("/")
+  tab.click("Indigo carpet")
+  tab.right_click(floor())
+  expect gauges(tab) == bare
+  click_floor(tab, 1.0, 0.5)
+  expect gauges(tab) == "1/2 1/2 1/2 0/2 0/2 1/2"
+}
+
+test "a second finger turns the carpet that the first is dragging" {
+  tab = open_tab("/")
+  drag(tab, [middle_of(tab, "Saffron carpet"), on_square(1.0, 0.5)])
+  tab.finger_down(floor(), 150.0, 30.0)
+  tab.finger_move(floor(), 150.0, 130.0)
+  for _ in 0..2 {
+    tab.finger_down(floor(), 250.0, 130.0, finger: 2)
+    tab.finger_up(finger: 2)
+  }
+
+  expect is_held(tab, "Saffron carpet")
+  tab.finger_up()
+  expect gauges(tab) == "0/2 0/2 1/2 1/2 1/2 1/2"
+}
+
+test "a drag that's interrupted leaves the carpet where it lay" {
+  tab = open_tab("/")
+  drag(tab, [middle_of(tab, "Crimson carpet"), on_square(2.0, 0.5)])
+  tab.finger_down(floor(), 250.0, 30.0)
+  tab.finger_move(floor(), 150.0, 30.0)
+  expect gauges(tab) == bare
+  tab.cancel_touch()
+  expect gauges(tab) == square_on_right and not is_held(tab, "Crimson carpet")
+}
+
+test "Escape gives up a drag, and letting go then lays nothing" {
+  tab = open_tab("/")
+  tab.hover("Crimson carpet")
+  tab.pointer_down()
+  point(tab, on_square(2.0, 0.5))
+  tab.press("escape")
+  tab.pointer_up()
+  expect gauges(tab) == bare and not is_held(tab, "Crimson carpet")
+}
+
+test "scrolling the page with a finger doesn't drop the carpet in the hand" {
+  tab = open_tab("/")
+  tab.tap("Crimson carpet")
+  tab.finger_down(css("h1"), 20.0, 10.0)
+  tab.cancel_touch()
+  expect is_held(tab, "Crimson carpet")
+  drag(tab, [on_floor(250.0, 80.0)], by_finger: true)
+  expect gauges(tab) == square_on_right
+}
+
+test "a carpet that's tapped up off the floor goes back down where it hovers" {
+  tab = open_tab("/")
+  press_all(tab, "1 right enter")
+  for x in [250.0, 120.0] { drag(tab, [on_floor(x, 30.0)], by_finger: true) }
+
+  expect gauges(tab) == square_on_right
+}
 
 // How many of the drawing's units there are to a pixel, in a room that's four squares wide.
 fn pixel(tab: BrowserTab) -> F64 { 400.0 / tab.bounding_box(css(".subfloor")).width }

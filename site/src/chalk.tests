@@ -1,15 +1,48 @@
-// Where a hint's chalk and tint are drawn.
+// What a hint says on the page, and where its chalk and tint are drawn.
 import random { Rng }
 import test_tabs { BrowserTab, css, open_tab }
 import ./carpet { Cell, max_span }
 import ./game { Game }
 import ./helpers { lay_as_seller, lay_at_random, painted }
 import ./offers
-import ./player { store_game }
+import ./player { gauges, press_all, said, store_game }
 import ./session { Session }
 import ./shapes { unit }
 
 with test_tabs
+
+test "a hint turns a carpet and chalks its place, until the floor changes" {
+  tab = open_tab("/")
+  press_all(tab, "1 right enter")
+  tab.click("Hint")
+  expect said(tab) == "So far, so good. The indigo carpet can go inside the chalk line."
+  expect tab.name_of(css(".hinted")) == "Indigo carpet"
+  expect tab.attribute(css(".tint"), "d")
+    == "M0 0h100v100h-100zM0 100h100v100h-100zM100 91h100v100h-100zM200 91h100v100h-100z"
+  press_all(tab, "2 enter")
+  expect gauges(tab) == "1/2 1/2 1/2 1/2 2/2 2/2" and tab.count(css(".chalk")) == 0
+}
+
+test "a hint points out a dead end, and Undo or Redo withdraws it" {
+  tab = open_tab("/")
+  press_all(tab, "2 r r r enter 1 enter h")
+  expect said(tab) == "There's no way to finish from here. I'd take up the crimson carpet."
+  tab.click("Undo")
+  expect said(tab).starts_with("Three carpets") and tab.count(css(".chalk")) == 0
+  tab.click("Hint")
+  expect tab.count(css(".chalk")) == 1
+  tab.click("Redo")
+  expect tab.count(css(".chalk")) == 0
+}
+
+test "the seller, the stock and the chalk all point to the carpet that's to be taken up" {
+  tab = open_tab("/")
+  press_all(tab, "1 enter 2 r r r enter h")
+  expect said(tab) == "There's no way to finish from here. I'd take up the indigo carpet."
+  expect tab.name_of(css(".hinted")) == "Indigo carpet"
+  expect tab.texts(css(".stage .sr-only"))
+    == ["The chalk goes round row 1 column 1, row 2 column 1, row 2 column 2, row 2 column 3."]
+}
 
 // How far a shape reaches up and down the drawing, in its units. The bare floor starts at 0.
 fn reach(tab: BrowserTab, selector: Str, rows: Int) -> (F64, F64) {

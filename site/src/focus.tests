@@ -1,4 +1,4 @@
-// Where the focus goes, and what Enter then does.
+// Playing by the keys: where the focus goes, and what Enter then does.
 import test_tabs { BrowserTab, css, open_tab, wait }
 import ./player {
   bare, click_floor, cupboard_keys, ell_along_top, floor, gauges, is_held, press_all,
@@ -6,6 +6,26 @@ import ./player {
 }
 
 with test_tabs
+
+test "a room can be played by the keyboard alone" {
+  tab = open_tab("/")
+  tab.press("1")
+  tab.press("right")
+  tab.press("enter")
+  expect gauges(tab) == square_on_right
+  tab.press_in("Indigo carpet", "enter")
+  tab.press("enter")
+  expect gauges(tab) == square_on_right and is_held(tab, "Indigo carpet")
+  press_all(tab, "r r r enter")
+  expect gauges(tab) == "1/2 1/2 1/2 1/2 2/2 2/2"
+
+  press_all(tab, "1 left escape")
+  expect gauges(tab) == "1/2 1/2 1/2 1/2 2/2 2/2"
+  press_all(tab, "2 backspace")
+  expect gauges(tab) == square_on_right
+  tab.press("ctrl+z")
+  expect gauges(tab) == "1/2 1/2 1/2 1/2 2/2 2/2"
+}
 
 test "Enter on Put back puts the carpet back" {
   tab = open_tab("/")

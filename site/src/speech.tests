@@ -1,4 +1,6 @@
+import test_tabs { css, open_tab }
 import ./helpers { game_of, hold_over, well }
+import ./player { floor, press_all, said, wait_for }
 
 type Margin = Int where 0 <= it <= 4
 type Index = Int where 0 <= it < 4
@@ -43,4 +45,31 @@ test "the chalk is said to go round just the squares that the hint covers" (
   some(:lay(laid)) = session.hint else panic("an empty room can be won")
   hinted = Game.resume(session.game.room, [laid])
   expect describe_marks(session) == "The chalk goes round {covered_in(describe(hinted))}."
+}
+
+test "the seller explains why a carpet wasn't laid" with test_tabs {
+  tab = open_tab("/")
+  press_all(tab, "2 enter")
+  expect said(tab) == "That would climb the wall. Turn it, or try it somewhere else."
+}
+
+test "a screen reader is told the layers, and where the held carpet is" with test_tabs {
+  tab = open_tab("/")
+  press_all(tab, "1 right")
+  expect tab.texts(css(".stage .sr-only"))
+    == ["Over row 1 column 2, row 1 column 3, row 2 column 2, row 2 column 3."]
+  tab.press("enter")
+  expect tab.name_of(floor())
+    .ends_with("Row 1: 0 of 2, 1 of 2, 1 of 2. Row 2: 0 of 2, 1 of 2, 1 of 2.")
+}
+
+test "a screen reader's columns start at the floor, where an order's first column is all wall"
+    with test_tabs {
+  tab = open_tab("/?room=two-medium-23")
+  wait_for(tab, "Order No. 23")
+  press_all(tab, "2 enter")
+  expect tab.name_of(floor()).contains("Row 1: 1 of 2, 1 of 2, 0 of 2, 0 of 2.")
+  tab.press("2")
+  expect tab.texts(css(".stage .sr-only"))
+    == ["Over row 1 column 1, row 1 column 2, row 2 column 2, row 3 column 2."]
 }

@@ -1,6 +1,6 @@
 // These read the drawing itself back, and not the gauges or the words beside it.
 import test_tabs { BrowserTab, css, open_tab, wait }
-import ./player { floor, press_all }
+import ./player { floor, gauges, press_all, square_on_right }
 
 with test_tabs
 
@@ -29,12 +29,6 @@ test "the held carpet is drawn where it will land, and the stock shows it turned
   expect tab.attribute(css(".place.dye-indigo .spin"), "style") == "rotate: 360deg;"
 }
 
-test "only a carpet that's on the floor leaves its outline in the stock" {
-  tab = open_tab("/")
-  press_all(tab, "3 enter")
-  expect tab.count(css(".outline")) == 1 and tab.name_of(css(".down")) == "Saffron carpet"
-}
-
 test "a carpet is drawn raised where it crosses another, and shaded where it's still too low" {
   tab = open_tab("/")
   press_all(tab, "1 right enter 3 enter")
@@ -55,4 +49,14 @@ test "a sunken square is drawn lower and darker than the floor" {
   expect tab.attribute(pit, "d") == "M100 100h100v100h-100z"
     and tab.attribute(pit, "opacity") == "0.3"
   expect tab.name_of(floor()).contains("Row 2: 0 of 2, 0 of 3, 0 of 2.")
+}
+
+test "a carpet unrolls when it's laid, but not when Redo brings it back" {
+  tab = open_tab("/")
+  press_all(tab, "1 right enter")
+  expect tab.count(css(".unrolling .dye-crimson")) == 1
+  expect tab.attribute(css(".opening"), "x") == "100"
+    and tab.attribute(css(".opening"), "width") == "200"
+  press_all(tab, "ctrl+z ctrl+shift+z")
+  expect gauges(tab) == square_on_right and tab.count(css(".unrolling")) == 0
 }

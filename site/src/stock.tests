@@ -1,7 +1,10 @@
-// The counts of places in the stock, and presses on its carpets.
+// What the stock shows, and presses on its carpets.
 import random
 import test_tabs { BrowserTab, css, open_blank_tab, open_tab }
-import ./player { Spot, counts, drag, is_held, layers, middle_of, press_all }
+import ./player {
+  Spot, counts, drag, gauges, is_held, layers, middle_of, on_square, point, press_all,
+  square_on_left,
+}
 
 with test_tabs
 
@@ -77,6 +80,31 @@ test "the counts keep their size, and cost the carpets no more than a tenth of t
     expect tab.bounding_boxes(css(".cloth")).any(box => max(box.width, box.height) >= 0.9 * side)
     expect tab.bounding_boxes(css(".places")).all(box => box.height >= count_height)
   }
+}
+
+test "only a carpet that's on the floor leaves its outline in the stock" {
+  tab = open_tab("/")
+  press_all(tab, "3 enter")
+  expect tab.count(css(".outline")) == 1 and tab.name_of(css(".down")) == "Saffron carpet"
+}
+
+test "a carpet is held by the square that was pressed" {
+  tab = open_tab("/")
+  side = tab.bounding_box("Crimson carpet").width
+  corner = Spot { target: "Crimson carpet", x: side * 0.65, y: side * 0.35 }
+  drag(tab, [corner, on_square(1.0, 0.0)])
+  expect gauges(tab) == square_on_left
+}
+
+test "a carpet in the stock is held by the square that was pressed, even close to the next" {
+  // This carpet is four squares in a row, and each press is just inside one of them.
+  (along, square) = each((0.23, 0), (0.27, 1), (0.48, 1), (0.52, 2), (0.73, 2), (0.77, 3))
+  tab = open_tab("/?room=study")
+  (place, cloth) = (tab.bounding_box("Plum carpet"), tab.bounding_box(css(".dye-plum .cloth")))
+  tab.point_at("Plum carpet", cloth.x - place.x + cloth.width * along, place.height / 2.0)
+  tab.pointer_down()
+  point(tab, on_square(F64(square), 0.0))
+  expect tab.attribute(css(".slide"), "style") == "translate: {square * 100 + 50}px 50px;"
 }
 
 const two_down = "2 2 2 / 1 1 0 / 0 1 0"
