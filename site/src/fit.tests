@@ -1,11 +1,19 @@
-// Whether a room fits a small phone.
-import test_tabs { BrowserTab, css, open_blank_tab, open_tab }
+// Whether the page fits the screen, and leaves its controls large enough to hit.
+import test_tabs { BrowserTab, css, open_blank_tab, open_tab, wait }
 import ./helpers { solved }
 import ./offers { Offer }
-import ./player { floor, press_all, store_game, wait_for }
+import ./player { floor, open_with, press_all, save_begun, store_game, wait_for }
 import ./workshop { Order, Scale, Style }
 
 with test_tabs
+
+// A small phone's screen, with no page on it yet.
+fn small_phone(has_touch: Bool) -> BrowserTab {
+  tab = open_blank_tab()
+  tab.resize(360, 640)
+  if has_touch { tab.add_touch_screen() }
+  tab
+}
 
 fn expect_fit(tab: BrowserTab) {
   expect not tab.overflows_horizontally(css("html"))
@@ -16,12 +24,6 @@ fn expect_fit(tab: BrowserTab) {
   }
 }
 
-test "the Library and the Ballroom fit a small phone" {
-  tab = open_tab("/?room={each("library", "ballroom")}")
-  tab.resize(360, 640)
-  expect_fit(tab)
-}
-
 fn expect_easy_to_hit(tab: BrowserTab, button: Str) {
   box = tab.bounding_box(css(button))
   expect box.width >= 44.0 and box.height >= 44.0
@@ -29,9 +31,7 @@ fn expect_easy_to_hit(tab: BrowserTab, button: Str) {
 
 test "a finger can hit each of the Ballroom's nine tools, with the floor see-through or not" {
   set_time_limit(120s)
-  tab = open_blank_tab()
-  tab.resize(360, 640)
-  if each(false, true) { tab.add_touch_screen() }
+  tab = small_phone(each(false, true))
   tab.visit("/?room=ballroom")
   expect tab.count(css(".toolbar button")) == 9
   for _ in 0..2 {
@@ -44,6 +44,17 @@ test "a finger can hit each of the Ballroom's nine tools, with the floor see-thr
 
     tab.tap("Look under")
   }
+}
+
+test "a finger can hit every carpet and tool where the stock is tightest, once each has been turned" {
+  set_time_limit(120s)
+  tab = small_phone(true)
+  tab.set_reduced_motion(true)
+  tab.visit("/?room={each("gallery", "pit", "music", "ballroom")}")
+  for number in 1..=tab.count(css(".place")) { press_all(tab, "{number} r r r r escape") }
+  buttons = tab.bounding_boxes(css(".place, .toolbar button"))
+  expect buttons.all(box => box.width >= 44.0 and box.height >= 44.0)
+  expect_fit(tab)
 }
 
 // Every room of the house, and an order of each kind.
@@ -62,9 +73,7 @@ fn all_offers() -> List<Offer> {
 test "every room fits a small phone, whatever the seller says, and leaves the floor big enough" {
   set_time_limit(6m)
   (is_crowded, least_floor) = each((false, 220.0), (true, 160.0))
-  tab = open_blank_tab()
-  tab.resize(360, 640)
-  if is_crowded { tab.add_touch_screen() }
+  tab = small_phone(is_crowded)
   for offer in all_offers() {
     if is_crowded { tab.store(:local, "carpets", "nonsense") }
     tab.visit("/?room={offer.id}")
@@ -81,6 +90,14 @@ test "every room fits a small phone, whatever the seller says, and leaves the fl
     expect tab.count(css(".onward")) == 1
     expect_fit(tab)
   }
+}
+
+test "the Ballroom fits a small phone under the notice of a failed save" {
+  tab = small_phone(true)
+  tab.set_storage_full(true)
+  tab.visit("/?room=ballroom")
+  expect tab.count(css(".notice")) == 1
+  expect_fit(tab)
 }
 
 test "the largest room fits a laptop and a phone without scrolling" {
@@ -102,4 +119,17 @@ test "the counts make no room too tall for a short window, or for a phone that's
     tab.resize(width, height)
     expect tab.bounding_box(css("html")).height <= F64(height)
   }
+}
+
+test "200 orders are listed at once, and don't push Make a room down a phone's screen" {
+  tab = open_with(save_begun(List.filled_by(200, at => "sunken-medium-{999_999 - at}")))
+  fresh = open_tab("/", browser: "fresh")
+  for phone in [tab, fresh] {
+    phone.resize(360, 640)
+    phone.click("Rooms")
+  }
+
+  expect tab.count(css(".orders a")) == 200 and not tab.overflows_horizontally(css("dialog"))
+  wait(1s)
+  expect tab.bounding_box("Make a room").y <= fresh.bounding_box("Make a room").y
 }

@@ -93,7 +93,6 @@ test "the notice of a failed save covers nothing on a small phone, and stays awa
   tab.visit("/?room=ballroom")
   expect times_told_unsaved(tab) == 1
   expect_game_uncovered(tab, tab.bounding_box(css("[role=alert]", showing: unsaved)))
-  expect tab.bounding_box(css("html")).height <= 640.0
   tab.tap("Crimson carpet")
   tab.tap("Next place")
   first_place = "wall 1 1 1 wall / 0 1 1 0 0 / 0 1 0 0 0 / 0 0 0 0 0 / wall 0 0 0 wall"

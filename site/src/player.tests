@@ -19,6 +19,12 @@ pub fn save_with(games: [(Text, Game)]) -> Text {
   json.encode(progress)
 }
 
+// A save in which each of these rooms has one carpet down.
+pub fn save_begun(ids: [Text]) -> Text {
+  visit = `{"laid":[{"carpet":0,"pose":{"turn":"north","x":1,"y":1}}]}`
+  `{"visits":{` + ids.map(id => "\"{id}\":{visit}").join(",") + "}}"
+}
+
 // Replaces the save with one of just this game, as another tab might.
 pub fn store_game(tab: BrowserTab, id: Text, game: Game) {
   tab.store(:local, "carpets", save_with([(id, game)]))

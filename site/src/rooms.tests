@@ -1,11 +1,12 @@
 // Going from room to room, by Next room and by the Rooms dialog with its unfinished orders.
 import json
-import test_tabs { BrowserTab, css, open_tab, wait }
+import test_tabs { BrowserTab, css, open_tab }
 import ./helpers { old_save, solved }
 import ./house { entries }
 import ./offers
 import ./player {
-  cupboard_keys, floor, follow_hints, gauges, open_with, press_all, save_with, tally, wait_for,
+  cupboard_keys, floor, follow_hints, gauges, open_with, press_all, save_begun, save_with, tally,
+  wait_for,
 }
 import ./speech { describe }
 import ./workshop { Order, Scale, Style }
@@ -89,12 +90,6 @@ fn listed(tab: BrowserTab) -> List<Text> {
   links
 }
 
-// A save in which each of these rooms has one carpet down.
-fn save_of(ids: [Text]) -> Text {
-  visit = `{"laid":[{"carpet":0,"pose":{"turn":"north","x":1,"y":1}}]}`
-  `{"visits":{` + ids.map(id => "\"{id}\":{visit}").join(",") + "}}"
-}
-
 test "an order is listed while it has a carpet down, until it's won" {
   set_time_limit(120s)
   tab = open_tab("/")
@@ -171,18 +166,5 @@ test "the orders in an old save are listed in the form's order, and each opens a
 
 test "an id that no order is saved under isn't listed" {
   ids: List<Text> = ["two-small-03", "two-small-+3", "two-small-0", "two-huge-3", "two-small-12"]
-  expect listed(open_with(save_of(ids))) == [two_small_12]
-}
-
-test "200 orders are listed at once, and don't push Make a room down a phone's screen" {
-  tab = open_with(save_of(List.filled_by(200, at => "sunken-medium-{999_999 - at}")))
-  fresh = open_tab("/", browser: "fresh")
-  for phone in [tab, fresh] {
-    phone.resize(360, 640)
-    phone.click("Rooms")
-  }
-
-  expect tab.count(css(".orders a")) == 200 and not tab.overflows_horizontally(css("dialog"))
-  wait(1s)
-  expect tab.bounding_box("Make a room").y <= fresh.bounding_box("Make a room").y
+  expect listed(open_with(save_begun(ids))) == [two_small_12]
 }

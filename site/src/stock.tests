@@ -56,11 +56,6 @@ test "on a small phone, no count covers a carpet in any of its turns" {
 
     for number in 1..=cloths.size { press_all(tab, "{number} r escape") }
   }
-
-  buttons = tab.bounding_boxes(css(".place, .toolbar button"))
-  expect buttons.all(box => box.width >= 44.0 and box.height >= 44.0)
-  expect tab.bounding_box(css("html")).height <= 640.0
-  expect not tab.overflows_horizontally(css("html"))
 }
 
 // Each `side` is what the room's longest carpet measured while the counts lay over the carpets.
