@@ -104,8 +104,19 @@ def rest_anywhere_else(tab):
         expect_equal(game(tab), before, f"after a rest on {part}")
 
 
+def right_click_with_an_empty_hand(tab):
+    tab.open("cupboard")
+    tab.press_keys("1 n")
+    before = game(tab)
+    for part in [SQUARES[0], INDIGO]:
+        right_click(tab, part)
+        expect_equal(game(tab), before, f"after a right-click on {part}")
+
+
 with open_tab(is_phone=True) as phone:
     phone.set_screen(390, 844)
     rest_on_the_game(phone)
     rest_anywhere_else(phone)
     rest_on_a_tacked_carpet(phone)
+    phone.set_screen(1280, 800)
+    right_click_with_an_empty_hand(phone)

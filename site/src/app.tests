@@ -1,5 +1,6 @@
 // The page as a whole. README.md says which file has the tests of each subject.
 import test_tabs { css, open_tab }
+import ./player { layers, press_all, said }
 
 with test_tabs
 
@@ -13,4 +14,18 @@ test "random use never breaks the page" {
   set_time_limit(120s)
   tab = open_tab("/")
   tab.run_random_steps(150)
+}
+
+test "the example in README.md wins the Broom Cupboard" {
+  tab = open_tab("/?room=cupboard")
+  for (keys, expected) in [
+    ("1 n n", "0 1 1 / 0 1 1"),
+    ("2 n n", "1 1 1 / 1 2 2"),
+    ("3 n", "2 2 2 / 2 2 2"),
+  ] {
+    press_all(tab, keys)
+    expect layers(tab) == expected
+  }
+
+  expect said(tab) == "Perfectly level, and every carpet used! Even the cat approves."
 }

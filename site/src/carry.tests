@@ -2,10 +2,15 @@
 import test_tabs { BrowserTab, css, open_tab }
 import ./player {
   bare, click_floor, drag, floor, gauges, is_held, layers, middle_of, on_floor, on_square, point,
-  press_all, square_on_left, square_on_right,
+  press_all, square_on_left, square_on_right, turn_of,
 }
 
 with test_tabs
+
+// The floor has these layers, and the hand is empty.
+fn expect_laid(tab: BrowserTab, expected: Str) {
+  expect layers(tab) == expected and tab.is_disabled("Turn")
+}
 
 test "a carpet is dragged in, across and out again" {
   tab = open_tab("/")
@@ -66,6 +71,17 @@ test "a right click turns the carpet in the hand" {
   expect gauges(tab) == "1/2 1/2 1/2 0/2 0/2 1/2"
 }
 
+// The middle of the floor is on crimson. test/resting_finger.py can aim at a square, and does.
+test "a right click with an empty hand does nothing, on the floor or in the stock" {
+  tab = open_tab("/?room=cupboard")
+  tab.resize(1280, 800)
+  press_all(tab, "1 n")
+  for target in [floor(), "Indigo carpet"] {
+    tab.right_click(target)
+    expect_laid(tab, "1 1 0 / 1 1 0")
+  }
+}
+
 test "a second finger turns the carpet that the first is dragging" {
   tab = open_tab("/")
   drag(tab, [middle_of(tab, "Saffron carpet"), on_square(1.0, 0.5)])
@@ -79,6 +95,21 @@ test "a second finger turns the carpet that the first is dragging" {
   expect is_held(tab, "Saffron carpet")
   tab.finger_up()
   expect gauges(tab) == "0/2 0/2 1/2 1/2 1/2 1/2"
+}
+
+test "a second finger in the stock turns the dragged carpet, and picks no other up" {
+  tab = open_tab("/?room=cupboard")
+  tab.resize(390, 844)
+  (from, to) = (middle_of(tab, "Indigo carpet"), on_square(1.0, 0.0))
+  other = middle_of(tab, "Saffron carpet")
+  tab.finger_down(from.target, from.x, from.y)
+  tab.finger_move(to.target, to.x, to.y)
+  expect turn_of(tab, "indigo") == "rotate: 90deg;"
+  tab.finger_down(other.target, other.x, other.y, finger: 2)
+  tab.finger_up(finger: 2)
+  expect turn_of(tab, "indigo") == "rotate: 180deg;" and is_held(tab, "Indigo carpet")
+  tab.finger_up()
+  expect_laid(tab, "1 1 1 / 0 0 1")
 }
 
 test "a drag that's interrupted leaves the carpet where it lay" {
@@ -119,11 +150,22 @@ test "a carpet that's tapped up off the floor goes back down where it hovers" {
   expect gauges(tab) == square_on_right
 }
 
-// How many of the drawing's units there are to a pixel, in a room that's four squares wide.
-fn pixel(tab: BrowserTab) -> F64 { 400.0 / tab.bounding_box(css(".subfloor")).width }
+// How many of the drawing's units there are to a pixel, in a room that's this many squares wide.
+fn pixel(tab: BrowserTab, columns: F64 = 4.0) -> F64 {
+  100.0 * columns / tab.bounding_box(css(".subfloor")).width
+}
 
-fn expect_laid(tab: BrowserTab, expected: Str) {
-  expect layers(tab) == expected and tab.is_disabled("Turn")
+test "a press on the floor that moves 6 pixels is a tap, and one that moves 8 is a drag" {
+  tab = open_tab("/?room=pantry")
+  tab.resize(1280, 800)
+  press_all(tab, "1 n")
+  expect layers(tab) == "1 1 1 / 0 1 0 / 0 1 0"
+  (start, step) = (on_square(1.0, 0.0), pixel(tab, columns: 3.0))
+  drag(tab, [start, on_floor(start.x + 6.0 * step, start.y)])
+  expect is_held(tab, "Crimson carpet")
+  tab.press("escape")
+  drag(tab, [start, on_floor(start.x + 8.0 * step, start.y)])
+  expect_laid(tab, "1 1 1 / 0 1 0 / 0 1 0")
 }
 
 const tower = "wall 1 1 wall / 0 0 1 1 / 0 0 0 0 / wall 0 0 wall"

@@ -11,6 +11,17 @@ import ./shapes { unit }
 
 with test_tabs
 
+test "a hint empties the hand, and on a bare floor says where to start" {
+  tab = open_tab("/?room=pantry")
+  expect tab.title() == "The Pantry · Exactly Two Carpets Deep"
+  tab.press("2")
+  expect said(tab)
+    == "Set the indigo one down on the floor. To turn it first, press R or tap it in the stock."
+  tab.press("h")
+  expect tab.is_disabled("Turn")
+  expect said(tab) == "I'd start with the crimson carpet, inside the chalk line."
+}
+
 test "a hint turns a carpet and chalks its place, until the floor changes" {
   tab = open_tab("/")
   press_all(tab, "1 right enter")

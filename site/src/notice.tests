@@ -73,6 +73,17 @@ test "the player is told of a save that goes bad while the page is open" {
   expect is_told(tab) and tab.stored(:local, "carpets.unread") == "nonsense"
 }
 
+test "a dismissed notice comes back if the save goes bad again" {
+  tab = open_tab("/?room=cupboard")
+  for expected in ["1 1 0 / 1 1 0", "0 1 1 / 0 1 1"] {
+    tab.store(:local, "carpets", "nonsense", is_heard: false)
+    press_all(tab, "1 n")
+    expect is_told(tab) and layers(tab) == expected
+    tab.click("Dismiss")
+    expect not is_told(tab)
+  }
+}
+
 const unsaved = "Your changes couldn't be saved on this device."
 
 fn times_told_unsaved(tab: BrowserTab) -> Int {

@@ -102,6 +102,11 @@ pub fn is_held(tab: BrowserTab, carpet: Str) -> Bool {
   tab.attribute(carpet, "aria-pressed") == "true"
 }
 
+// How far a carpet is turned in the stock.
+pub fn turn_of(tab: BrowserTab, dye: Str) -> Text? {
+  tab.attribute(css(".place.dye-{dye} .spin"), "style")
+}
+
 pub fn tally(tab: BrowserTab) -> List<Text> { tab.texts(css(".tally li")) }
 
 // Each carpet's count of places, or "-" if it shows none.

@@ -1,10 +1,7 @@
 // What the stock shows, and presses on its carpets.
 import random
 import test_tabs { BrowserTab, css, open_blank_tab, open_tab }
-import ./player {
-  Spot, counts, drag, gauges, is_held, layers, middle_of, on_square, point, press_all,
-  square_on_left,
-}
+import ./player { Spot, counts, drag, gauges, is_held, layers, middle_of, on_square, point, press_all, square_on_left, turn_of }
 
 with test_tabs
 
@@ -111,10 +108,6 @@ fn slip_on(tab: BrowserTab, carpet: Str, by_finger: Bool) {
 }
 
 fn on_crimson(x: F64, y: F64) -> Spot { Spot { target: "Crimson carpet", x, y } }
-
-fn turn_of(tab: BrowserTab, dye: Str) -> Text? {
-  tab.attribute(css(".place.dye-{dye} .spin"), "style")
-}
 
 test "a tap that slips on a carpet's outline picks it up, and a drag from there puts it back" {
   tab = open_tab("/?room=pantry")

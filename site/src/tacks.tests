@@ -69,6 +69,17 @@ test "Tack empties the hand and shows that it's waiting, until Escape or any too
   expect tacked(tab) == "" and is_held(tab, "Crimson carpet")
 }
 
+test "a move from another tab ends the wait" {
+  (first, second) = (open_tab("/?room=pantry"), open_tab("/?room=pantry"))
+  press_all(first, "1 n t")
+  expect first.attribute("Tack", "aria-pressed") == "true"
+  press_all(second, "2 n")
+  expect layers(first) == "2 2 2 / 1 1 0 / 0 1 0"
+  expect first.attribute("Tack", "aria-pressed") == "false"
+  first.press("1")
+  expect is_held(first, "Crimson carpet") and tacked(first) == ""
+}
+
 test "Next place ends the wait even if it finds nowhere else" {
   tab = open_tab("/")
   press_all(tab, "1 n n 2 n n 3 n t n")

@@ -70,6 +70,18 @@ test "looking under is no move, keeps the hand and the hint, and is off when a r
   expect not is_see_through(tab)
 }
 
+test "an L that's held down looks under just once, and the cat keeps off until it's pressed again" {
+  tab = open_tab("/?room=cupboard")
+  press_all(tab, "1 n n 2 n n 3 n")
+  expect tab.is_visible("Next room") and tab.count(css(".cat")) == 1
+  tab.key_down("l")
+  tab.key_repeat("l")
+  tab.key_up("l")
+  expect is_see_through(tab) and tab.count(css(".cat")) == 0
+  tab.press("l")
+  expect tab.count(css(".cat")) == 1
+}
+
 test "the chalk and a press go by the see-through floor, which is flat" {
   tab = open_tab("/")
   press_all(tab, "1 n l h")
