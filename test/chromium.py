@@ -61,7 +61,7 @@ class Tab:
         """Opens a room with nothing saved."""
         self.send("Storage.clearDataForOrigin", origin=self.address, storageTypes="local_storage")
         self.send("Page.navigate", url=f"{self.address}/?room={room}")
-        self.wait_until("document.querySelector('.place') != null")
+        self.wait_until("document.querySelector('.stock-box') != null")
 
         # Chromium drops a touch that comes before it has painted anything.
         self.wait_until("performance.getEntriesByName('first-contentful-paint').length > 0")

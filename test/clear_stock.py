@@ -18,12 +18,12 @@ FAULTS = """(() => {
   const all = selector => [...document.querySelectorAll(selector)];
   const ring = label => +(getComputedStyle(label).boxShadow.match(/([\\d.]+)px$/)?.[1] ?? 0);
   const draws = node => node.nodeName == 'svg' || node.nodeName == '#text' && node.data;
-  const labels = all('.place :not(svg, svg *)')
+  const labels = all('.stock-box :not(svg, svg *)')
     .filter(it => it.checkVisibility() && [...it.childNodes].some(draws));
   const faults = new Set(labels.length ? [] : ['no labels were found']);
   for (const turn of [0, 90, 180, 270]) {
-    for (const spin of all('.place .spin')) spin.style.rotate = turn + 'deg';
-    for (const cloth of all('.place .cloth')) {
+    for (const spin of all('.stock-box .spin')) spin.style.rotate = turn + 'deg';
+    for (const cloth of all('.stock-box .cloth')) {
       const carpet = cloth.getBoundingClientRect();
       const {a, b} = cloth.getScreenCTM(), line = cloth.parentNode.querySelector('.outline');
       const outline = line ? Math.hypot(a, b) * parseFloat(getComputedStyle(line).strokeWidth) / 2 : 0;
@@ -31,7 +31,7 @@ FAULTS = """(() => {
         const box = label.getBoundingClientRect(), reach = ring(label) + outline;
         if (box.left - reach < carpet.right && carpet.left < box.right + reach
             && box.top - reach < carpet.bottom && carpet.top < box.bottom + reach) {
-          faults.add(`"${label.className}" is over the ${cloth.closest('.place').ariaLabel}`);
+          faults.add(`"${label.className}" is over the ${cloth.closest('.stock-box').ariaLabel}`);
         }
       }
     }
@@ -48,7 +48,7 @@ for is_phone, screens in [(True, PHONES), (False, WINDOWS)]:
 
             # One carpet is tacked, one shows its outline and its count, and the rest are in stock.
             tab.press_keys("1 n t 1 2 n 2")
-            tab.wait_until("document.querySelector('.place .tacked') != null")
+            tab.wait_until("document.querySelector('.stock-box .tacked') != null")
             for screen, text_percent in itertools.product(screens, [100, 150]):
                 tab.set_screen(*screen, text_percent)
                 faults += [f"{room} {screen} {text_percent}%: {it}" for it in tab.evaluate(FAULTS)]

@@ -2,7 +2,7 @@
 """A finger that rests on the screen has the browser ask for its menu, but is never a right-click."""
 from chromium import open_tab
 
-CRIMSON, INDIGO, WORDS = ".place.dye-crimson", ".place.dye-indigo", ".bubble p"
+CRIMSON, INDIGO, WORDS = ".stock-box.dye-crimson", ".stock-box.dye-indigo", ".bubble p"
 NEXT_PLACE, TACK = ".toolbar button:nth-child(3)", ".toolbar button:nth-child(4)"
 
 LISTEN = """window.heard = {};
@@ -46,8 +46,8 @@ def said(tab):
 
 
 def hand(tab):
-    return tab.evaluate("""[...document.querySelectorAll('.place[aria-pressed=true]')]
-      .map(place => place.ariaLabel + ' ' + place.querySelector('.spin').style.rotate).join()""")
+    return tab.evaluate("""[...document.querySelectorAll('.stock-box[aria-pressed=true]')]
+      .map(box => box.ariaLabel + ' ' + box.querySelector('.spin').style.rotate).join()""")
 
 
 def expect_equal(found, wanted, when):
@@ -84,7 +84,7 @@ SQUARES = [f"#floor .square:nth-child({number})" for number in [1, 5]]
 def rest_on_the_game(tab):
     """The browser's menu would cancel the press, so it has to be kept away too."""
     for keys in [TACKED, f"{TACKED} 3 ArrowLeft", f"{TACKED} t"]:
-        for part in SQUARES + [CRIMSON, INDIGO, ".place.dye-saffron"]:
+        for part in SQUARES + [CRIMSON, INDIGO, ".stock-box.dye-saffron"]:
             start(tab, keys)
             touch(tab, part)
             tapped = game(tab)

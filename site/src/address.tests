@@ -64,7 +64,7 @@ table Door | id: Str         | title: Str {
 
 type Step = visit(Door) | visit_bare | elsewhere(Door) | reload | back | forward
 
-// Loading a page is slow, so a few long runs take the place of many short ones.
+// Loading a page is slow, so a few long runs stand in for many short ones.
 fn drawn_steps(seed: Int) -> List<Step> {
   var kinds: List<Step> = [:visit_bare, :reload, :back, :back, :back, :forward]
   for door in Door.all { kinds += [:visit(door), :elsewhere(door)] }

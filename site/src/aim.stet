@@ -2,7 +2,8 @@
 import ./carpet { Carpet, Cell, Offset, Pose, Turn, bounds }
 import ./plan { Plan }
 
-// A place on the floor, measured in squares. The middle of Cell { x: 2, y: 0 } is at 2.0 and 0.0.
+// A position on the floor, measured in squares. The middle of Cell { x: 2, y: 0 } is at 2.0 and
+// 0.0.
 pub data Point { x: F64, y: F64 }
 
 pub const origin = Point { x: 0.0, y: 0.0 }
@@ -17,7 +18,7 @@ pub fn Point.minus(self, other: Point) -> Point { Point { x: @x - other.x, y: @y
 
 pub fn Point.distance(self, cell: Cell) -> F64 { (@x - F64(cell.x)).hypot(@y - F64(cell.y)) }
 
-// Where the hand is. A pointer is only `near` a place, but the arrow keys are exactly `on` one.
+// Where the hand is. A pointer is only `near` a point, but the arrows are exactly `on` a cell.
 pub type Aim = away | near(Point) | on(Cell)
 
 // A carpet that's pointed at a wall slides up to this many squares to get clear of it.

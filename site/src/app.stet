@@ -34,7 +34,7 @@ task fill_order {
   if @order is some(order) and @made?.id != order.id() { @made = await offers.fill(order) }
 }
 
-// The room's address takes the request's place, so that ordering is one step of the history.
+// The room's address replaces the request's, so that ordering is one step of the history.
 task answer_request {
   restart on @request
 

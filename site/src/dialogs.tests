@@ -9,7 +9,7 @@ test "a right click on a door doesn't turn the carpet that's in the hand behind 
   tab.press("2")
   tab.click("Rooms")
   tab.right_click("The Pantry")
-  expect tab.attribute(css(".place.dye-indigo .spin"), "style") == "rotate: 90deg;"
+  expect tab.attribute(css(".stock-box.dye-indigo .spin"), "style") == "rotate: 90deg;"
 }
 
 // A point in the open dialog, near its left edge and so over the room.

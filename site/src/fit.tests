@@ -51,8 +51,8 @@ test "a finger can hit every carpet and tool where the stock is tightest, once e
   tab = small_phone(true)
   tab.set_reduced_motion(true)
   tab.visit("/?room={each("gallery", "pit", "music", "ballroom")}")
-  for number in 1..=tab.count(css(".place")) { press_all(tab, "{number} r r r r escape") }
-  buttons = tab.bounding_boxes(css(".place, .toolbar button"))
+  for number in 1..=tab.count(css(".stock-box")) { press_all(tab, "{number} r r r r escape") }
+  buttons = tab.bounding_boxes(css(".stock-box, .toolbar button"))
   expect buttons.all(box => box.width >= 44.0 and box.height >= 44.0)
   expect_fit(tab)
 }
@@ -80,7 +80,7 @@ test "every room fits a small phone, whatever the seller says, and leaves the fl
     wait_for(tab, offer.name)
     expect tab.bounding_box(floor()).height >= least_floor
     expect_fit(tab)
-    expect_easy_to_hit(tab, ".place:first-child")
+    expect_easy_to_hit(tab, ".stock-box:first-child")
     for keys in ["h", "1", "n t 1 l h"] {
       press_all(tab, keys)
       expect_fit(tab)

@@ -90,7 +90,7 @@ test "Enter on any button or link does what a click does, whatever is in the han
   for tab in [keyed, clicked] { press_all(tab, keys) }
   control = each(controls(keyed))
   is_in_stock =
-    keyed.count(css(".place[aria-pressed='false']:not(.down)[aria-label='{control}']")) == 1
+    keyed.count(css(".stock-box[aria-pressed='false']:not(.down)[aria-label='{control}']")) == 1
 
   keyed.press_in(control, "enter")
   clicked.click(control)

@@ -6,13 +6,13 @@ import ./carpet { Cell }
 import ./relief { square_under }
 import ./session { Session }
 
-// `x` and `y` are in pixels, and `place` is the same in the room's squares, even beyond its walls.
+// `x` and `y` are in pixels, and `point` is the same in the room's squares, even beyond its walls.
 // `scale` is how many pixels wide a square is.
 pub data Pointer {
   id: Int,
   x: F64,
   y: F64,
-  place: Point,
+  point: Point,
   scale: F64,
   is_over_room: Bool,
   is_touch: Bool,
@@ -79,7 +79,7 @@ pub fn Gesture.press_floor(edit self, edit session: Session, pointer: Pointer) {
   if @is_second_finger(pointer.id) { return session.turn() }
   if not pointer.is_over_room { return }
   was_holding = session.held is not none
-  point = if was_holding { @steady_place(pointer) } else { pointer.place }
+  point = if was_holding { @steady_point(pointer) } else { pointer.point }
   if session.is_tacking {
     cell = cell_under(session, point) else return
     return session.toggle_tack(session.game.pile(cell).last() else return)
@@ -100,13 +100,13 @@ pub fn Gesture.press_floor(edit self, edit session: Session, pointer: Pointer) {
 }
 
 // Picking a carpet up changes the words around the floor, which can shift it under the pointer. So
-// from a lift, the pointer's place goes by how far it has moved on the screen.
-fn Gesture.steady_place(edit self, pointer: Pointer) -> Point {
+// from a lift, the pointer's point goes by how far it has moved on the screen.
+fn Gesture.steady_point(edit self, pointer: Pointer) -> Point {
   if @press is none and @lift is some(lift) and not pointer.is_near(lift) { @lift = none }
-  from = @lift else return pointer.place
+  from = @lift else return pointer.point
   Point {
-    x: from.place.x + (pointer.x - from.x) / pointer.scale,
-    y: from.place.y + (pointer.y - from.y) / pointer.scale,
+    x: from.point.x + (pointer.x - from.x) / pointer.scale,
+    y: from.point.y + (pointer.y - from.y) / pointer.scale,
   }
 }
 
@@ -127,7 +127,7 @@ pub fn Gesture.move(edit self, edit session: Session, pointer: Pointer) {
   }
 
   // A pointer that holds a square by its edge can cross the wall before that square has moved.
-  aimed = session.aimed_from(@steady_place(pointer))
+  aimed = session.aimed_from(@steady_point(pointer))
   is_in_room = pointer.is_over_room or session.game.room.plan.is_floor(aimed.cell())
   if is_in_room { session.point(:near(aimed)) }
   if edit @press is some(press) {

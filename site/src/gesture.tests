@@ -22,8 +22,8 @@ fn pointer_at(room: Room, x: F64, y: F64) -> Pointer {
     0.0 <= x - F64(outer.x) < F64(outer.width) and 0.0 <= y - F64(outer.y) < F64(outer.height)
 
   // A Point is measured at the height of the finished top.
-  place = Point { x: x / F64(unit) - 0.5, y: (y + F64(room.depth() * thickness)) / F64(unit) - 0.5 }
-  Pointer { id: 1, x, y, place, scale: F64(unit), is_over_room: is_inside, is_touch: false }
+  point = Point { x: x / F64(unit) - 0.5, y: (y + F64(room.depth() * thickness)) / F64(unit) - 0.5 }
+  Pointer { id: 1, x, y, point, scale: F64(unit), is_over_room: is_inside, is_touch: false }
 }
 
 // The same pointer, once the drawing has been moved down the screen.

@@ -63,7 +63,7 @@ test "a carpet that lies on a bump goes to the first place after that" {
 
 test "a carpet that faces the right way isn't turned" {
   tab = open_tab("/")
-  spin = css(".place.dye-crimson .spin")
+  spin = css(".stock-box.dye-crimson .spin")
   press_all(tab, "1 r")
   before = tab.attribute(spin, "style")
   press_all(tab, "n n")

@@ -10,9 +10,9 @@ import ./workshop { Order, Scale, Style }
 
 part proofs/offers
 
-// `id` is for the address and for saving. `place` says where the room comes in the game, and
+// `id` is for the address and for saving. `heading` says where the room comes in the game, and
 // `remark` is what the seller says about it.
-pub data Offer { key id: Text, name: Text, place: Text, remark: Text, room: Room }
+pub data Offer { key id: Text, name: Text, heading: Text, remark: Text, room: Room }
 
 // A room that failed its check would be left out.
 pub fn check_house() -> List<Offer> {
@@ -20,11 +20,11 @@ pub fn check_house() -> List<Offer> {
   for entry in house.entries {
     drawn = sketch.read(entry.drawing) else continue
     checked = Room.check(drawn) catch _ { continue }
-    place = "Room {offers.size + 1}"
+    heading = "Room {offers.size + 1}"
     offers.push(Offer {
       id: entry.id,
       name: entry.name,
-      place,
+      heading,
       remark: entry.remark,
       room: checked,
     })
@@ -45,7 +45,7 @@ pub fn fill(order: Order) -> Offer {
       return Offer {
         id: order.id(),
         name: order.name(),
-        place: "Made to measure",
+        heading: "Made to measure",
         remark,
         room: made,
       }

@@ -62,12 +62,12 @@ test "a room is made to order, and its address gives a friend the same one" with
   tab.type("Size", "Small")
   tab.click("Make a room")
   expect becomes_true(5s, () => tab.is_visible("Made to measure · Exactly 3 deep"))
-  expect tab.count(css(".place")) == 5 and tab.count(css("dialog")) == 0
+  expect tab.count(css(".stock-box")) == 5 and tab.count(css("dialog")) == 0
 
   friend = open_tab(tab.address(), browser: "friend")
   expect becomes_true(5s, () => friend.is_visible("Made to measure · Exactly 3 deep"))
   for number in 1..=5 {
-    shape = css(".place:nth-child({number}) .rug > :first-child")
+    shape = css(".stock-box:nth-child({number}) .rug > :first-child")
     expect friend.attribute(shape, "d") == tab.attribute(shape, "d")
   }
 
@@ -83,7 +83,7 @@ test "the page makes the same room from an address as the records have" with tes
   wait_for(tab, "Order No. 1")
   expect tab.name_of(floor()) == describe(Game(recorded))
   for index, carpet in recorded.plan.carpets {
-    shape = css(".place:nth-child({index + 1}) .rug > :first-child")
+    shape = css(".stock-box:nth-child({index + 1}) .rug > :first-child")
     expect tab.attribute(shape, "d") == filled(carpet.outline(:north))
   }
 }
@@ -114,7 +114,7 @@ test "one order is never shown at another's address while that's being filled" w
   tab.click("Make a room")
   expect becomes_true(5s, () => tab.is_visible("Made to measure · Exactly 2 deep"))
   always(
-    () => not (tab.address() == "/?room=three-small-5" and tab.count(css(".place")) == 6),
+    () => not (tab.address() == "/?room=three-small-5" and tab.count(css(".stock-box")) == 6),
     () => {
       tab.back()
       wait_for(tab, "Order No. 5")
@@ -155,8 +155,8 @@ fn expect_room(tab: BrowserTab, style: Style, scale: Scale) {
 
 fn shapes_in_stock(tab: BrowserTab) -> List<Text?> {
   List.filled_by(
-    tab.count(css(".place")),
-    at => tab.attribute(css(".place:nth-child({at + 1}) .rug > :first-child"), "d"),
+    tab.count(css(".stock-box")),
+    at => tab.attribute(css(".stock-box:nth-child({at + 1}) .rug > :first-child"), "d"),
   )
 }
 

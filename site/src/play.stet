@@ -112,7 +112,7 @@ pub view Play(offer: Offer, saved: Game, bar: view(), onward: view(), on.change:
   >
     <Textures/>
     <div class="bar">bar()</div>
-    <hgroup><p>"{offer.place} · {goal(offer.room)}"</p><h1>{offer.name}</h1></hgroup>
+    <hgroup><p>"{offer.heading} · {goal(offer.room)}"</p><h1>{offer.name}</h1></hgroup>
     <div class="speaker">
       <Seller speech={speech(@session, offer.remark)}>
         if @shown.is_won() { onward() }

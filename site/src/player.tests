@@ -104,15 +104,15 @@ pub fn is_held(tab: BrowserTab, carpet: Str) -> Bool {
 
 // How far a carpet is turned in the stock.
 pub fn turn_of(tab: BrowserTab, dye: Str) -> Text? {
-  tab.attribute(css(".place.dye-{dye} .spin"), "style")
+  tab.attribute(css(".stock-box.dye-{dye} .spin"), "style")
 }
 
 pub fn tally(tab: BrowserTab) -> List<Text> { tab.texts(css(".tally li")) }
 
 // Each carpet's count of places, or "-" if it shows none.
 pub fn counts(tab: BrowserTab) -> Text {
-  shown = List.filled_by(tab.count(css(".place")), carpet => {
-    tab.texts(css(".place:nth-child({carpet + 1}) .places")).first() else "-"
+  shown = List.filled_by(tab.count(css(".stock-box")), carpet => {
+    tab.texts(css(".stock-box:nth-child({carpet + 1}) .places")).first() else "-"
   })
 
   shown.join(" ")
@@ -122,11 +122,11 @@ pub fn counts(tab: BrowserTab) -> Text {
 pub fn tacked(tab: BrowserTab) -> Text {
   var names = List<Text>()
   told = tab.texts(css(".stock [aria-live]")).join("")
-  for carpet in 0..tab.count(css(".place")) {
+  for carpet in 0..tab.count(css(".stock-box")) {
     dye = dye_of(carpet)
     signs = [
       tab.count(css("#floor .tack.dye-{dye.name}")) == 1,
-      tab.count(css(".place.dye-{dye.name} .tacked")) == 1,
+      tab.count(css(".stock-box.dye-{dye.name} .tacked")) == 1,
       (tab.attribute("{dye.label} carpet", "aria-description") else "").ends_with("tacked down"),
       told.contains(dye.name),
     ]
@@ -154,7 +154,7 @@ pub const cupboard_keys = "1 right enter 2 r r r enter 3 enter"
 
 // Plays a room out by the keyboard, steering each hinted carpet until it's over the chalk.
 pub fn follow_hints(tab: BrowserTab) {
-  for _ in 0..tab.count(css(".place")) {
+  for _ in 0..tab.count(css(".stock-box")) {
     tab.press("h")
     tab.press(tab.texts(css(".hinted .digit")).join(""))
     for _ in 0..5 { press_all(tab, "up left") }

@@ -15,7 +15,7 @@ type Move = lay(Index, u8) | lift(Index) | tack(Index) | solve
 
 // Every door leads to the same floor, so a save that's filed under the wrong one would still fit.
 fn offer_at(door: Door, game: Game) -> Offer {
-  Offer { id: door.id, name: "", place: "", remark: "", room: game.room }
+  Offer { id: door.id, name: "", heading: "", remark: "", room: game.room }
 }
 
 fn moves_for(move: Move, game: Game) -> List<(Int, Pose?)> {
@@ -36,9 +36,9 @@ test "every room comes back from the saved text as it was left" (steps: List<(Do
     var progress = json.decode<Progress>(text)
     var game = progress.game(offer_at(door, bare))
     seen = game.laid()
-    for (carpet, place) in moves_for(move, bare) {
+    for (carpet, entry) in moves_for(move, bare) {
       left[Int(door)].retain(laid => laid.carpet != carpet)
-      if place is some(pose) {
+      if entry is some(pose) {
         expect game.lay(carpet, pose)
         left[Int(door)].push(Laid { carpet, pose })
       } else {

@@ -66,11 +66,11 @@ pub fn patches(game: Game) -> List<Patch> {
     }
   }
 
-  all = found.map((place, cells) => Patch {
-    carpet: place.1,
-    height: place.0,
+  all = found.map((layer, cells) => Patch {
+    carpet: layer.1,
+    height: layer.0,
     cells,
-    whole: if place.1 is some(carpet) { game.cells_of(carpet) } else { cells },
+    whole: if layer.1 is some(carpet) { game.cells_of(carpet) } else { cells },
   })
 
   all.sorted_by(patch => (patch.height, patch.carpet else -1))

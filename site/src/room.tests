@@ -42,7 +42,7 @@ test "the limits are exactly 30 squares, 9 carpets and 7 squares across" {
 // Every carpet of the fullest room has a dye of its own.
 expect Dye.all.size >= max_carpets
 
-// The model shares no geometry with the rules. It tries every carpet in every turn and place, or
+// The model shares no geometry with the rules. It tries every carpet in every turn and position, or
 // leaves it out, and takes squares off a list of those that are bare.
 fn model_covers_once(bare: [Cell], shapes: [List<Cell>]) -> Bool {
   if bare.is_empty() { return true }

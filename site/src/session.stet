@@ -11,7 +11,7 @@ import ./plan { climbs_no_wall, depth_at }
 const never_forget: Size = 1 << 56
 
 // A held carpet stays in the game until it's put down, so a move that's given up changes nothing.
-// `slack` is how far the pointer is from the place that it aims at. One that takes a carpet off the
+// `slack` is how far the pointer is from the point that it aims at. One that takes a carpet off the
 // floor aims at the middle of the square that it pressed, and so moves it only as far as it goes.
 pub data Held { carpet: Int, grip: Offset, aim: Aim, slack: Point = origin }
 
@@ -141,10 +141,10 @@ pub fn Session.set_slack(edit self, slack: Point) {
   if edit @held is some(held) { held.slack = slack }
 }
 
-// Where a pointer that's at this place aims the held carpet.
-pub fn Session.aimed_from(self, place: Point) -> Point { place.minus(@held?.slack else origin) }
+// Where a pointer that's at this point aims the held carpet.
+pub fn Session.aimed_from(self, point: Point) -> Point { point.minus(@held?.slack else origin) }
 
-// If the held carpet hovers over this place, it's now held by that square, and so doesn't jump.
+// If the held carpet hovers over this point, it's now held by that square, and so doesn't jump.
 pub fn Session.regrip(edit self, point: Point) {
   held = @held else return
   pose = @landing() else return

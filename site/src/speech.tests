@@ -13,14 +13,14 @@ fn walled_in(drawing: Str, left: Int, top: Int) -> Text {
 
 // Counts along the floor's description as a listener would, and names the squares that are covered.
 fn covered_in(description: Str) -> Text {
-  var places = List<Text>()
+  var covered = List<Text>()
   for row, sentence in description.split_text(" Row ").list()[1..] {
     for column, square in (sentence.cut_text(": ").1 else "").split_text(", ").list() {
-      if square.starts_with("1 of") { places.push("row {row + 1} column {column + 1}") }
+      if square.starts_with("1 of") { covered.push("row {row + 1} column {column + 1}") }
     }
   }
 
-  places.join(", ")
+  covered.join(", ")
 }
 
 test "a carpet that's said to be over some squares is laid on just those" (

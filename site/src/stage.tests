@@ -22,11 +22,11 @@ test "the held carpet is drawn where it will land, and the stock shows it turned
   wait(1s)
   expect tab.is_visible("Over row 1 column 1, row 1 column 2, row 2 column 1, row 3 column 1.")
   expect squares_of(tab, ".hovering .rim") == (0, 0, 2, 3)
-  expect tab.attribute(css(".place.dye-indigo .spin"), "style") == "rotate: 90deg;"
+  expect tab.attribute(css(".stock-box.dye-indigo .spin"), "style") == "rotate: 90deg;"
   press_all(tab, "r r r right")
   wait(1s)
   expect squares_of(tab, ".hovering .rim") == (0, 0, 3, 2)
-  expect tab.attribute(css(".place.dye-indigo .spin"), "style") == "rotate: 360deg;"
+  expect tab.attribute(css(".stock-box.dye-indigo .spin"), "style") == "rotate: 360deg;"
 }
 
 test "a carpet is drawn raised where it crosses another, and shaded where it's still too low" {

@@ -1,12 +1,12 @@
 .stock {
   display: grid;
-  grid-template-columns: repeat(var(--columns, 3), minmax(0, var(--place, 1fr)));
+  grid-template-columns: repeat(var(--columns, 3), minmax(0, var(--box-width, 1fr)));
   justify-content: center;
   gap: 8px;
 }
 
 /* The carpet has a square to turn in, and the labels have room of their own. A box grows if they need it to. */
-.place {
+.stock-box {
   position: relative;
   display: flex;
   flex-wrap: wrap;
@@ -25,14 +25,14 @@
   transition: background 120ms, box-shadow 120ms;
 }
 
-.place:hover { background: rgb(255 240 220 / 0.11) }
-.place[aria-pressed="true"] { background: rgb(255 240 220 / 0.14); box-shadow: inset 0 0 0 2px var(--light) }
-.place > svg { flex: none; width: 76%; height: auto; margin-top: 4%; overflow: visible; pointer-events: none }
+.stock-box:hover { background: rgb(255 240 220 / 0.11) }
+.stock-box[aria-pressed="true"] { background: rgb(255 240 220 / 0.14); box-shadow: inset 0 0 0 2px var(--light) }
+.stock-box > svg { flex: none; width: 76%; height: auto; margin-top: 4%; overflow: visible; pointer-events: none }
 .spin { transition: rotate 140ms ease-out }
 .cloth { transition: opacity 200ms }
 .down:not([aria-pressed="true"]) { background: none; box-shadow: inset 0 0 0 1px rgb(255 240 220 / 0.07) }
 .down:not([aria-pressed="true"]) .cloth { opacity: 0.13 }
-.place.down.tackable { background: rgb(227 183 102 / 0.14); box-shadow: inset 0 0 0 2px #e3b766; cursor: crosshair }
+.stock-box.down.tackable { background: rgb(227 183 102 / 0.14); box-shadow: inset 0 0 0 2px #e3b766; cursor: crosshair }
 .hinted { outline: 2px dashed #fff; outline-offset: -2px }
 .outline { fill: none; stroke: var(--main); stroke-width: 7; stroke-linecap: round }
 
@@ -71,7 +71,7 @@
 .count-4, .count-7, .count-8 { --columns: 4 }
 
 @media (width >= 820px) and (height >= 880px) {
-  .count-4 { --columns: 2; --place: 150px }
+  .count-4 { --columns: 2; --box-width: 150px }
   .count-7, .count-8 { --columns: 3 }
 }
 
@@ -80,7 +80,7 @@
 }
 
 @media (width < 820px) {
-  .stock { --columns: 4; --place: min(96px, 11.5vh); gap: 6px }
+  .stock { --columns: 4; --box-width: min(96px, 11.5vh); gap: 6px }
   .count-3, .count-6 { --columns: 3 }
   .count-5 { --columns: 5 }
 }
@@ -88,18 +88,18 @@
 /* Two rows at full size would leave a short phone too little floor. There the labels go beside the carpet, if they fit. */
 @media (width < 820px) and (560px <= height < 700px) {
   .count-6 { --columns: 6 }
-  .count-7, .count-8 { --place: 96px }
-  :is(.count-7, .count-8) .place { align-content: center; aspect-ratio: auto; min-height: max(46px, 7.8vh) }
-  :is(.count-7, .count-8) .place > svg { width: max(38px, 6.4vh); margin-block: 2px }
+  .count-7, .count-8 { --box-width: 96px }
+  :is(.count-7, .count-8) .stock-box { align-content: center; aspect-ratio: auto; min-height: max(46px, 7.8vh) }
+  :is(.count-7, .count-8) .stock-box > svg { width: max(38px, 6.4vh); margin-block: 2px }
   :is(.count-7, .count-8) .labels { flex-basis: 3em; align-self: end }
   :is(.count-7, .count-8) .digit { position: absolute; top: 4px; right: 7px }
 }
 
 @media (width >= 600px) and (height < 560px) {
-  .stock { --columns: 4; --place: 18vh; gap: 4px }
-  .count-3 { --columns: 3; --place: 26vh }
-  .count-4 { --place: 22vh }
-  .count-5 { --columns: 5; --place: 22vh }
-  .count-6 { --columns: 6; --place: 22vh }
+  .stock { --columns: 4; --box-width: 18vh; gap: 4px }
+  .count-3 { --columns: 3; --box-width: 26vh }
+  .count-4 { --box-width: 22vh }
+  .count-5 { --columns: 5; --box-width: 22vh }
+  .count-6 { --columns: 6; --box-width: 22vh }
   .digit { display: none }
 }

@@ -1,4 +1,4 @@
-// The seller's stock, with a place for each carpet. One that's on the floor leaves its outline.
+// The seller's stock, with a box for each carpet. One that's on the floor leaves its outline.
 import icons { Icon }
 import page { Rect }
 import ./aim { Point, middle }
@@ -11,7 +11,7 @@ import ./session { Session }
 import ./shapes { edges, unit }
 import ./speech { describe_tacks }
 
-// `spot` is where the carpet was pressed, in squares from its middle. `box` is its place's.
+// `spot` is where the carpet was pressed, in squares from its middle. `box` is on the screen.
 pub data Grab { carpet: Int, spot: Point, box: Rect, event: PointerEvent }
 
 // `on.choose` is for a carpet that was picked by the keyboard or a screen reader.
@@ -25,7 +25,7 @@ pub view Stock(session: Session, on.grab: Grab, on.choose: Int) {
 
   <div class="stock count-{carpets.size}" role="group" aria-label="Stock">
     for carpet in 0..carpets.size {
-      <Place
+      <StockBox
         session={session}
         carpet={carpet}
         count={@counts[carpet]}
@@ -38,9 +38,10 @@ pub view Stock(session: Session, on.grab: Grab, on.choose: Int) {
   </div>
 }
 
-view Place(session: Session, carpet: Int, count: Int?, span: Int, on.grab: Grab, on.choose) {
+view StockBox(session: Session, carpet: Int, count: Int?, span: Int, on.grab: Grab, on.choose) {
   fn grab(event: PointerEvent) {
-    drawing = page.rect(".place.dye-{dye_of(carpet).name} > svg") else panic("no carpet is drawn")
+    drawing =
+      page.rect(".stock-box.dye-{dye_of(carpet).name} > svg") else panic("no carpet is drawn")
     x = ((event.client_x - drawing.x) / drawing.width - 0.5) * F64(span)
     y = ((event.client_y - drawing.y) / drawing.height - 0.5) * F64(span)
     (left, top) = (event.client_x - event.x, event.client_y - event.y)
@@ -67,7 +68,7 @@ view Place(session: Session, carpet: Int, count: Int?, span: Int, on.grab: Grab,
   // Left to itself, a mouse's press would take the focus back from the floor.
   <button
     type="button"
-    class="place plain dye-{dye.name}"
+    class="stock-box plain dye-{dye.name}"
     class.down={is_down}
     class.tackable={is_down and session.is_tacking}
     class.hinted={session.hint?.carpet() == carpet}

@@ -1,7 +1,10 @@
 // What the stock shows, and presses on its carpets.
 import random
 import test_tabs { BrowserTab, css, open_blank_tab, open_tab }
-import ./player { Spot, counts, drag, gauges, is_held, layers, middle_of, on_square, point, press_all, square_on_left, turn_of }
+import ./player {
+  Spot, counts, drag, gauges, is_held, layers, middle_of, on_square, point, press_all,
+  square_on_left, turn_of,
+}
 
 with test_tabs
 
@@ -26,7 +29,7 @@ test "a count of 0 stands out, and a screen reader is told the counts" {
   expect tab.count(css(".nowhere")) == 0
   expect tab.attribute("Indigo carpet", "aria-description") == "4 squares, in stock, 2 places"
   press_all(tab, "2 r enter")
-  expect counts(tab) == "- - 0" and tab.name_of(css(".place:has(.nowhere)")) == "Saffron carpet"
+  expect counts(tab) == "- - 0" and tab.name_of(css(".stock-box:has(.nowhere)")) == "Saffron carpet"
   expect tab.attribute("Saffron carpet", "aria-description") == "4 squares, in stock, 0 places"
   expect tab.attribute("Indigo carpet", "aria-description") == "4 squares, on the floor"
 }
@@ -92,8 +95,8 @@ test "a carpet in the stock is held by the square that was pressed, even close t
   // This carpet is four squares in a row, and each press is just inside one of them.
   (along, square) = each((0.23, 0), (0.27, 1), (0.48, 1), (0.52, 2), (0.73, 2), (0.77, 3))
   tab = open_tab("/?room=study")
-  (place, cloth) = (tab.bounding_box("Plum carpet"), tab.bounding_box(css(".dye-plum .cloth")))
-  tab.point_at("Plum carpet", cloth.x - place.x + cloth.width * along, place.height / 2.0)
+  (box, cloth) = (tab.bounding_box("Plum carpet"), tab.bounding_box(css(".dye-plum .cloth")))
+  tab.point_at("Plum carpet", cloth.x - box.x + cloth.width * along, box.height / 2.0)
   tab.pointer_down()
   point(tab, on_square(F64(square), 0.0))
   expect tab.attribute(css(".slide"), "style") == "translate: {square * 100 + 50}px 50px;"

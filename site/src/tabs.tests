@@ -95,7 +95,13 @@ type Steps = List<Step> where it.size <= 6
 
 fn offer_at(door: Door) -> Offer {
   entry = house.entries[door]
-  Offer { id: entry.id, name: entry.name, place: "", remark: "", room: game_of(entry.drawing).room }
+  Offer {
+    id: entry.id,
+    name: entry.name,
+    heading: "",
+    remark: "",
+    room: game_of(entry.drawing).room,
+  }
 }
 
 fn progress_in(tab: BrowserTab) -> Progress {

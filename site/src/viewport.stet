@@ -19,12 +19,12 @@ fn viewport(room: Room) -> Viewport {
   Viewport { left, top: rect.y + (rect.height - height) / 2.0, width, height, scale }
 }
 
-// The pointer's place in the room is taken at the height of the finished top.
+// The pointer's point in the room is taken at the height of the finished top.
 pub fn pointer_in(room: Room, event: PointerEvent) -> Pointer {
   port = viewport(room)
   (x, y) = (event.client_x - port.left, event.client_y - port.top)
   outer = frame(room)
-  place = Point {
+  point = Point {
     x: (x / port.scale + F64(outer.x)) / F64(unit) - 0.5,
     y: (y / port.scale + F64(outer.y + room.depth() * thickness)) / F64(unit) - 0.5,
   }
@@ -33,7 +33,7 @@ pub fn pointer_in(room: Room, event: PointerEvent) -> Pointer {
     id: event.id,
     x: event.client_x,
     y: event.client_y,
-    place,
+    point,
     scale: port.scale * F64(unit),
     is_over_room: 0.0 <= x < port.width and 0.0 <= y < port.height,
     is_touch: event.touch,

@@ -99,15 +99,15 @@ view Pile(game: Game, square: Square) {
 
   <g class="pile">
     for layer, knot in knots_on(game, square) key layer {
-      place = "translate({knot.x} {knot.y}) scale({F64(knot.radius) / 32.0})"
+      fitted = "translate({knot.x} {knot.y}) scale({F64(knot.radius) / 32.0})"
       if knot.carpet is some(carpet) {
         dye = dye_of(carpet)
-        <g class="knot dye-{dye.name}" transform={place}>
+        <g class="knot dye-{dye.name}" transform={fitted}>
           <circle r="31"/>
           <path d="M0 0{dye.motif}"/>
         </g>
       } else {
-        <circle class="needed" r="24" transform={place}/>
+        <circle class="needed" r="24" transform={fitted}/>
       }
     }
     if excess > 0 {

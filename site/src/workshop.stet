@@ -38,7 +38,7 @@ pub fn Order.from_id(id: Str) -> Order? {
   Order { style: try Style.from_name(style), scale: try Scale.from_name(scale), number }
 }
 
-// A carpet has to fit in a square this wide, which is the size of its place in the stock.
+// A carpet has to fit in a square this wide, which is the size of its box in the stock.
 pub const max_carpet_span = 4
 
 // The floor is a rectangle that has `walled` squares walled off and `sunken` ones lowered.
