@@ -1,5 +1,5 @@
 import ./aim { middle }
-import ./relief { thickness }
+import ./relief { finished_top }
 import ./room { Room }
 import ./shapes { unit }
 
@@ -8,7 +8,7 @@ pub view Cat(room: Room) {
   center = middle(room.plan.cells())
   bed = room.plan.cells().min_by(cell => center.distance(cell)) else return
 
-  <g transform="translate({bed.x * unit + unit / 2} {bed.y * unit + unit / 2 - room.depth() * thickness})">
+  <g transform="translate({bed.x * unit + unit / 2} {bed.y * unit + unit / 2 - finished_top(room)})">
     <g class="cat">
       <ellipse class="body" cx="4" cy="0" rx="38" ry="29"/>
       <path class="stripes" d="M4-28q7 8 4 17M18-26q6 8 1 16M31-19q3 8-4 14"/>

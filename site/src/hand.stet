@@ -2,7 +2,7 @@
 import ./carpet { Pose }
 import ./dye { dye_of }
 import ./gesture { Pointer }
-import ./relief { faces, flat_faces, thickness }
+import ./relief { faces, finished_top, flat_faces }
 import ./rug { Rug }
 import ./session { Held, Session }
 import ./shapes { edges, face_edges, filled, filled_faces, unit }
@@ -30,7 +30,7 @@ pub view Hovering(session: Session) {
   needy = plan.squares.filter(square => shown.excess(square) < 0).map(square => square.cell)
   trouble = session.carpet(held.carpet).cells(pose).filter(cell => not needy.has(cell))
 
-  <g class="hovering" transform="translate(0 {-shown.room.depth() * thickness})">
+  <g class="hovering" transform="translate(0 {-finished_top(shown.room)})">
     <g
       class="slide"
       key={held.carpet}

@@ -88,8 +88,7 @@ pub spec fn is_true_of(game: Game, hint: Hint) -> Bool {
 pub fn hint_for(game: Game) -> Hint? {
   claim terminates
   claim (result is none) == is_win(game.room.plan, game.layout)
-  claim if result is some(:lift(_)) { not can_be_won(game, game.layout) }
-  claim if result is some(:lift(carpet)) { is_down(game, carpet) }
+  claim if result is some(hint) { is_true_of(game, hint) }
   claim if result is some(:lift(carpet)) { is_latest_to_blame(game, :loose, carpet) }
   claim (result is some(:free(_))) == not can_be_won(game, tacked_alone(game))
   claim if result is some(:free(carpet)) { is_latest_to_blame(game, :tacked, carpet) }
@@ -97,11 +96,6 @@ pub fn hint_for(game: Game) -> Hint? {
   // A player is never told to give up a tack that could be right.
   claim if result is some(hint) and can_be_won(game, tacked_alone(game)) {
     not is_tacked(game, hint.carpet())
-  }
-
-  claim if result is some(:lay(laid)) {
-    game.layout.get(laid.carpet) == some(none)
-      and can_be_won(game, game.layout.with_item_at(laid.carpet, laid.pose))
   }
 
   if game.is_won() { return none }

@@ -17,6 +17,9 @@ pub fn floor_height(room: Room, square: Square) -> Int { room.depth() - square.d
 
 pub fn top_height(game: Game, square: Square) -> Int { game.room.depth() + game.excess(square) }
 
+// How far up the drawing the finished top lies, above the ordinary floor.
+pub fn finished_top(room: Room) -> Int { room.depth() * thickness }
+
 // How far down the drawing the top of a square's floor or pile begins.
 pub fn far_edge(game: Game, square: Square) -> Int {
   square.cell.y * unit - top_height(game, square) * thickness
@@ -36,7 +39,7 @@ pub fn faces(game: Game, cells: [Cell]) -> List<Face> {
 // The same on the see-through floor, where every square lies at the finished top.
 pub fn flat_faces(room: Room, cells: [Cell]) -> List<Face> {
   cells.map(cell => {
-    far = cell.y * unit - room.depth() * thickness
+    far = cell.y * unit - finished_top(room)
     Face { cell, far, near: far + unit }
   })
 }

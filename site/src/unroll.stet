@@ -1,7 +1,7 @@
 import ./carpet { bounds }
 import ./dye { dye_of }
 import ./game { Game }
-import ./relief { thickness }
+import ./relief { finished_top }
 import ./shapes { filled, unit }
 
 // Unrolls a carpet from left to right, once, when this is first drawn. The floor clips that carpet
@@ -15,7 +15,7 @@ pub view Unroll(game: Game, carpet: Int) {
     <rect class="opening" x={x} y={y} width={width} height={height}/>
   </clipPath>
   <clipPath id="footprint"><path d={filled(cells)}/></clipPath>
-  <g class="dye-{dye_of(carpet).name}" transform="translate(0 {-game.room.depth() * thickness})">
+  <g class="dye-{dye_of(carpet).name}" transform="translate(0 {-finished_top(game.room)})">
     <g clip-path="url(#footprint)">
       <svg x={x} y={y} width={width} height={height}>
         <g class="roll">

@@ -3,7 +3,7 @@ import page
 import ./aim { Point }
 import ./floor { frame }
 import ./gesture { Pointer }
-import ./relief { thickness }
+import ./relief { finished_top }
 import ./room { Room }
 import ./shapes { unit }
 
@@ -26,7 +26,7 @@ pub fn pointer_in(room: Room, event: PointerEvent) -> Pointer {
   outer = frame(room)
   point = Point {
     x: (x / port.scale + F64(outer.x)) / F64(unit) - 0.5,
-    y: (y / port.scale + F64(outer.y + room.depth() * thickness)) / F64(unit) - 0.5,
+    y: (y / port.scale + F64(outer.y + finished_top(room))) / F64(unit) - 0.5,
   }
 
   Pointer {

@@ -5,7 +5,7 @@ import ./dye { dye_of }
 import ./floor { Walls }
 import ./game { Game }
 import ./plan { Square }
-import ./relief { thickness }
+import ./relief { finished_top }
 import ./shapes { filled, inset, unit }
 import ./tacks { Tack, tacked_square }
 
@@ -56,7 +56,7 @@ fn braid(knots: [Knot]) -> Text {
 pub view Weave(game: Game, children: view()) {
   squares = game.room.plan.squares
   knots = squares.flat_map(square => knots_on(game, square))
-  raised = "translate(0 {-game.room.depth() * thickness})"
+  raised = "translate(0 {-finished_top(game.room)})"
 
   <Walls room={game.room}/>
   <g class="weave" transform={raised}>
