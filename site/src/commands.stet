@@ -56,11 +56,14 @@ pub fn available(session: Session) -> List<Command<Action>> {
 
 pub fn perform(edit session: Session, action: Action) {
   match action {
-    :pick(carpet) if session.is_tacking => session.toggle_tack(carpet)
-    :pick(carpet) if session.is_holding(carpet) => session.turn()
-    :pick(carpet) => {
-      session.pick_up(carpet)
-      if session.is_holding(carpet) { session.nudge(0, 0) }
+    :pick(carpet) => match session.choice(carpet) {
+      :tack => session.toggle_tack(carpet)
+      :turn => session.turn()
+      :refuse => session.pick_up(carpet)
+      :pick_up => {
+        session.pick_up(carpet)
+        session.nudge(0, 0)
+      }
     }
     :nudge(x, y) => session.nudge(x, y)
     :turn => session.turn()

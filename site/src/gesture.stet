@@ -65,13 +65,18 @@ pub fn Gesture.press_stock(
   box: Rect,
 ) {
   if @is_second_finger(pointer.id) { return session.turn() }
-  if session.is_tacking { return session.toggle_tack(carpet) }
-  was_held = session.is_holding(carpet)
-  if not was_held or session.landing() is none { session.pick_up(carpet, spot: spot) }
+  tap: Tap = match session.choice(carpet) {
+    :tack => return session.toggle_tack(carpet)
 
-  // A tacked carpet stays down, and this press mustn't go on to drag another that's in the hand.
-  if not session.is_holding(carpet) { return }
-  @press = Press { start: pointer, tap: if was_held { :turn } else { :keep }, box }
+    // This press mustn't go on to drag another carpet that's in the hand.
+    :refuse => return session.pick_up(carpet)
+    :pick_up => :keep
+    :turn => :turn
+  }
+
+  // A carpet that already hovers over the floor stays there until it's dragged.
+  if tap == :keep or session.landing() is none { session.pick_up(carpet, spot: spot) }
+  @press = Press { start: pointer, tap, box }
   @lift = none
 }
 

@@ -55,17 +55,17 @@ pub view Play(offer: Offer, saved: Game, bar: view(), onward: view(), on.change:
     @is_pointing = true
     if grab.event.button != 0 { return }
     at = pointer(grab.event)
-    if would_pick_up(grab.carpet) { focus_floor() }
+    focus_for(grab.carpet)
     @gesture.press_stock(edit @session, at, grab.carpet, grab.spot, grab.box)
   }
 
   // Choosing the carpet that's in the hand is like Turn, and so keeps the focus, as tacking does.
-  fn would_pick_up(carpet: Int) -> Bool {
-    not (@session.is_holding(carpet) or @session.is_tacking or @session.game.tacks[carpet])
+  fn focus_for(carpet: Int) {
+    if @session.choice(carpet) == :pick_up { focus_floor() }
   }
 
   fn choose(carpet: Int) {
-    if would_pick_up(carpet) { focus_floor() }
+    focus_for(carpet)
     act(:pick(carpet))
   }
 

@@ -22,6 +22,9 @@ pub type News =
   | nowhere_else(Int)
   | tacked_down(Int)
 
+// What choosing a carpet does, whether by its number or in the stock.
+pub type Choice = tack | turn | refuse | pick_up
+
 pub type Session {
   pub readonly game: Game,
   pub readonly held: Held? = none,
@@ -102,7 +105,14 @@ pub fn Session.landing(self) -> Pose? {
   landing(@game.room.plan, @carpet(held.carpet), held.grip, @turn_of(held.carpet), held.aim)
 }
 
+pub fn Session.choice(self, carpet: Int) -> Choice {
+  if @is_tacking { return :tack }
+  if @is_holding(carpet) { return :turn }
+  if @game.tacks[carpet] { :refuse } else { :pick_up }
+}
+
 // Picks a carpet up by its square that's nearest to `spot`, which is measured from its middle.
+// A tacked one stays down, and the seller says so.
 pub fn Session.pick_up(edit self, carpet: Int, spot: Point = origin) {
   claim @is_holding(carpet) == not @game.tacks[carpet]
   claim if @game.tacks[carpet] {
