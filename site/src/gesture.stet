@@ -162,8 +162,3 @@ pub fn Gesture.cancel(edit self, edit session: Session, id: Int) {
   self = Gesture()
   session.settle()
 }
-
-// A finger that rests asks for the browser's menu, which would take the pointer away.
-pub fn keep_resting_finger(event: PointerEvent) {
-  if event.touch { event.prevent_default() }
-}

@@ -1,4 +1,5 @@
 // The screen on which a room is played.
+import browser
 import page
 import widgets/shortcuts
 import ./commands { Action }
@@ -75,11 +76,14 @@ pub view Play(offer: Offer, saved: Game, bar: view(), onward: view(), on.change:
     @gesture.move(edit @session, at)
   }
 
-  // A finger that rests on the screen asks for the menu too, and doesn't mean to turn anything. Not
-  // every browser says that it was a finger.
-  fn right_click(event: PointerEvent) {
+  // The browser's menu is asked for by a right-click, and also by a finger that rests.
+  fn ask_for_menu(event: PointerEvent) {
+    // The menu would take a resting finger's press away.
+    if event.touch and is_on_floor_or_stock(event) { event.prevent_default() }
     if @session.held is none { return }
     event.prevent_default()
+
+    // Only a right-click turns the carpet. Not every browser says that it was a finger.
     if not (event.touch or @gesture.is_touching()) { @session.turn() }
   }
 
@@ -108,7 +112,7 @@ pub view Play(offer: Offer, saved: Game, bar: view(), onward: view(), on.change:
     on.pointermove={move(event)}
     on.pointerup={@gesture.release(edit @session, event.id)}
     on.pointercancel={@gesture.cancel(edit @session, event.id)}
-    on.contextmenu={right_click(event)}
+    on.contextmenu={ask_for_menu(event)}
   >
     <Textures/>
     <div class="bar">bar()</div>
@@ -128,4 +132,9 @@ pub view Play(offer: Offer, saved: Game, bar: view(), onward: view(), on.change:
       <Carried session={@session} pointer={at}/>
     }
   </main>
+}
+
+fn is_on_floor_or_stock(event: PointerEvent) -> Bool {
+  target = browser.event_of(event.handle)?.target?.as<Element>() else return false
+  target.closest("#floor, .stock-box") is not none
 }

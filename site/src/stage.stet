@@ -1,7 +1,6 @@
 import browser
 import ./cat { Cat }
 import ./floor { Floor, frame }
-import ./gesture { keep_resting_finger }
 import ./hand { Chalk, Hovering }
 import ./session { Session }
 import ./speech { describe, describe_marks }
@@ -33,7 +32,6 @@ pub view Stage(session: Session, shows_focus: Bool, on.press: PointerEvent) {
       aria-label={describe(@shown, is_looking_under: session.is_looking_under)}
       on.pointerdown={on.press(event)}
       on.pointermove={}
-      on.contextmenu={keep_resting_finger(event)}
     >
       if session.is_looking_under {
         <Weave game={@shown}>

@@ -4,7 +4,6 @@ import page { Rect }
 import ./aim { Point, middle }
 import ./carpet { bounds }
 import ./dye { dye_of }
-import ./gesture { keep_resting_finger }
 import ./places
 import ./rug { Rug }
 import ./session { Session }
@@ -77,7 +76,6 @@ view StockBox(session: Session, carpet: Int, count: Int?, span: Int, on.grab: Gr
     aria-pressed={session.is_holding(carpet)}
     on.pointerdown={grab(event)}
     on.pointermove={}
-    on.contextmenu={keep_resting_finger(event)}
     on.mousedown.prevent={}
     on.click={if event.click_count == 0 { on.choose() }}
   >
