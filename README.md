@@ -204,7 +204,7 @@ which works from any folder of a host. Stet's pages are experimental.
 |-|-|
 | The rules | `carpet`, `plan`, `search`, `room`, `game`, `places`, `hint` |
 | The rooms | `house`, `sketch`, `workshop`, `offers` |
-| Playing | `session`, `aim`, `gesture`, `commands`, `speech`, `progress` |
+| Playing | `session`, `aim`, `pointer`, `gesture`, `carry`, `commands`, `speech`, `progress` |
 | Drawing | `shapes`, `relief`, `dye`, `rug`, `floor`, `weave`, `tacks`, `hand`, `unroll`, `cat`, `viewport` |
 | The screen | `app`, `play`, `stage`, `stock`, `toolbar`, `tally`, `seller`, `rooms`, `ordering`, `help` |
 

@@ -219,3 +219,13 @@ test "a drag from the stock holds a square by its middle, wherever the floor was
   drag(tab, [middle_of(tab, "Crimson carpet"), on_square(2.0, 2.0)])
   expect layers(tab) == "wall 0 0 wall / 0 1 1 0 / 0 0 1 1 / wall 0 0 wall"
 }
+
+test "a carpet that's picked up by a key is held by a square's middle, wherever the floor was pressed" {
+  tab = open_tab("/?room=tower")
+  press_all(tab, "1 n")
+  drag(tab, [on_floor(250.0, 185.0)])
+  press_all(tab, "2 1")
+  point(tab, on_square(2.0, 2.0))
+  click_floor(tab, 2.0, 2.0)
+  expect_laid(tab, "wall 0 0 wall / 0 1 1 0 / 0 0 1 1 / wall 0 0 wall")
+}

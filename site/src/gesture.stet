@@ -1,53 +1,37 @@
 // Turns the presses of a mouse or a finger into moves. A carpet can be dragged, or it can be picked
 // up by one tap and put down by another.
 import page { Rect }
-import ./aim { Point, origin }
+import ./aim { Point }
 import ./carpet { Cell }
+import ./carry { Carry }
+import ./commands { Action }
+import ./pointer { Pointer }
 import ./relief { square_under }
 import ./session { Session }
 
-// `x` and `y` are in pixels, and `point` is the same in the room's squares, even beyond its walls.
-// `scale` is how many pixels wide a square is.
-pub data Pointer {
-  id: Int,
-  x: F64,
-  y: F64,
-  point: Point,
-  scale: F64,
-  is_over_room: Bool,
-  is_touch: Bool,
-}
+// What was pressed. In the stock, that's one carpet's box.
+type Source = floor | stock(box: Rect)
 
 // What a press will do if it ends without having become a drag.
 type Tap = keep | turn | put_down
 
 type Press {
   start: Pointer,
+  source: Source,
   tap: Tap,
-  // The carpet's box in the stock, if that's what was pressed.
-  box: Rect? = none,
   is_drag: Bool = false,
   // The pointer, while it has dragged the carpet out of the room.
   outside: Pointer? = none,
 }
 
-// A finger wobbles by a few pixels even when it means to tap.
-const wobble = 7.0
-
-fn Pointer.is_near(self, other: Pointer) -> Bool { (@x - other.x).hypot(@y - other.y) <= wobble }
-
 // In the stock, a press may also slide anywhere in its own box.
 fn Press.is_tap_at(self, pointer: Pointer) -> Bool {
   if pointer.is_near(@start) { return true }
-  box = @box else return false
+  :stock(box) = @source else return false
   0.0 <= pointer.x - box.x <= box.width and 0.0 <= pointer.y - box.y <= box.height
 }
 
-pub type Gesture {
-  press: Press? = none,
-  // Where the held carpet was taken off the floor, until the pointer has let go and left that spot.
-  lift: Pointer? = none,
-}
+pub type Gesture { press: Press? = none, carry: Carry = Carry() }
 
 pub fn Gesture.new() -> Gesture { Gesture {} }
 
@@ -55,6 +39,10 @@ pub fn Gesture.is_touching(self) -> Bool { @press is some(press) and press.start
 
 // The pointer, while it's dragging something that isn't over the room.
 pub fn Gesture.carrying(self) -> Pointer? { @press?.outside }
+
+fn Gesture.is_second_finger(self, id: Int) -> Bool {
+  @press is some(press) and press.start.id != id
+}
 
 pub fn Gesture.press_stock(
   edit self,
@@ -75,64 +63,64 @@ pub fn Gesture.press_stock(
   }
 
   // A carpet that already hovers over the floor stays there until it's dragged.
-  if tap == :keep or session.landing() is none { session.pick_up(carpet, spot: spot) }
-  @press = Press { start: pointer, tap, box }
-  @lift = none
+  if tap == :turn and session.landing() is not none {
+    @carry.drop_anchor()
+  } else {
+    session.pick_up(carpet, spot: spot)
+    @carry = Carry()
+  }
+
+  @press = Press { start: pointer, source: :stock(box), tap }
 }
 
 pub fn Gesture.press_floor(edit self, edit session: Session, pointer: Pointer) {
   if @is_second_finger(pointer.id) { return session.turn() }
   if not pointer.is_over_room { return }
-  was_holding = session.held is not none
-  point = if was_holding { @steady_point(pointer) } else { pointer.point }
   if session.is_tacking {
-    cell = cell_under(session, point) else return
-    return session.toggle_tack(session.game.pile(cell).last() else return)
-  }
-
-  if was_holding {
-    session.regrip(point)
-    session.point(:near(session.aimed_from(point)))
-  } else if cell_under(session, point) is some(cell) {
-    session.pick_up_from(cell)
-    if session.held is not none {
-      session.set_slack(point.minus(Point.of(cell)))
-      @lift = pointer
-    }
-  }
-
-  @press = Press { start: pointer, tap: if was_holding { :put_down } else { :keep } }
-}
-
-// Picking a carpet up changes the words around the floor, which can shift it under the pointer. So
-// from a lift, the pointer's point goes by how far it has moved on the screen.
-fn Gesture.steady_point(edit self, pointer: Pointer) -> Point {
-  if @press is none and @lift is some(lift) and not pointer.is_near(lift) { @lift = none }
-  from = @lift else return pointer.point
-  Point {
-    x: from.point.x + (pointer.x - from.x) / pointer.scale,
-    y: from.point.y + (pointer.y - from.y) / pointer.scale,
+    tack_under(edit session, pointer)
+  } else if session.held is none {
+    @press_to_pick_up(edit session, pointer)
+  } else {
+    @press_to_put_down(edit session, pointer)
   }
 }
 
-fn cell_under(session: Session, point: Point) -> Cell? {
-  if session.is_looking_under { point.cell() } else { square_under(session.game, point) }
+fn tack_under(edit session: Session, pointer: Pointer) {
+  cell = cell_under(session, pointer) else return
+  session.toggle_tack(session.game.pile(cell).last() else return)
 }
 
-fn Gesture.is_second_finger(self, id: Int) -> Bool {
-  @press is some(press) and press.start.id != id
+fn Gesture.press_to_pick_up(edit self, edit session: Session, pointer: Pointer) {
+  @press = Press { start: pointer, source: :floor, tap: :keep }
+  cell = cell_under(session, pointer) else return
+  session.pick_up_from(cell)
+  if session.held is not none { @carry = Carry.from_floor(pointer, cell) }
+}
+
+fn Gesture.press_to_put_down(edit self, edit session: Session, pointer: Pointer) {
+  // A finger comes to a spot without any move.
+  if @press is none { @carry.hover(pointer) }
+  @press = Press { start: pointer, source: :floor, tap: :put_down }
+  @carry.regrip(edit session, pointer)
+  session.point(:near(@carry.aim(pointer)))
+}
+
+fn cell_under(session: Session, pointer: Pointer) -> Cell? {
+  if session.is_looking_under { return pointer.point.cell() }
+  square_under(session.game, pointer.point)
 }
 
 pub fn Gesture.move(edit self, edit session: Session, pointer: Pointer) {
   if session.held is none or @is_second_finger(pointer.id) { return }
-  if edit @press is some(press) {
-    if not press.is_tap_at(pointer) { press.is_drag = true }
-    if not press.is_drag { return }
-    if press.box is not none { session.set_slack(origin) }
+  if @press is none { @carry.hover(pointer) }
+  if edit @press is some(press) and not press.is_drag {
+    if press.is_tap_at(pointer) { return }
+    press.is_drag = true
+    if press.source is :stock(_) { @carry.drop_slack() }
   }
 
   // A pointer that holds a square by its edge can cross the wall before that square has moved.
-  aimed = session.aimed_from(@steady_point(pointer))
+  aimed = @carry.aim(pointer)
   is_in_room = pointer.is_over_room or session.game.room.plan.is_floor(aimed.cell())
   if is_in_room { session.point(:near(aimed)) }
   if edit @press is some(press) {
@@ -152,7 +140,7 @@ pub fn Gesture.release(edit self, edit session: Session, id: Int) {
     session.turn()
   }
 
-  if session.held is none { @lift = none }
+  if session.held is none { self = Gesture() }
 }
 
 // The browser has taken a pointer away. It also does that to a finger that scrolls the page, which
@@ -161,4 +149,15 @@ pub fn Gesture.cancel(edit self, edit session: Session, id: Int) {
   if @press?.start.id != id { return }
   self = Gesture()
   session.settle()
+}
+
+// A key or a tool may be pressed in the middle of a gesture, and may empty or change the hand.
+pub fn Gesture.perform(edit self, edit session: Session, action: Action) {
+  before = copy session.held?.carpet
+  commands.perform(edit session, action)
+  if session.held is none {
+    self = Gesture()
+  } else if session.held?.carpet != before {
+    @carry.drop_slack()
+  }
 }

@@ -1,7 +1,7 @@
 // Draws the carpet that's in the player's hand, and the chalk line that guides it.
 import ./carpet { Pose }
 import ./dye { dye_of }
-import ./gesture { Pointer }
+import ./pointer { Pointer }
 import ./relief { faces, finished_top, flat_faces }
 import ./rug { Rug }
 import ./session { Held, Session }

@@ -4,9 +4,10 @@ import page
 import widgets/shortcuts
 import ./commands { Action }
 import ./game { Game }
-import ./gesture { Gesture, Pointer }
+import ./gesture { Gesture }
 import ./hand { Carried }
 import ./offers { Offer }
+import ./pointer { Pointer }
 import ./rug { Textures }
 import ./seller { Seller }
 import ./session { Session }
@@ -87,10 +88,7 @@ pub view Play(offer: Offer, saved: Game, bar: view(), onward: view(), on.change:
     if not (event.touch or @gesture.is_touching()) { @session.turn() }
   }
 
-  fn act(action: Action) {
-    commands.perform(edit @session, action)
-    if @session.held is none { @gesture = Gesture() }
-  }
+  fn act(action: Action) { @gesture.perform(edit @session, action) }
 
   fn press_key(event: KeyEvent) {
     @is_pointing = false

@@ -11,9 +11,8 @@ import ./plan { climbs_no_wall, depth_at }
 const never_forget: Size = 1 << 56
 
 // A held carpet stays in the game until it's put down, so a move that's given up changes nothing.
-// `slack` is how far the pointer is from the point that it aims at. One that takes a carpet off the
-// floor aims at the middle of the square that it pressed, and so moves it only as far as it goes.
-pub data Held { carpet: Int, grip: Offset, aim: Aim, slack: Point = origin }
+// `grip` is the square that it's held by, and `aim` is where that square is to go.
+pub data Held { carpet: Int, grip: Offset, aim: Aim }
 
 // What the seller has to say about the latest thing that the player tried.
 pub type News =
@@ -145,33 +144,8 @@ pub fn Session.point(edit self, aim: Aim) {
   if edit @held is some(held) { held.aim = aim }
 }
 
-pub fn Session.set_slack(edit self, slack: Point) {
-  require @held is not none
-
-  if edit @held is some(held) { held.slack = slack }
-}
-
-// Where a pointer that's at this point aims the held carpet.
-pub fn Session.aimed_from(self, point: Point) -> Point { point.minus(@held?.slack else origin) }
-
-// If the held carpet hovers over this point, it's now held by that square, and so doesn't jump.
-pub fn Session.regrip(edit self, point: Point) {
-  held = @held else return
-  pose = @landing() else return
-  carpet = @carpet(held.carpet)
-  if not carpet.covers(pose, point.cell()) { return }
-  grip = grip_at(carpet, pose, point)
-  off_middle = point.minus(Point.of(pose.place(grip)))
-  slack = match held.aim {
-    _ if @game.layout[held.carpet] is none => origin
-
-    // On a wall, aiming at the square's middle could be enough to slide the carpet clear.
-    :near(aimed) if not @game.room.plan.fits(carpet, pose) =>
-      off_middle.minus(aimed.minus(Point.of(pose.place(held.grip))))
-    else => off_middle
-  }
-
-  @held = Held { ..held, grip, slack }
+pub fn Session.regrip(edit self, grip: Offset) {
+  if edit @held is some(held) { held.grip = grip }
 }
 
 // Moves the held carpet by whole squares. One that isn't over the floor yet comes to its middle.

@@ -2,7 +2,7 @@
 import page
 import ./aim { Point }
 import ./floor { frame }
-import ./gesture { Pointer }
+import ./pointer { Pointer }
 import ./relief { finished_top }
 import ./room { Room }
 import ./shapes { unit }
