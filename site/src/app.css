@@ -6,13 +6,9 @@
 .name img { flex: none }
 .onward { border: none; background: #8c2430; color: #fff; white-space: nowrap }
 .onward:hover { background: #a82c3a }
-.notice { display: flex; align-items: center; gap: 8px; margin-top: 6px; padding-left: 12px; border-radius: 10px; background: #5a2029; font: 0.9rem / 1.2 var(--font-sans) }
-.notice p { flex: 1; margin: 4px 0 }
-.notice button { flex: none; color: inherit }
 .waiting { display: grid; place-items: center; align-content: center; gap: 16px; min-height: 100dvh; background: none; font: 1.2rem var(--font-heading) }
 
 @media (width < 820px), (height < 560px) {
   .name { gap: 7px; font-size: 0.9rem }
-  .notice { font-size: 0.8rem }
   .top .wide-only { display: none }
 }

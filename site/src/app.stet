@@ -2,14 +2,12 @@
 import icons { Icon }
 import router
 import site
-import storage
-import ./game { Game }
 import ./help { Help }
 import ./offers { Offer }
 import ./ordering { Request, order_room }
 import ./play { Play }
-import ./progress { Progress }
 import ./rooms { Rooms }
+import ./saving { SaveNotices, save }
 import ./workshop { Order }
 
 const config = site.Config { base: "./" }
@@ -17,10 +15,9 @@ const config = site.Config { base: "./" }
 claim never uses Storage.set except [save]
 
 var house = offers.check_house()
-live saved = storage.slot("carpets", Progress(), shows_notice: false)
 
 // This is read just once, so that playing in another tab doesn't change the room in this one.
-var room_left_open = @saved.value.latest
+var room_left_open = saving.progress.latest
 live wanted = router.query("room") else @room_left_open
 live position = @house.find_where(offer => offer.id == @wanted) else 0
 live order = Order.from_id(@wanted)
@@ -57,37 +54,8 @@ live offer: Offer? = match @order {
   none => if @request is none { @house[@position] } else { none }
 }
 
-// Opening a room saves over a text that can't be read, and the notice has to outlast that.
-var has_lost_save = @saved.is_unreadable
-
-task notice_lost_save {
-  run while @saved.is_unreadable
-
-  @has_lost_save = true
-}
-
-// These last until a reload, so that a dismissed notice doesn't come back at every move.
-var has_failed_to_save = false
-var is_failure_dismissed = false
-
 var is_choosing = false
 var is_helping = false
-
-fn save(id: Text, game: Game) {
-  claim Progress.record(id: id, game: game) called
-
-  // The screen follows this value, but the browser may hold a newer one that it hasn't heard of.
-  seen = @saved.value.laid_in(id)
-
-  // That one may be unreadable, and this is the last chance to find out.
-  if not @saved.is_unreadable {
-    @saved.read_again()
-    if @saved.is_unreadable { @has_lost_save = true }
-  }
-
-  @saved.change(it => it.record(id, seen, game))
-  if @saved.has_failed { @has_failed_to_save = true }
-}
 
 view Page() {
   if @offer is some(offer) {
@@ -95,12 +63,12 @@ view Page() {
     <Play
       key={offer.id}
       offer={offer}
-      saved={@saved.value.game(offer)}
+      saved={saving.progress.game(offer)}
       on.change={save(offer.id, value)}
     >
       view bar() {
         <Bar/>
-        <Notices/>
+        <SaveNotices/>
       }
       view onward() { <Onward/> }
     </Play>
@@ -109,14 +77,14 @@ view Page() {
     <Dialogs current={offer.id}/>
   } else {
     <main class="waiting dark">
-      <Notices/>
+      <SaveNotices/>
       <p role="status">"Cutting carpets, and checking for a single layer…"</p>
     </main>
   }
 }
 
 view Bar() {
-  solved = @house.count(offer => @saved.value.is_solved(offer.id))
+  solved = @house.count(offer => saving.progress.is_solved(offer.id))
 
   <header class="top">
     <p class="name">
@@ -134,28 +102,6 @@ view Bar() {
   </header>
 }
 
-view Notices() {
-  if @has_lost_save {
-    <Notice class="lost-save" on.dismiss={@has_lost_save = false}>
-      "Your saved rooms couldn't be read, so you're starting afresh."
-    </Notice>
-  }
-  if @has_failed_to_save and not @is_failure_dismissed {
-    <Notice on.dismiss={@is_failure_dismissed = true}>
-      "Your changes couldn't be saved on this device."
-    </Notice>
-  }
-}
-
-view Notice(children: view(), on.dismiss, ...div) {
-  <div class="notice" ...>
-    <p role="alert">children()</p>
-    <button class="ghost icon" aria-label="Dismiss" on.click={on.dismiss()}>
-      <Icon name={icons.x}/>
-    </button>
-  </div>
-}
-
 view Dialogs(current: Str) {
   if @is_helping {
     <Help first={@house[0].room} on.close={@is_helping = false}/>
@@ -163,7 +109,7 @@ view Dialogs(current: Str) {
   if @is_choosing {
     <Rooms
       offers={@house}
-      progress={@saved.value}
+      progress={saving.progress}
       current={current}
       on.close={@is_choosing = false}
     />
