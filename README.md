@@ -204,9 +204,10 @@ which works from any folder of a host. Stet's pages are experimental.
 |-|-|
 | The rules | `carpet`, `plan`, `search`, `room`, `game`, `places`, `hint` |
 | The rooms | `house`, `sketch`, `workshop`, `offers` |
-| Playing | `session`, `aim`, `pointer`, `gesture`, `carry`, `commands`, `speech`, `progress` |
+| Playing | `session`, `aim`, `pointer`, `gesture`, `carry`, `commands`, `speech` |
+| Addresses and saves | `address`, `navigation`, `progress`, `saving`, `notice` |
 | Drawing | `shapes`, `relief`, `dye`, `rug`, `floor`, `weave`, `tacks`, `hand`, `unroll`, `cat`, `viewport` |
-| The screen | `app`, `play`, `stage`, `stock`, `toolbar`, `tally`, `seller`, `rooms`, `ordering`, `help` |
+| The screen | `app`, `top_bar`, `play`, `stage`, `stock`, `toolbar`, `tally`, `seller`, `rooms`, `ordering`, `help` |
 
 A module's tests are beside it, so `game.tests` tests `game.stet`. The tests that open the page go by
 subject. They share the steps in `player.tests`, and all tests share the floors in `helpers.tests`.

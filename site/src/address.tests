@@ -5,6 +5,10 @@ import ./player { cupboard_keys, open_with, press_all, wait_for }
 
 with test_tabs
 
+expect Request.from_id(
+  each("", "new", "two-small", "two-small-3", "two-huge-new", "two-small-new-1")
+) is none
+
 test "reloading the bare address keeps its room, though another tab has opened a different one" {
   tab = open_tab("/")
   expect tab.address() == "/?room=cupboard"

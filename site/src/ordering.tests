@@ -51,10 +51,6 @@ test "the kind with the most giveaways still has many rooms, and two places are 
   expect drawings.size >= 95 and choices.min() == 2
 }
 
-expect Request.from_id(
-  each("", "new", "two-small", "two-small-3", "two-huge-new", "two-small-new-1")
-) is none
-
 test "a room is made to order, and its address gives a friend the same one" with test_tabs {
   tab = open_tab("/")
   tab.click("Rooms")

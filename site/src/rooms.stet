@@ -1,6 +1,7 @@
 // The dialog for choosing a room.
 import icons { Icon }
 import widgets/dialog { Dialog }
+import ./address { link_to }
 import ./carpet { bounds }
 import ./dye { dye_of }
 import ./game { Game }
@@ -24,7 +25,7 @@ pub view Rooms(offers: [Offer], progress: Progress, current: Str, on.close) {
         for offer in offers if chapter.entries.any(entry => entry.id == offer.id) {
           is_solved = progress.is_solved(offer.id)
           <a
-            href="?room={offer.id}"
+            href={link_to(offer.id)}
             aria-label="{offer.name}{if is_solved { ", solved" } else { "" }}"
             aria-current={if offer.id == current { "page" }}
             on.click={on.close()}
@@ -46,7 +47,7 @@ pub view Rooms(offers: [Offer], progress: Progress, current: Str, on.close) {
         for order in orders key order.id() {
           <li>
             <a
-              href="?room={order.id()}"
+              href={link_to(order.id())}
               aria-current={if order.id() == current { "page" }}
               on.click={on.close()}
             >

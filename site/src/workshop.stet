@@ -33,9 +33,14 @@ pub fn Order.from_id(id: Str) -> Order? {
     if id == order.id() { result == order }
   }
 
-  [style, scale, digits] = id.split('-').list() else return none
-  number = try Number.of(try digits.to_int())
-  Order { style: try Style.from_name(style), scale: try Scale.from_name(scale), number }
+  (style, scale, digits) = try split_id(id)
+  Order { style, scale, number: try Number.of(try digits.to_int()) }
+}
+
+// The floor and the size that an id such as "two-small-3" starts with, and the part after them.
+pub fn split_id(id: Str) -> (Style, Scale, Str)? {
+  [style, scale, ending] = id.split('-').list() else return none
+  (try Style.from_name(style), try Scale.from_name(scale), ending)
 }
 
 // A carpet has to fit in a square this wide, which is the size of its box in the stock.
