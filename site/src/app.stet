@@ -22,13 +22,13 @@ view Page() {
     <Play
       key={offer.id}
       offer={offer}
-      saved={saving.progress.game(offer)}
+      saved={saving.saved.value.game(offer)}
       on.change={save(offer.id, value)}
     >
       view bar() {
         <TopBar
           house={navigation.house}
-          progress={saving.progress}
+          progress={saving.saved.value}
           on.help={@is_helping = true}
           on.rooms={@is_choosing = true}
         />
@@ -54,7 +54,7 @@ view Dialogs(current: Str) {
   if @is_choosing {
     <Rooms
       offers={navigation.house}
-      progress={saving.progress}
+      progress={saving.saved.value}
       current={current}
       on.close={@is_choosing = false}
     />

@@ -10,7 +10,7 @@ pub var house = offers.check_house()
 pub type Wanted = in_house(position: Int) | ordered(Order) | requested(Request)
 
 // This is read just once, so that playing in another tab doesn't change the room in this one.
-var room_left_open = saving.progress.latest
+var room_left_open = saving.saved.value.latest
 
 pub live wanted: Wanted = match address.room_id {
   some(id) => if Request.from_id(id) is some(request) { :requested(request) } else { room_of(id) }

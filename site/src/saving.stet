@@ -4,8 +4,7 @@ import ./game { Game }
 import ./notice { NoticeRows, Notices }
 import ./progress { Progress }
 
-live saved = storage.slot("carpets", Progress(), shows_notice: false)
-pub live progress = @saved.value
+pub live saved = storage.slot("carpets", Progress(), shows_notice: false)
 
 // Opening a room saves over a text that can't be read, and the notice has to outlast that.
 var notices = Notices(@saved.is_unreadable)
