@@ -94,7 +94,7 @@ phone or with a screen reader.
 - A room is offered only after the page, in the player's browser, has found that no selection of its
   carpets puts one layer on every square, even over a sunken floor. Carpets turn, but never flip.
 - A room has at most 30 squares and 9 carpets, and is at most 7 squares across.
-- A link or a save always opens the same room, so an order's address can be shared.
+- A link always opens the same room, and a save the same floor. So an order's address can be shared.
 - Only Undo, Redo or another tab's move can shift a tacked carpet.
 - A carpet that's taken off the floor moves only as far as the pointer does, wherever it was
   pressed, and even if the floor then shifts on the screen. A drag of up to a quarter of a square,
@@ -209,8 +209,9 @@ which works from any folder of a host. Stet's pages are experimental.
 | Drawing | `shapes`, `relief`, `dye`, `rug`, `floor`, `weave`, `tacks`, `hand`, `unroll`, `cat`, `viewport` |
 | The screen | `app`, `top_bar`, `play`, `stage`, `stock`, `toolbar`, `tally`, `seller`, `rooms`, `ordering`, `help` |
 
-A module's tests are beside it, so `game.tests` tests `game.stet`. The tests that open the page go by
-subject. They share the steps in `player.tests`, and all tests share the floors in `helpers.tests`.
+A module's tests are beside it, so `game.tests` tests `game.stet`. The tests that open the page go
+by subject. They share the steps in `player.tests`, and all tests share the floors in
+`helpers.tests`.
 
 | Subject | Tests |
 |-|-|
