@@ -42,7 +42,13 @@ test "a finger can hit each of the Ballroom's nine tools, with the floor see-thr
       expect not tab.overflows_horizontally(css(tool))
     }
 
+    // A button that has just been tapped is drawn a little smaller, so it can't be measured then.
+    tab.press("l")
+  }
+
+  for is_on in ["true", "false"] {
     tab.tap("Look under")
+    expect tab.attribute("Look under", "aria-pressed") == is_on
   }
 }
 
